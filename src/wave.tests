@@ -1,0 +1,55 @@
+import ./packet { Packet }
+import ./samples { coarse_grid }
+
+fn Wave.between_detectors(self) -> F64 {
+  @probability(@grid.layout.left_detector, @grid.layout.right_detector)
+}
+
+// The mean and the standard deviation of the position.
+fn Wave.position(self) -> (F64, F64) {
+  var mean = 0.0, square = 0.0
+  for at in @grid.layout.left_detector..@grid.layout.right_detector {
+    x = @grid.cell_start(at)
+    mean += x * @probability(at, at + 1)
+    square += x * x * @probability(at, at + 1)
+  }
+
+  (mean, (square - mean * mean).sqrt())
+}
+
+test "a free packet moves and spreads as the textbook says" {
+  packet = Packet { energy: 1.0, spread: 20.0 }
+  var wave = Wave.launch(Grid.new(samples.landscape_of("gap:20nm"), packet, none))
+  (start, first_width) = wave.position()
+  expect first_width.is_near(packet.width(), 0.001)
+
+  _ = wave.advance(5000)
+  time = 5000.0 * wave.time_step
+  (end, last_width) = wave.position()
+  expect ((end - start) / time / packet.speed()).is_near(1.0, 0.003)
+  growth = units.kinetic_scale * time / (units.hbar * packet.width())
+  expect (last_width / packet.width().hypot(growth)).is_near(1.0, 0.005)
+}
+
+test "what leaves through the detectors is what's missing between them, at every moment" {
+  pieces = each("wall:1eV:0.3nm", "well:2eV:0.4nm gap:0.3nm wall:3eV:0.01nm")
+  var wave = Wave.launch(coarse_grid(pieces, Packet { energy: 1.0, spread: 20.0 })), gone = 0.0
+  for _ in 0..50 {
+    outflow = wave.advance(97)
+    gone += outflow.left + outflow.right
+    expect (gone + wave.between_detectors()).is_near(1.0, 1e-12)
+  }
+
+  expect gone > 0.9
+}
+
+// An echo from the right end would come back through the detector, and an echo from the left end
+// would be the only thing left between them.
+test "the ends absorb what reaches them, and nothing echoes back" {
+  pieces = each("gap:1nm", "wall:2eV:3nm")
+  var wave = Wave.launch(coarse_grid(pieces, Packet { energy: 1.0, spread: 10.0 }))
+  crossing = (4.0 * wave.grid.packet.reach() + 5.0) / wave.grid.packet.speed()
+  _ = wave.advance((1.2 * crossing / wave.time_step).to_int() else panic("it's finite"))
+  expect wave.between_detectors() < 1e-8
+  expect wave.real.all(value => value.abs() < 1e-3)
+}
