@@ -1,0 +1,84 @@
+// Runs one experiment until its wave has left or its time is up, and says where the particle went.
+import ./grid { Grid }
+import ./tally { Tally }
+import ./units { Quantity }
+import ./wave { Outflow, Wave }
+
+// A run is finished once no more than this remains between the detectors. That takes in the
+// approach as well as the barriers, or a run would be finished before its packet had arrived.
+pub const finish_threshold = 1e-5
+
+// Unless the student sets a time limit, a trapped wave gets this many round trips to leak out.
+const round_trips_allowed = 10.0
+
+// Measuring what remains costs several steps, so it's done only this often.
+const steps_per_look = 256
+
+pub type Outcome {
+  pub readonly tally: Tally,
+  pub readonly trapped: F64,  // the part of what remains that's among the barriers
+  pub readonly time: F64,
+  pub readonly is_finished: Bool,
+}
+  claim @is_finished == (@tally.remaining <= 1e-5)
+
+pub type Bench {
+  pub readonly wave: Wave,
+  time_limit: F64,
+  steps: Int = 0,
+  gone: Outflow = Outflow {},
+}
+
+pub fn Bench.new(grid: Grid, time_limit: Quantity?) -> Bench {
+  Bench {
+    wave: Wave.launch(grid),
+    time_limit: if time_limit is some(given) {
+      given
+    } else {
+      round_trips_allowed * round_trip(grid)
+    },
+  }
+}
+
+// How long a free packet takes from the left detector to the far side of the barriers and back.
+pub fn round_trip(grid: Grid) -> F64 {
+  2.0 * (2.0 * grid.packet.reach() + grid.landscape.length()) / grid.packet.speed()
+}
+
+pub fn Bench.time(self) -> F64 { F64(@steps) * @wave.time_step }
+
+// Advances to the next look, or to the first step at or after `time` if that comes sooner.
+fn Bench.advance_toward(edit self, time: F64) {
+  needed = ((time - @time()) / @wave.time_step).ceil()
+  steps = needed.to_int_clamped(1, steps_per_look - @steps.floor_mod(steps_per_look))
+  outflow = @wave.advance(steps)
+  @gone.left += outflow.left
+  @gone.right += outflow.right
+  @steps += steps
+}
+
+pub fn Bench.finish(edit self) -> Outcome {
+  loop {
+    outcome = @measure()
+    if outcome.is_finished or @time() >= @time_limit { return outcome }
+    @advance_toward(@time_limit)
+  }
+}
+
+fn Bench.measure(self) -> Outcome {
+  layout = @wave.grid.layout
+  remaining = @wave.probability(layout.left_detector, layout.right_detector)
+  tally = Tally.of(@gone.left, @gone.right, remaining)
+    else panic("probability wasn't conserved, so this run can't be trusted")
+  Outcome {
+    tally,
+    trapped: @wave.probability(layout.origin, layout.barriers_end),
+    time: @time(),
+    is_finished: tally.remaining <= finish_threshold,
+  }
+}
+
+pub fn run(grid: Grid, time_limit: Quantity?) -> Outcome {
+  var bench = Bench.new(grid, time_limit)
+  bench.finish()
+}

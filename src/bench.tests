@@ -1,0 +1,61 @@
+import ./model
+import ./packet { Packet }
+import ./samples { coarse_grid, landscape_of }
+
+const short_packet = Packet { energy: 1.0, spread: 20.0 }
+
+test "the measured transmission is within 1.5% of what quantum mechanics predicts" {
+  line = landscape_of(
+    each(
+      "gap:1nm",
+      "wall:1.5eV:0.2nm",
+      "wall:1eV:0.5nm",
+      "wall:0.6eV:0.7nm",
+      "well:1eV:0.31nm",
+      "wall:1.5eV:0.15nm gap:0.4nm wall:1.5eV:0.15nm",
+      "well:0.5eV:0.3nm wall:1.2eV:0.3nm",
+      "wall:2eV:0.005nm",
+    )
+  )
+  outcome = run(Grid.new(line, short_packet, none), none)
+  expect outcome.is_finished
+  expect (outcome.tally.transmitted / model.packet_transmission(line, 1.0, 20.0)).is_near(
+    1.0,
+    0.015,
+  )
+}
+
+test "a run isn't finished before its packet has arrived" {
+  outcome = run(coarse_grid("wall:1eV:0.3nm", short_packet), 1.0)
+  expect not outcome.is_finished
+  expect outcome.trapped < 1e-5 and outcome.tally.remaining > 0.999
+  expect 1.0 <= outcome.time < 1.02
+}
+
+test "a wave that's trapped between two walls leaves the run unfinished, until it's given time" {
+  grid = coarse_grid("wall:2eV:0.4nm gap:0.3nm wall:2eV:0.4nm", short_packet)
+  early = run(grid, 70.0)
+  expect not early.is_finished
+  expect early.trapped > 0.005 and early.trapped <= early.tally.remaining
+
+  late = run(grid, 1000.0)
+  expect late.is_finished and late.time < 1000.0 and late.trapped <= 1e-5
+
+  // The walls are alike, so what was trapped leaks out about equally on each side.
+  leaked = late.tally.transmitted - early.tally.transmitted
+  expect (leaked / early.trapped).is_near(0.5, 0.1)
+}
+
+type Hundredths = Int where 1 <= it <= 200
+type FewPieces = List<(Bool, Hundredths, Hundredths)> where it.size <= 3
+
+// The coarsest grid is the closest to being unstable. A run panics if it loses probability.
+test "any barriers conserve probability" (pieces: FewPieces, time: Hundredths) {
+  words = pieces.map(((is_wall, size, width)) => {
+    "{if is_wall { "wall" } else { "well" }}:{F64(size) / 100.0}eV:{F64(width) / 200.0}nm"
+  })
+
+  outcome = run(coarse_grid(words.join(" "), short_packet), Quantity(F64(time) / 4.0))
+  expect outcome.tally.total().is_near(1.0, 1e-12)
+  expect outcome.trapped <= outcome.tally.remaining + 1e-12
+}

@@ -1,0 +1,50 @@
+// What quantum mechanics predicts, worked out with no grid and no time steps. It shares no code or
+// constants with the program.
+import ./landscape { Landscape }
+
+// 2m / hbar² for an electron, in 1 / (eV nm²).
+const two_m_over_hbar_squared = 26.24684
+
+// Carries the solutions cos(kx) and sin(kx) through each piece in turn, by its transfer matrix.
+pub fn exact_transmission(line: Landscape, energy: F64) -> F64 {
+  k = (two_m_over_hbar_squared * energy).sqrt()
+  var solutions = [(1.0, 0.0), (0.0, k)]  // each is a value and a slope
+  for piece in line.pieces {
+    potential: F64 = match piece.shape {
+      :wall(height) => height
+      :well(depth) => -depth
+      :gap => 0.0
+    }
+
+    squared = two_m_over_hbar_squared * (energy - potential)
+    q = squared.abs().sqrt()
+    (even, odd) = if squared > 0.0 {
+      ((q * piece.width).cos(), (q * piece.width).sin() / q)
+    } else if squared < 0.0 {
+      ((q * piece.width).cosh(), (q * piece.width).sinh() / q)
+    } else {
+      (1.0, F64(piece.width))
+    }
+
+    for edit solution in solutions {
+      (value, slope) = solution
+      solution = (even * value + odd * slope, even * slope - squared * odd * value)
+    }
+  }
+
+  [(a, c), (b, d)] = solutions
+  4.0 / ((a + d / k).powi(2) + (b - c / k).powi(2))
+}
+
+// The same for a Gaussian packet, whose energy has a spread of that many percent.
+pub fn packet_transmission(line: Landscape, energy: F64, spread: F64) -> F64 {
+  var passed = 0.0, total = 0.0
+  for i in -700..=700 {
+    z = F64(i) / 100.0
+    weight = (-z * z / 2.0).exp()
+    passed += weight * exact_transmission(line, energy * (1.0 + z * spread / 200.0).powi(2))
+    total += weight
+  }
+
+  passed / total
+}
