@@ -1,0 +1,74 @@
+// The words and numbers that the student reads.
+import printf
+import unicode
+import ./bench { Outcome }
+import ./grid { Grid, Refusal }
+import ./tally
+
+// Up to four significant digits.
+pub fn number(value: F64) -> Text { printf.format_double(value, 'g', 4) }
+
+// Anything under the tolerance could be numerical noise, so its digits aren't shown.
+pub fn probability(value: F64) -> Text {
+  if value < tally.tolerance {
+    "< {tally.tolerance}"
+  } else if value < 0.001 {
+    printf.format_double(value, 'e', 2)
+  } else {
+    value.to_fixed(5)
+  }
+}
+
+pub fn setup(grid: Grid) -> Text {
+  packet = grid.packet
+  lines = [
+    "barriers  {grid.landscape.description()}",
+    "packet    {packet.energy} eV ± {packet.spread}%, wavelength {number(packet.wavelength())} nm, "
+      + "width {number(packet.width())} nm",
+    "grid      {grid.layout.size.with_commas()} points, {grid.spacing} nm apart",
+  ]
+  lines.join("\n")
+}
+
+pub fn outcome(measured: Outcome) -> Text {
+  counts = measured.tally
+  shares = counts.percentages()
+  rows: List<List<Text>> = [
+    ["", "share", "probability"],
+    ["reflected", "{shares.reflected}%", probability(counts.reflected)],
+    ["transmitted", "{shares.transmitted}%", probability(counts.transmitted)],
+    ["remaining", "{shares.remaining}%", probability(counts.remaining)],
+    [
+      "total",
+      "{shares.reflected + shares.transmitted + shares.remaining}%",
+      "1 ± {tally.tolerance}",
+    ],
+  ]
+  "{unicode.format_table(rows, [:left, :right, :right])}\n{verdict(measured)}"
+}
+
+fn verdict(measured: Outcome) -> Text {
+  time = number(measured.time)
+  if measured.is_finished {
+    return "Finished after {time} fs, with at most 0.001% left near the barriers."
+  }
+
+  trapped_percent = (100.0 * measured.trapped / measured.tally.remaining).abs().to_fixed(0)
+  "Not finished after {time} fs. Of what remains, {trapped_percent}% is trapped among the barriers.\n"
+    + "A longer --time would let more of it leave."
+}
+
+pub fn refusal(reason: Refusal) -> Text {
+  match reason {
+    :too_coarse(spacing, wavelength) => {
+      needed = grid.min_points_per_wavelength
+      enough = grid.round_down(wavelength / needed)
+      "a wavelength of {number(wavelength)} nm is too short for a grid of {spacing} nm, since it "
+        + "needs {needed} points. Use --grid {enough} or less, or leave --grid out"
+    }
+    :too_many_points(spacing, length) => {
+      "a line of {number(length)} nm with points {spacing} nm apart would have over "
+        + "{grid.max_points.with_commas()} of them. Try a larger --spread or --grid, or smaller barriers"
+    }
+  }
+}
