@@ -45,11 +45,11 @@ pub fn round_trip(grid: Grid) -> F64 {
   2.0 * (2.0 * grid.packet.reach() + grid.landscape.length()) / grid.packet.speed()
 }
 
-pub fn Bench.time(self) -> F64 { F64(@steps) * @wave.time_step }
+pub fn Bench.time(self) -> F64 { F64(@steps) * wave.time_step(@wave.grid) }
 
 // Advances to the next look, or to the first step at or after `time` if that comes sooner.
 fn Bench.advance_toward(edit self, time: F64) {
-  needed = ((time - @time()) / @wave.time_step).ceil()
+  needed = ((time - @time()) / wave.time_step(@wave.grid)).ceil()
   steps = needed.to_int_clamped(1, steps_per_look - @steps.floor_mod(steps_per_look))
   outflow = @wave.advance(steps)
   @gone.left += outflow.left

@@ -3,77 +3,66 @@
 //
 // The scheme conserves its own density and current exactly, apart from rounding. So what crosses
 // the detectors and what lies between them are measured separately, and still total one.
+import ./field { Field, Link, Point, coupling }
 import ./grid { Grid }
-import ./stencil { Medium, coupling }
 import ./units
 
 // An absorber's strength at the end of the line, as a multiple of the packet's energy. It rises as
 // the fourth power of the depth, since a sudden start would reflect the wave.
 const absorber_strength = 2.5
 
-pub type Wave {
-  pub readonly grid: Grid,
-  pub readonly time_step: F64,
-  medium: Medium,
-  real: List<F64>,
-  imaginary: List<F64>,
-}
+pub type Wave { pub readonly grid: Grid, field: Field }
 
 // The net probability that left through each detector.
 pub data Outflow { left: F64 = 0.0, right: F64 = 0.0 }
 
+// The energy that couples neighboring points, in eV.
+fn hopping_energy(grid: Grid) -> F64 { units.kinetic_scale / (grid.spacing * grid.spacing) }
+
+pub fn time_step(grid: Grid) -> F64 { coupling * units.hbar / hopping_energy(grid) }
+
 // Puts the grid's packet just to the left of the barriers, with a probability of one.
 pub fn Wave.launch(grid: Grid) -> Wave {
-  packet = grid.packet
-  hopping_energy = units.kinetic_scale / (grid.spacing * grid.spacing)
-  per_ev = coupling / hopping_energy
-  medium = medium_of(grid, per_ev)
+  layout = grid.layout
+  var points = List.filled_by(layout.size, at => empty_point(grid, at))
 
-  // This gives the packet its energy on the grid, where short waves have a little less than k²
-  // says.
-  phase_per_point = 2.0 * (packet.energy / hopping_energy / 4.0).sqrt().asin()
-  center = -packet.reach() - grid.spacing
-  size = grid.layout.size
-  var real = List.filled(size, 0.0), imaginary = List.filled(size, 0.0)
-  for at in grid.layout.left_detector..grid.layout.origin {
-    amplitude = packet.envelope(grid.cell_start(at) + grid.spacing / 2.0 - center)
-    phase = phase_per_point * F64(at - grid.layout.origin)
-    real[at] = amplitude * phase.cos()
-    imaginary[at] = amplitude * phase.sin()
+  // This gives the packet its energy on the grid, where short waves have less than k² says.
+  phase_per_point = 2.0 * (grid.packet.energy / hopping_energy(grid) / 4.0).sqrt().asin()
+  center = -grid.packet.reach() - grid.spacing
+  for at in layout.left_detector..layout.origin {
+    amplitude = grid.packet.envelope(grid.cell_start(at) + grid.spacing / 2.0 - center)
+    phase = phase_per_point * F64(at - layout.origin)
+    points[at].real = amplitude * phase.cos()
+    points[at].imaginary = amplitude * phase.sin()
   }
 
-  medium.advance(edit imaginary, real, -0.5)
+  // The imaginary part takes half a step, to get ahead of the real part.
+  for at in layout.left_detector..layout.origin {
+    curvature = points[at - 1].real - 2.0 * points[at].real + points[at + 1].real
+    points[at].imaginary += 0.5 * coupling * curvature
+  }
 
-  var wave = Wave { grid, time_step: per_ev * units.hbar, medium, real, imaginary }
-  wave.normalize()
+  var wave = Wave { grid, field: Field.new(points) }
+  total = wave.probability(layout.left_detector, layout.right_detector)
+  wave.field.scale(1.0 / total.sqrt())
   wave
 }
 
-// `per_ev` is the phase that an energy of 1 eV turns through in one step.
-fn medium_of(grid: Grid, per_ev: F64) -> Medium {
-  size = grid.layout.size
-  absorption = absorber_strength * grid.packet.energy * per_ev
-  Medium {
-    own_weight: List.filled_by(size, at => 2.0 * coupling + per_ev * grid.potential(at)),
-    survival: List.filled_by(size, at => (-absorption * grid.absorber_depth(at).powi(4)).exp()),
+fn empty_point(grid: Grid, at: Int) -> Point {
+  phase_per_ev = time_step(grid) / units.hbar
+  absorption = absorber_strength * grid.packet.energy * grid.absorber_depth(at).powi(4)
+  Point {
+    real: 0.0,
+    imaginary: 0.0,
+    weight: 2.0 * coupling + phase_per_ev * grid.potential(at),
+    survival: (-phase_per_ev * absorption).exp(),
   }
 }
 
-fn Wave.normalize(edit self) {
-  scale = 1.0 / @probability(@grid.layout.left_detector, @grid.layout.right_detector).sqrt()
-  for edit value in @real { value *= scale }
-  for edit value in @imaginary { value *= scale }
-}
-
-// The probability at the points `from..to`, which have to be outside the absorbers. It multiplies
-// the imaginary part half a step from now by what it was half a step ago.
+// The probability at the points `from..to`, which have to be outside the absorbers.
 pub fn Wave.probability(self, from: Int, to: Int) -> F64 {
   var total = 0.0
-  for at in from..to {
-    earlier = @imaginary[at] + @medium.change(@real, at)
-    total += @real[at] * @real[at] + @imaginary[at] * earlier
-  }
-
+  for at in from..to { total += @field.probability(at) }
   total
 }
 
@@ -82,19 +71,20 @@ pub fn Wave.advance(edit self, steps: Int) -> Outflow {
   right = @grid.layout.right_detector
   var outflow = Outflow {}
   for _ in 0..steps {
-    // The current in one step pairs the imaginary part with the real part before and after it.
-    outflow.left -= @half_current(left)
-    outflow.right += @half_current(right)
-    @medium.advance(edit @real, @imaginary, 1.0)
-    outflow.left -= @half_current(left)
-    outflow.right += @half_current(right)
-    @medium.advance(edit @imaginary, @real, -1.0)
+    left_before = @field.link(left)
+    right_before = @field.link(right)
+    @field.step()
+    outflow.left -= current(left_before, @field.link(left))
+    outflow.right += current(right_before, @field.link(right))
   }
 
   outflow
 }
 
-// The flow to the right, from the point before `at` into it.
-fn Wave.half_current(self, at: Int) -> F64 {
-  coupling * (@real[at - 1] * @imaginary[at] - @imaginary[at - 1] * @real[at])
+// The flow to the right in one step. It pairs the imaginary part, which is timed in the middle of
+// the step, with the real part at both of its ends.
+fn current(before: Link, after: Link) -> F64 {
+  left_real = before.real[0] + after.real[0]
+  right_real = before.real[1] + after.real[1]
+  coupling * (left_real * before.imaginary[1] - right_real * before.imaginary[0])
 }

@@ -24,7 +24,7 @@ test "a free packet moves and spreads as the textbook says" {
   expect first_width.is_near(packet.width(), 0.001)
 
   _ = wave.advance(5000)
-  time = 5000.0 * wave.time_step
+  time = 5000.0 * time_step(wave.grid)
   (end, last_width) = wave.position()
   expect ((end - start) / time / packet.speed()).is_near(1.0, 0.003)
   growth = units.kinetic_scale * time / (units.hbar * packet.width())
@@ -49,7 +49,7 @@ test "the ends absorb what reaches them, and nothing echoes back" {
   pieces = each("gap:1nm", "wall:2eV:3nm")
   var wave = Wave.launch(coarse_grid(pieces, Packet { energy: 1.0, spread: 10.0 }))
   crossing = (4.0 * wave.grid.packet.reach() + 5.0) / wave.grid.packet.speed()
-  _ = wave.advance((1.2 * crossing / wave.time_step).to_int() else panic("it's finite"))
+  _ = wave.advance((1.2 * crossing / time_step(wave.grid)).to_int() else panic("it's finite"))
   expect wave.between_detectors() < 1e-8
-  expect wave.real.all(value => value.abs() < 1e-3)
+  for at in 0..wave.grid.layout.size { expect wave.field.link(at).real[1].abs() < 1e-3 }
 }
