@@ -24,7 +24,7 @@ pub type Outcome {
 
 pub type Bench {
   pub readonly wave: Wave,
-  time_limit: F64,
+  pub readonly time_limit: F64,
   steps: Int = 0,
   gone: Outflow = Outflow {},
 }
@@ -57,6 +57,10 @@ fn Bench.advance_toward(edit self, time: F64) {
   @steps += steps
 }
 
+pub fn Bench.advance_to(edit self, time: F64) {
+  while @time() < time { @advance_toward(time) }
+}
+
 pub fn Bench.finish(edit self) -> Outcome {
   loop {
     outcome = @measure()
@@ -68,14 +72,28 @@ pub fn Bench.finish(edit self) -> Outcome {
 fn Bench.measure(self) -> Outcome {
   layout = @wave.grid.layout
   remaining = @wave.probability(layout.left_detector, layout.right_detector)
-  tally = Tally.of(@gone.left, @gone.right, remaining)
-    else panic("probability wasn't conserved, so this run can't be trusted")
+  tally = conserved(@gone.left, @gone.right, remaining)
   Outcome {
     tally,
     trapped: @wave.probability(layout.origin, layout.barriers_end),
     time: @time(),
     is_finished: tally.remaining <= finish_threshold,
   }
+}
+
+// Divides the probability at the barriers' two edges, and not at the detectors.
+pub fn Bench.places(self) -> Tally {
+  layout = @wave.grid.layout
+  conserved(
+    @gone.left + @wave.probability(layout.left_detector, layout.origin),
+    @gone.right + @wave.probability(layout.barriers_end, layout.right_detector),
+    @wave.probability(layout.origin, layout.barriers_end),
+  )
+}
+
+fn conserved(left: F64, right: F64, between: F64) -> Tally {
+  Tally.of(left, right, between)
+    else panic("probability wasn't conserved, so this run can't be trusted")
 }
 
 pub fn run(grid: Grid, time_limit: Quantity?) -> Outcome {

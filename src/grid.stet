@@ -105,6 +105,11 @@ pub fn round_down(length: F64) -> F64 {
 // Each point stands for a cell of the line, and this is where that cell begins, in nm.
 pub fn Grid.cell_start(self, index: Int) -> F64 { F64(index - @layout.origin) * @spacing }
 
+pub fn Grid.index_at(self, position: F64) -> Int {
+  @layout.origin
+    + ((position / @spacing).floor().to_int() else panic("the position is on the line"))
+}
+
 pub fn Grid.potential(self, index: Int) -> F64 {
   @landscape.mean_potential(@cell_start(index), @cell_start(index + 1))
 }

@@ -2,10 +2,11 @@
 import cli
 import io
 import system
-import ./bench
+import ./bench { Bench }
 import ./grid { Grid }
 import ./landscape { Landscape, Piece }
 import ./packet { Packet, Spread }
+import ./picture { View }
 import ./report
 import ./units { Quantity }
 
@@ -24,20 +25,27 @@ type Command =
 type Pieces = List<Piece> where it.size > 0
 
 data Run {
-  energy: Quantity,  // the packet's energy
+  energy: Quantity,    // the packet's energy
+  snapshots: u16 = 5,  // how many pictures to print
+  zoom: Bool,          // show the collision close up
 }
 
 Options is cli.Cli {
   spread as "--spread PERCENT", grid as "--grid NM", time as "--time FS", command as "COMMAND"
 }
 
-Run is cli.Cli { energy as "-e --energy EV" }
+Run is cli.Cli { energy as "-e --energy EV", snapshots as "--snapshots N" }
 
 fn run(options: Options, line: Landscape, request: Run) {
   packet = Packet { energy: request.energy, spread: options.spread }
-  grid = Grid.new(line, packet, options.grid)
+  view = View.new(line, packet, request.zoom)
+  grid =
+    Grid.new(line, packet, options.grid, if request.snapshots > 0 { view.runway() } else { 0.0 })
   Console.print("{report.setup(grid)}\n")
-  Console.print(report.outcome(bench.run(grid, options.time)))
+
+  var experiment = Bench.new(grid, options.time)
+  pictures = view.draw(line, view.watch(edit experiment, request.snapshots))
+  Console.print(pictures + report.outcome(experiment.finish()))
 }
 
 fn main() -> u8 {

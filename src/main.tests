@@ -19,7 +19,7 @@ fn refusal_of(arguments: Str) -> Text {
 
 test "run reports where the particle went" with scenarios {
   with_tool(() => {
-    expect output_of("run --energy 1 --spread 20 wall:2eV:0.3nm") == """
+    expect output_of("run --energy 1 --spread 20 --snapshots 0 wall:2eV:0.3nm") == """
       barriers  wall:2eV:0.3nm
       packet    1 eV ± 20%, wavelength 1.226 nm, width 0.976 nm
       grid      1,114 points, 0.023 nm apart
@@ -61,5 +61,22 @@ test "a mistake on the command line is named" with scenarios {
     expect refusal_of("run -e 1").contains("too few arguments")
     expect refusal_of("run -e 1 gap:1nm --spread 30").contains("--spread: has to be a percentage")
     expect refusal_of("run -e 1 gap:1e8nm").contains("over 1,000,000")
+  })
+}
+
+test "run draws the collision" with scenarios {
+  with_tool(() => {
+    expect output_of("run -e 1 --spread 20 --zoom --snapshots 1 wall:2eV:0.3nm").contains("""
+      |ψ|² from -1.84 to 2.14 nm. Full height is 1.207 per nm. # is a wall, U a well.
+
+      t = 10.13 fs: 85.540% to the left, 6.360% among the barriers, 8.100% to the right
+                                      ▅█▄ ░░░░░░
+                          ▁▄▁        ▃███▄░░░░░░
+                         ▃███▂      ▁█████░░░░░░
+              ▁▄▃       ▂█████▁     ██████▇░░░░░
+            ▁▆████▃     ███████▁   ▆███████▅░░░░
+      ▄▂▁.▂▅███████▅▁.▃█████████▃▁▅██████████▅▄▃▂▂▂▂▂▂▂▂▂▂▂▂▂▂▂▂▂▂▂▂▂▁▁▁▁▁▁▁▁▁▁▁▁▁▁▁
+      ────────────────────────────────────######────────────────────────────────────
+      """)
   })
 }
