@@ -1,5 +1,7 @@
 // Runs one experiment until its wave has left or its time is up, and says where the particle went.
+import parallel
 import ./grid { Grid }
+import ./packet { Packet }
 import ./tally { Tally }
 import ./units { Quantity }
 import ./wave { Outflow, Wave }
@@ -99,4 +101,11 @@ fn conserved(left: F64, right: F64, between: F64) -> Tally {
 pub fn run(grid: Grid, time_limit: Quantity?) -> Outcome {
   var bench = Bench.new(grid, time_limit)
   bench.finish()
+}
+
+pub data Trial { packet: Packet, outcome: Outcome }
+
+// Runs them on all cores.
+pub fn run_all(grids: [Grid], time_limit: Quantity?) -> List<Trial> {
+  parallel.map(grids, grid => Trial { packet: grid.packet, outcome: run(grid, time_limit) })
 }

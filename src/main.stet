@@ -8,6 +8,7 @@ import ./landscape { Landscape, Piece }
 import ./packet { Packet, Spread }
 import ./picture { View }
 import ./report
+import ./textbook
 import ./units { Quantity }
 
 // Sends an electron's wave packet at barriers, and measures what passes, reflects or stays trapped.
@@ -20,9 +21,11 @@ data Options {
 }
 
 type Command =
-  | run(piece: Pieces, Run)  // send one packet at the barriers
+  | run(piece: Pieces, Run)           // send one packet at the barriers
+  | compare(piece: Barrier, Compare)  // check one wall or well against the textbook formula
 
 type Pieces = List<Piece> where it.size > 0
+type Barrier = Piece where it.shape is not :gap, "has to be a wall or a well"
 
 data Run {
   energy: Quantity,    // the packet's energy
@@ -30,11 +33,16 @@ data Run {
   zoom: Bool,          // show the collision close up
 }
 
+data Compare {
+  energies: List<Quantity>,  // an energy to try (default: from 1/4 to 3 times the barrier's size)
+}
+
 Options is cli.Cli {
   spread as "--spread PERCENT", grid as "--grid NM", time as "--time FS", command as "COMMAND"
 }
 
 Run is cli.Cli { energy as "-e --energy EV", snapshots as "--snapshots N" }
+Compare is cli.Cli { energies as "-e --energy EV" }
 
 fn run(options: Options, line: Landscape, request: Run) {
   packet = Packet { energy: request.energy, spread: options.spread }
@@ -48,11 +56,30 @@ fn run(options: Options, line: Landscape, request: Run) {
   Console.print(pictures + report.outcome(experiment.finish()))
 }
 
+fn compare(options: Options, barrier: Piece, request: Compare) {
+  energies = if request.energies.is_empty() {
+    textbook.telling_energies(barrier)
+  } else {
+    request.energies
+  }
+
+  line = Landscape { pieces: [barrier] }
+  grids = grids_for(options, line, energies)
+  Console.print("{report.series_setup(line, options.spread)}\n")
+  Console.print(report.comparison(barrier, bench.run_all(grids, options.time)))
+}
+
+// These are all made first, so that a refusal comes before any work.
+fn grids_for(options: Options, line: Landscape, energies: [Quantity]) -> List<Grid> {
+  energies.map(energy => Grid.new(line, Packet { energy, spread: options.spread }, options.grid))
+}
+
 fn main() -> u8 {
   options = cli.read<Options>("tunnel") catch e { return cli.report(e) }
   {
     match options.command {
       :run(pieces, request) => run(options, Landscape { pieces }, request)
+      :compare(barrier, request) => compare(options, barrier, request)
     }
   } catch refusal {
     return io.report(2, "tunnel: {system.unquoted_line(report.refusal(refusal))}")

@@ -80,3 +80,31 @@ test "run draws the collision" with scenarios {
       """)
   })
 }
+
+test "compare sets measurements beside the formula" with scenarios {
+  with_tool(() => {
+    expect output_of("compare wall:2eV:0.3nm -e 1 -e 3 --spread 20") == """
+      barriers  wall:2eV:0.3nm
+      packets   one for each energy, ± 20%
+
+      energy  measured  textbook  off by  plane wave
+        1 eV   0.17420   0.17401  +0.11%     0.16897
+        3 eV   0.73446   0.73495  -0.07%     0.75021
+
+      Each is the probability of transmission. "textbook" averages the formula over the
+      packet's energies, and "plane wave" is the formula at the one energy.
+
+      """
+    expect output_of("compare well:1eV:0.3nm --spread 20").count(" eV ") == 8
+    expect output_of("compare wall:2eV:0.3nm -e 1 --time 1").contains("not finished")
+    expect output_of("compare wall:2eV:5nm -e 0.5 --spread 20").contains("< 1e-9       -")
+  })
+}
+
+test "compare takes only one wall or well, and refuses before it runs anything" with scenarios {
+  with_tool(() => {
+    expect refusal_of("compare gap:1nm").contains("has to be a wall or a well")
+    expect refusal_of("compare wall:1eV:1nm wall:1eV:1nm").contains("too many arguments")
+    expect refusal_of("compare wall:1eV:1nm -e 1 -e 9 --grid 0.05").contains("too short for a grid")
+  })
+}

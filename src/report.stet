@@ -1,9 +1,11 @@
 // The words and numbers that the student reads.
 import printf
 import unicode
-import ./bench { Outcome }
+import ./bench { Outcome, Trial }
 import ./grid { Grid, Refusal }
+import ./landscape { Landscape, Piece }
 import ./tally
+import ./textbook
 
 // Up to four significant digits.
 pub fn number(value: F64) -> Text { printf.format_double(value, 'g', 4) }
@@ -28,6 +30,10 @@ pub fn setup(grid: Grid) -> Text {
     "grid      {grid.layout.size.with_commas()} points, {grid.spacing} nm apart",
   ]
   lines.join("\n")
+}
+
+pub fn series_setup(line: Landscape, spread: F64) -> Text {
+  "barriers  {line.description()}\npackets   one for each energy, ± {spread}%"
 }
 
 pub fn outcome(measured: Outcome) -> Text {
@@ -71,4 +77,30 @@ pub fn refusal(reason: Refusal) -> Text {
         + "{grid.max_points.with_commas()} of them. Try a larger --spread or --grid, or smaller barriers"
     }
   }
+}
+
+pub fn comparison(barrier: Piece, trials: [Trial]) -> Text {
+  var rows: List<List<Text>> = [["energy", "measured", "textbook", "off by", "plane wave"]]
+  for Trial { packet, outcome } in trials {
+    expected = textbook.packet_transmission(barrier, packet)
+    rows.push([
+      "{number(packet.energy)} eV",
+      probability(outcome.tally.transmitted),
+      probability(expected),
+      discrepancy(outcome, expected),
+      probability(textbook.transmission(barrier, packet.energy)),
+    ])
+  }
+
+  unicode.format_table(rows, [unicode.Align.right; 5])
+    + "\nEach is the probability of transmission. \"textbook\" averages the formula over the\n"
+    + "packet's energies, and \"plane wave\" is the formula at the one energy."
+}
+
+fn discrepancy(measured: Outcome, expected: F64) -> Text {
+  if not measured.is_finished { return "not finished" }
+  if min(measured.tally.transmitted, expected) < tally.tolerance { return "-" }
+
+  percent = 100.0 * (measured.tally.transmitted / expected - 1.0)
+  "{if percent < 0.0 { "-" } else { "+" }}{percent.abs().to_fixed(2)}%"
 }

@@ -1,0 +1,25 @@
+import ./landscape { Landscape }
+import ./model
+
+// At half a wall's height, T = 1 / cosh²(κa), and here κ is 5.1232 per nm.
+expect transmission(Piece { shape: :wall(2.0), width: 0.3 }, 1.0).is_near(0.16897, 1e-5)
+
+// A well is transparent when half a wavelength fits across it.
+expect transmission(Piece { shape: :well(3.0), width: 0.306607 }, 1.0).is_near(1.0, 1e-9)
+
+// Here sinh overflows.
+expect transmission(Piece { shape: :wall(1e9), width: 1e9 }, 1.0) == 0.0
+
+test "the formula agrees with transfer matrices, below, at and above the top" {
+  barrier = Piece { shape: each(:wall(1.0), :well(1.0), :gap), width: each(0.01, 0.4, 3.0) }
+  line = Landscape { pieces: [barrier] }
+  energy = each(0.01, 0.5, 1.0 - 1e-12, 1.0, 1.0 + 1e-12, 1.7, 30.0)
+  expect (transmission(barrier, energy) / model.exact_transmission(line, energy)).is_near(1.0, 1e-5)
+
+  averaged = packet_transmission(barrier, Packet { energy, spread: 5.0 })
+  expect (averaged / model.packet_transmission(line, energy, 5.0)).is_near(1.0, 1e-5)
+}
+
+test "the formula always gives a probability" (barrier: Piece, energy: Quantity) {
+  expect 0.0 <= transmission(barrier, energy) <= 1.0
+}
