@@ -24,6 +24,12 @@ pub type Outcome {
 }
   claim @is_finished == (@tally.remaining <= 1e-5)
 
+// A transmission can be smaller than the threshold. So a finished run goes on, if it has time,
+// while what's trapped could still add a thousandth to it.
+fn Outcome.is_settled(self) -> Bool {
+  @is_finished and @trapped <= max(@tally.transmitted / 1000.0, tally.tolerance / 10.0)
+}
+
 pub type Bench {
   pub readonly wave: Wave,
   pub readonly time_limit: F64,
@@ -66,7 +72,7 @@ pub fn Bench.advance_to(edit self, time: F64) {
 pub fn Bench.finish(edit self) -> Outcome {
   loop {
     outcome = @measure()
-    if outcome.is_finished or @time() >= @time_limit { return outcome }
+    if outcome.is_settled() or @time() >= @time_limit { return outcome }
     @advance_toward(@time_limit)
   }
 }

@@ -59,3 +59,12 @@ test "any barriers conserve probability" (pieces: FewPieces, time: Hundredths) {
   expect outcome.tally.total().is_near(1.0, 1e-12)
   expect outcome.trapped <= outcome.tally.remaining + 1e-12
 }
+
+// Nearly all that passes here is the packet's fast edge, which crawls over the top of the wall.
+// It's still doing so when less than the threshold remains.
+test "a tiny transmission is waited for" {
+  line = landscape_of("wall:2eV:2nm")
+  outcome = run(Grid.new(line, short_packet, 0.01), none)  // The usual grid would be 5% off here.
+  expect outcome.is_finished
+  expect (outcome.tally.transmitted / model.packet_transmission(line, 1.0, 20.0)).is_near(1.0, 0.02)
+}

@@ -3,6 +3,8 @@ import ./landscape { Piece }
 import ./packet { Packet }
 import ./units { Quantity }
 
+// What lies beyond is far below the tolerance, even if all of it passes over the wall.
+const deviations_covered = 8
 const samples_per_deviation = 500
 
 // For a wave of exactly this energy: T = 1 / (1 + V² sinh²(κa) / 4E(V - E)) below the top of a
@@ -25,7 +27,7 @@ pub fn transmission(barrier: Piece, energy: F64) -> F64 {
 
 // A packet holds a range of energies, so a run should match the formula's average over them.
 pub fn packet_transmission(barrier: Piece, packet: Packet) -> F64 {
-  last = 6 * samples_per_deviation
+  last = deviations_covered * samples_per_deviation
   var passed = 0.0, total = 0.0
   for i in -last..=last {
     deviations = F64(i) / F64(samples_per_deviation)

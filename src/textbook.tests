@@ -23,3 +23,12 @@ test "the formula agrees with transfer matrices, below, at and above the top" {
 test "the formula always gives a probability" (barrier: Piece, energy: Quantity) {
   expect 0.0 <= transmission(barrier, energy) <= 1.0
 }
+
+test "the average includes a packet's far edge, which may be all that passes" {
+  barrier = Piece { shape: :wall(2.0), width: 2.0 }
+  averaged = packet_transmission(barrier, Packet { energy: 0.8, spread: 20.0 })
+  expect averaged.is_near(
+    model.packet_transmission(Landscape { pieces: [barrier] }, 0.8, 20.0),
+    1e-11,
+  )
+}
