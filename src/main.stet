@@ -8,6 +8,7 @@ import ./landscape { Landscape, Piece }
 import ./packet { Packet, Spread }
 import ./picture { View }
 import ./report
+import ./sweep { Count, Plan }
 import ./textbook
 import ./units { Quantity }
 
@@ -22,6 +23,7 @@ data Options {
 
 type Command =
   | run(piece: Pieces, Run)           // send one packet at the barriers
+  | sweep(piece: Pieces, Sweep)       // try a range of energies, and find the resonances
   | compare(piece: Barrier, Compare)  // check one wall or well against the textbook formula
 
 type Pieces = List<Piece> where it.size > 0
@@ -33,6 +35,12 @@ data Run {
   zoom: Bool,          // show the collision close up
 }
 
+data Sweep {
+  from: Quantity,  // the lowest energy
+  to: Quantity,    // the highest energy
+  points: Count?,  // how many energies to try (default: enough that their packets overlap)
+} where from < to, "--from has to be below --to"
+
 data Compare {
   energies: List<Quantity>,  // an energy to try (default: from 1/4 to 3 times the barrier's size)
 }
@@ -42,6 +50,7 @@ Options is cli.Cli {
 }
 
 Run is cli.Cli { energy as "-e --energy EV", snapshots as "--snapshots N" }
+Sweep is cli.Cli { from as "--from EV", to as "--to EV", points as "--points N" }
 Compare is cli.Cli { energies as "-e --energy EV" }
 
 fn run(options: Options, line: Landscape, request: Run) {
@@ -54,6 +63,32 @@ fn run(options: Options, line: Landscape, request: Run) {
   var experiment = Bench.new(grid, options.time)
   pictures = view.draw(line, view.watch(edit experiment, request.snapshots))
   Console.print(pictures + report.outcome(experiment.finish()))
+}
+
+fn run_sweep(options: Options, line: Landscape, request: Sweep) {
+  // A spread that's too narrow to count the energies for is refused here, for its packet's length.
+  _ = grids_for(options, line, [request.from, request.to])
+  count = request.points
+    else sweep.usual_count(request.from, request.to, options.spread)
+    else panic("a packet that fits on a grid has a spread that can be swept")
+  plan = Plan { from: request.from, to: request.to, count }
+  grids = grids_for(options, line, plan.energies())
+  Console.print("{report.series_setup(line, options.spread)}\n")
+
+  trials = bench.run_all(grids, options.time)
+  peaks = sweep.find_peaks(trials.map(sweep.admitted))
+  Console.print("{report.sweep_table(plan, trials, peaks)}\n")
+
+  // Each peak gets one more run, where its top is estimated to be, and the better run is reported.
+  tops = grids_for(options, line, peaks.map(peak => plan.energy_at(peak.position)))
+  var found = bench.run_all(tops, options.time)
+  for i, peak in peaks {
+    if sweep.admitted(trials[peak.index]) > sweep.admitted(found[i]) {
+      found[i] = trials[peak.index]
+    }
+  }
+
+  Console.print(report.resonances(plan, options.spread, found))
 }
 
 fn compare(options: Options, barrier: Piece, request: Compare) {
@@ -79,6 +114,7 @@ fn main() -> u8 {
   {
     match options.command {
       :run(pieces, request) => run(options, Landscape { pieces }, request)
+      :sweep(pieces, request) => run_sweep(options, Landscape { pieces }, request)
       :compare(barrier, request) => compare(options, barrier, request)
     }
   } catch refusal {

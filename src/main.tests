@@ -108,3 +108,52 @@ test "compare takes only one wall or well, and refuses before it runs anything" 
     expect refusal_of("compare wall:1eV:1nm -e 1 -e 9 --grid 0.05").contains("too short for a grid")
   })
 }
+
+test "sweep lists each energy, and then the resonances" with scenarios {
+  with_tool(() => {
+    expect output_of("sweep --from 0.6 --to 1.8 --points 6 --spread 15 {double_wall}") == """
+      barriers  wall:2eV:0.3nm gap:0.3nm wall:2eV:0.3nm
+      packets   one for each energy, ± 15%
+
+       energy  reflected  transmitted  remaining
+      0.60 eV    99.319%       0.680%     0.001%  │▏
+      0.75 eV    93.812%       6.187%     0.001%  │█▏
+      0.93 eV    68.975%      31.024%     0.001%  │██████▏ peak
+      1.16 eV    70.574%      29.425%     0.001%  │█████▉
+      1.44 eV    88.636%      11.363%     0.001%  │██▎
+      1.80 eV    91.211%       8.788%     0.001%  │█▊
+
+      In each row, the probabilities total 1 ± 1e-9.
+
+      Resonance near 1.03 eV: 36.367% is transmitted.
+
+      """
+  })
+}
+
+const double_wall = "wall:2eV:0.3nm gap:0.3nm wall:2eV:0.3nm"
+
+test "sweep finds a resonance that's still trapped, and doesn't call it finished" with scenarios {
+  with_tool(() => {
+    output = output_of(
+      "sweep --from 0.5 --to 1.1 --points 3 --spread 20 --grid 0.04 --time 200 wall:2eV:0.8nm gap:0.4nm wall:2eV:0.8nm"
+    )
+    expect output.contains("peak, not finished") and output.contains("remains (not finished).")
+  })
+}
+
+test "sweep says when it finds nothing, and when it could have missed something" with scenarios {
+  with_tool(() => {
+    output = output_of("sweep --from 1 --to 9 --points 3 --spread 20 wall:1eV:0.1nm")
+    expect output.contains("No resonance") and output.contains("could lie between them")
+  })
+}
+
+test "a sweep that can't be done is refused before it starts" with scenarios {
+  with_tool(() => {
+    expect refusal_of("sweep --from 2 --to 2 gap:1nm").contains("--from has to be below --to")
+    expect refusal_of("sweep --from 1 --to 2 --points 2 gap:1nm").contains("--points")
+    expect refusal_of("sweep --from 1 --to 9 --grid 0.05 gap:1nm").contains("too short for a grid")
+    expect refusal_of("sweep --from 1 --to 2 --spread 1e-9 gap:1nm").contains("over 1,000,000")
+  })
+}

@@ -4,7 +4,9 @@ import unicode
 import ./bench { Outcome, Trial }
 import ./grid { Grid, Refusal }
 import ./landscape { Landscape, Piece }
-import ./tally
+import ./packet { Spread }
+import ./sweep { Peak, Plan }
+import ./tally { Percent }
 import ./textbook
 
 // Up to four significant digits.
@@ -32,7 +34,7 @@ pub fn setup(grid: Grid) -> Text {
   lines.join("\n")
 }
 
-pub fn series_setup(line: Landscape, spread: F64) -> Text {
+pub fn series_setup(line: Landscape, spread: Spread) -> Text {
   "barriers  {line.description()}\npackets   one for each energy, ± {spread}%"
 }
 
@@ -103,4 +105,58 @@ fn discrepancy(measured: Outcome, expected: F64) -> Text {
 
   percent = 100.0 * (measured.tally.transmitted / expected - 1.0)
   "{if percent < 0.0 { "-" } else { "+" }}{percent.abs().to_fixed(2)}%"
+}
+
+const bar_columns = 20
+
+pub fn sweep_table(plan: Plan, trials: [Trial], peaks: [Peak]) -> Text {
+  var rows: List<List<Text>> = [["energy", "reflected", "transmitted", "remaining"]]
+  for index, trial in trials {
+    shares = trial.outcome.tally.percentages()
+    var notes = List<Str>()
+    if peaks.any(peak => peak.index == index) { notes.push("peak") }
+    if not trial.outcome.is_finished { notes.push("not finished") }
+    rows.push([
+      sweep_energy(plan, trial),
+      "{shares.reflected}%",
+      "{shares.transmitted}%",
+      "{shares.remaining}%",
+      "│{bar(shares.transmitted)} {notes.join(", ")}".trim_end(),
+    ])
+  }
+
+  unicode.format_table(rows, [unicode.Align.right; 4])
+    + "\nIn each row, the probabilities total 1 ± {tally.tolerance}."
+}
+
+// Has one more decimal place than it takes to tell the two closest energies apart.
+fn sweep_energy(plan: Plan, trial: Trial) -> Text {
+  step = min(plan.energy_at(1.0) - plan.from, plan.from)
+  "{trial.packet.energy.to_fixed((1.0 - step.log10()).ceil().to_int_clamped(0, 20))} eV"
+}
+
+fn bar(share: Percent) -> Text {
+  eighths = share.units * 8 * bar_columns / 100_000
+  "█".repeat(eighths / 8) + ["", "▏", "▎", "▍", "▌", "▋", "▊", "▉"][eighths % 8]
+}
+
+pub fn resonances(plan: Plan, spread: Spread, found: [Trial]) -> Text {
+  var lines = found.map(trial => resonance(plan, trial))
+  if lines.is_empty() { lines.push("No resonance stands out in this range.") }
+  if plan.has_gaps(spread) {
+    lines.push("The packets are too far apart to overlap, so a resonance could lie between them.")
+  }
+
+  lines.join("\n")
+}
+
+fn resonance(plan: Plan, trial: Trial) -> Text {
+  shares = trial.outcome.tally.percentages()
+  unfinished = if trial.outcome.is_finished {
+    ""
+  } else {
+    ", and {shares.remaining}% remains (not finished)"
+  }
+
+  "Resonance near {sweep_energy(plan, trial)}: {shares.transmitted}% is transmitted{unfinished}."
 }
