@@ -24,10 +24,13 @@ pub type Outcome {
 }
   claim @is_finished == (@tally.remaining <= 1e-5)
 
-// A transmission can be smaller than the threshold. So a finished run goes on, if it has time,
-// while what's trapped could still add a thousandth to it.
+// Either answer can be smaller than the threshold. So a finished run goes on, if it has time, while
+// what's left could still add a thousandth to one. Only what's trapped can still be transmitted.
 fn Outcome.is_settled(self) -> Bool {
-  @is_finished and @trapped <= max(@tally.transmitted / 1000.0, tally.tolerance / 10.0)
+  negligible = tally.tolerance / 10.0
+  @is_finished
+    and @trapped <= max(@tally.transmitted / 1000.0, negligible)
+    and @tally.remaining <= max(@tally.reflected / 1000.0, negligible)
 }
 
 pub type Bench {

@@ -63,8 +63,19 @@ test "any barriers conserve probability" (pieces: FewPieces, time: Hundredths) {
 // Nearly all that passes here is the packet's fast edge, which crawls over the top of the wall.
 // It's still doing so when less than the threshold remains.
 test "a tiny transmission is waited for" {
+  set_time_limit(120s)
   line = landscape_of("wall:2eV:2nm")
   outcome = run(Grid.new(line, short_packet, 0.01), none)  // The usual grid would be 5% off here.
   expect outcome.is_finished
   expect (outcome.tally.transmitted / model.packet_transmission(line, 1.0, 20.0)).is_near(1.0, 0.02)
+}
+
+// The faint reflection is still on its way to the left detector when less than the threshold
+// remains.
+test "a tiny reflection is waited for" {
+  line = landscape_of("gap:1.4nm well:0.05eV:0.459nm")
+  outcome = run(Grid.new(line, Packet { energy: 2.0, spread: 5.0 }, none), none)
+  expected = 1.0 - model.packet_transmission(line, 2.0, 5.0)
+  expect expected < finish_threshold
+  expect (outcome.tally.reflected / expected).is_near(1.0, 0.05)
 }
