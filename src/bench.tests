@@ -79,3 +79,10 @@ test "a tiny reflection is waited for" {
   expect expected < finish_threshold
   expect (outcome.tally.reflected / expected).is_near(1.0, 0.05)
 }
+
+test "an empty line reflects less than the tolerance, even on the coarsest grid" {
+  expect run(
+    coarse_grid("gap:1nm", Packet { energy: 1.0, spread: each(5.0, 20.0) }),
+    none,
+  ).tally.reflected < 1e-9
+}

@@ -36,8 +36,11 @@ pub fn Wave.launch(grid: Grid) -> Wave {
     points[at].imaginary = amplitude * phase.sin()
   }
 
-  // The imaginary part takes half a step, to get ahead of the real part.
+  // The imaginary part takes half a step, to get ahead of the real part. Any error in that step
+  // would set off backward and pass for a reflection, so it's taken to second order.
+  half_turn = grid.packet.energy * time_step(grid) / units.hbar / 2.0
   for at in layout.left_detector..layout.origin {
+    points[at].imaginary *= 1.0 - half_turn * half_turn / 2.0
     curvature = points[at - 1].real - 2.0 * points[at].real + points[at + 1].real
     points[at].imaginary += 0.5 * coupling * curvature
   }
