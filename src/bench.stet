@@ -52,8 +52,19 @@ pub fn Bench.new(grid: Grid, time_limit: Quantity?) -> Bench {
 }
 
 // How long a free packet takes from the left detector to the far side of the barriers and back.
-pub fn round_trip(grid: Grid) -> F64 {
+fn round_trip(grid: Grid) -> F64 {
   2.0 * (2.0 * grid.packet.reach() + grid.landscape.length()) / grid.packet.speed()
+}
+
+// About how many times a point will be advanced, if nothing is trapped.
+pub fn expected_work(grid: Grid, time_limit: Quantity?) -> F64 {
+  time = if time_limit is some(given) {
+    min(F64(given), round_trip(grid))
+  } else {
+    round_trip(grid)
+  }
+
+  F64(grid.layout.size) * time / wave.time_step(grid)
 }
 
 pub fn Bench.time(self) -> F64 { F64(@steps) * wave.time_step(@wave.grid) }

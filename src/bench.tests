@@ -86,3 +86,10 @@ test "an empty line reflects less than the tolerance, even on the coarsest grid"
     none,
   ).tally.reflected < 1e-9
 }
+
+test "the work of a run is foreseen roughly" {
+  grid = coarse_grid("wall:1eV:0.2nm", Packet { energy: 1.0, spread: 10.0 })
+  time_limit: Quantity? = each(none, 5.0)
+  done = F64(grid.layout.size) * run(grid, time_limit).time / wave.time_step(grid)
+  expect 0.5 < expected_work(grid, time_limit) / done < 2.0
+}

@@ -59,6 +59,7 @@ fn run(options: Options, line: Landscape, request: Run) {
   grid =
     Grid.new(line, packet, options.grid, if request.snapshots > 0 { view.runway() } else { 0.0 })
   Console.print("{report.setup(grid)}\n")
+  warn_if_slow(options, [grid])
 
   var experiment = Bench.new(grid, options.time)
   pictures = view.draw(line, view.watch(edit experiment, request.snapshots))
@@ -74,6 +75,7 @@ fn run_sweep(options: Options, line: Landscape, request: Sweep) {
   plan = Plan { from: request.from, to: request.to, count }
   grids = grids_for(options, line, plan.energies())
   Console.print("{report.series_setup(line, options.spread)}\n")
+  warn_if_slow(options, grids)
 
   trials = bench.run_all(grids, options.time)
   peaks = sweep.find_peaks(trials.map(sweep.admitted))
@@ -101,12 +103,22 @@ fn compare(options: Options, barrier: Piece, request: Compare) {
   line = Landscape { pieces: [barrier] }
   grids = grids_for(options, line, energies)
   Console.print("{report.series_setup(line, options.spread)}\n")
+  warn_if_slow(options, grids)
   Console.print(report.comparison(barrier, bench.run_all(grids, options.time)))
 }
 
 // These are all made first, so that a refusal comes before any work.
 fn grids_for(options: Options, line: Landscape, energies: [Quantity]) -> List<Grid> {
   energies.map(energy => Grid.new(line, Packet { energy, spread: options.spread }, options.grid))
+}
+
+// A core advances one or two billion points in a second.
+const slow_work = 1e11
+
+fn warn_if_slow(options: Options, grids: [Grid]) {
+  if grids.sum(grid => bench.expected_work(grid, options.time)) > slow_work {
+    Log.line("tunnel: this may take minutes or more. A larger --spread or --grid would be quicker")
+  }
 }
 
 fn main() -> u8 {

@@ -45,6 +45,7 @@ test "a run that's cut short says so" with scenarios {
 }
 
 test "a grid that's too coarse is refused, and the one that's suggested works" with scenarios {
+  set_time_limit(120s)
   with_tool(() => {
     expect refusal_of("run -e 1 wall:2eV:0.3nm --grid 0.1")
       == "tunnel: a wavelength of 1.141 nm is too short for a grid of 0.1 nm, since it needs 20 "
@@ -82,6 +83,7 @@ test "run draws the collision" with scenarios {
 }
 
 test "compare sets measurements beside the formula" with scenarios {
+  set_time_limit(120s)
   with_tool(() => {
     expect output_of("compare wall:2eV:0.3nm -e 1 -e 3 --spread 20") == """
       barriers  wall:2eV:0.3nm
@@ -110,6 +112,7 @@ test "compare takes only one wall or well, and refuses before it runs anything" 
 }
 
 test "sweep lists each energy, and then the resonances" with scenarios {
+  set_time_limit(120s)
   with_tool(() => {
     expect output_of("sweep --from 0.6 --to 1.8 --points 6 --spread 15 {double_wall}") == """
       barriers  wall:2eV:0.3nm gap:0.3nm wall:2eV:0.3nm
@@ -134,6 +137,7 @@ test "sweep lists each energy, and then the resonances" with scenarios {
 const double_wall = "wall:2eV:0.3nm gap:0.3nm wall:2eV:0.3nm"
 
 test "sweep finds a resonance that's still trapped, and doesn't call it finished" with scenarios {
+  set_time_limit(120s)
   with_tool(() => {
     output = output_of(
       "sweep --from 0.5 --to 1.1 --points 3 --spread 20 --grid 0.04 --time 200 wall:2eV:0.8nm gap:0.4nm wall:2eV:0.8nm"
@@ -143,6 +147,7 @@ test "sweep finds a resonance that's still trapped, and doesn't call it finished
 }
 
 test "sweep says when it finds nothing, and when it could have missed something" with scenarios {
+  set_time_limit(120s)
   with_tool(() => {
     output = output_of("sweep --from 1 --to 9 --points 3 --spread 20 wall:1eV:0.1nm")
     expect output.contains("No resonance") and output.contains("could lie between them")

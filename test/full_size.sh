@@ -1,0 +1,27 @@
+#!/bin/sh
+# Runs the built program at sizes that are too slow for the other tests.
+set -eu
+
+# This well is transparent where 0.376 n² - 3 eV is positive: at 3.02 eV and at 6.40 eV.
+"$PROGRAM" sweep --from 1.5 --to 9 well:3eV:1nm > out
+test "$(grep -c '^Resonance' out)" = 2
+grep -q '^Resonance near 3\.0' out
+grep -q '^Resonance near 6\.4' out
+
+# Every row's percentages total exactly 100.
+tr -d '.%' < out | awk '$2 == "eV" { rows++; if ($3 + $4 + $5 != 100000) bad = 1 } END { exit bad || rows != 25 }'
+
+# A finer grid closes in on the textbook, for a transmission of one in a million.
+"$PROGRAM" compare wall:2eV:1.5nm --energy 1 --grid 0.01 > out
+grep -Eq '9\.18e-07 +[-+]0\.[0-2].%' out
+
+# Nearly the most points that are allowed, for a short time.
+"$PROGRAM" run --energy 1 --spread 0.014 --time 5 wall:2eV:0.3nm > out
+grep -q '976,... points' out
+grep -q 'Not finished' out
+
+# A run that would take hours says so at once.
+code=0
+timeout 5 "$PROGRAM" run --energy 1 --spread 0.05 wall:2eV:0.3nm > out 2> err || code=$?
+test "$code" = 124
+grep -q 'may take minutes' err
