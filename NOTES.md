@@ -12,3 +12,21 @@
 4. A run is never called finished while more than 0.001% is near the barriers or on its way there.
 5. What I measure is what quantum mechanics predicts, and not an echo from the ends of the line.
 6. A resonance that I'm shown is a real one, and not a ripple in the arithmetic.
+
+## Other rules that a student would notice
+- The shortest wavelength is taken over the whole line, for the part of the packet that's within
+  three standard deviations of its energy. Inside a wall it's 2π times the decay length.
+- Every energy, length and time is from 1e-9 to 1e9, and a line has at most 1,000,000 points. The
+  line is longer when there are snapshots, to show the transmitted wave.
+- A refusal exits with 2. An unfinished run is still a result, and exits with 0.
+- A probability under 1e-9 is shown as `< 1e-9`, since its digits could be noise.
+- A finished run goes on, within its time limit, while what's left could still add a thousandth to
+  a tiny reflection or transmission.
+- Snapshots cover the packet's first pass, and share one vertical scale. A wave that's too faint for
+  a block is dotted. A caption divides the probability at the barriers' edges, not at the detectors.
+- A sweep's energies rise by a constant ratio. Unless `--points` is given, there are at least 11,
+  and they're at most 1.5 spreads apart. If they're over 2 spreads apart, the sweep says so.
+- A resonance is a peak in what isn't reflected, so one that's still trapped counts. It has to rise
+  above its surroundings by 0.002 percentage points, plus 2% of the smaller of what's reflected
+  there and what isn't. Neither end of a sweep is a peak.
+- A command that's expected to take over a minute of processor time warns first, on standard error.
