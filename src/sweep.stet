@@ -1,5 +1,4 @@
 // Chooses the energies of a sweep, and finds the resonances among its results.
-import arrays
 import ./bench { Trial }
 import ./packet { Spread }
 import ./tally
@@ -86,8 +85,10 @@ fn ripple(value: F64) -> F64 {
 
 // The top of the Gaussian through three samples, which is the shape a packet gives a narrow peak.
 fn vertex(before: F64, top: F64, after: F64) -> F64 {
-  [left, middle, right] =
-    arrays.map([before, top, after], value => max(value, tally.tolerance).ln())
+  (left, middle, right) = (logarithm(before), logarithm(top), logarithm(after))
   bend = 2.0 * middle - left - right
   if bend > 0.0 { (right - left) / (2.0 * bend) } else { 0.0 }
 }
+
+// A probability that's lost in the noise may be zero, or just below it.
+fn logarithm(probability: F64) -> F64 { max(probability, tally.tolerance).ln() }
