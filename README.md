@@ -20,9 +20,9 @@ List the pieces from left to right, as `wall:HEIGHTeV:WIDTHnm`, `well:DEPTHeV:WI
 This is part of what `tmp/tunnel run --energy 1 --zoom wall:2eV:0.3nm` prints:
 
 ```text
-t = 39.75 fs: 90.160% to the left, 1.799% among the barriers, 8.041% to the right
+t = 39.75 fs: 90.166% to the left, 1.796% among the barriers, 8.038% to the right
         ▂▅▁         ▄▇▂         ▆█▃ ░░░░░░
-       ▃███        ▃███        ▅███▃░░░░░░
+       ▃███        ▃███        ▅███▂░░░░░░
       ▃████▇      ▂████▇       █████░░░░░░
 ▂     ██████▅     ██████▅     ███████░░░░░
 █▁   ▆███████▄   ████████▄   ▆███████▆░░░░
@@ -30,8 +30,8 @@ t = 39.75 fs: 90.160% to the left, 1.799% among the barriers, 8.041% to the righ
 ────────────────────────────────────######────────────────────────────────────
 
                 share  probability
-reflected     83.033%      0.83033
-transmitted   16.966%      0.16966
+reflected     83.042%      0.83042
+transmitted   16.957%      0.16957
 remaining      0.001%     5.29e-06
 total        100.000%     1 ± 1e-9
 

@@ -10,7 +10,7 @@
 
 // The time step, as the weight that it gives each neighbor. A step is stable while this times
 // (4 + potential / hopping energy) is under 2, and twenty points to a wavelength keep that ratio
-// under 0.2.
+// under 0.25.
 pub const coupling = 0.45
 
 const lanes = 8

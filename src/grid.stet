@@ -111,7 +111,7 @@ pub fn Grid.index_at(self, position: F64) -> Int {
 }
 
 pub fn Grid.potential(self, index: Int) -> F64 {
-  @landscape.mean_potential(@cell_start(index), @cell_start(index + 1))
+  @landscape.potential_near(@cell_start(index) + @spacing / 2.0, @spacing)
 }
 
 // How far a point is into an absorber, from 0 outside them to 1 at either end of the line.

@@ -37,8 +37,8 @@ test "the barriers lie between the detectors, and the absorbers lie outside them
   layout = grid.layout
   potentials = List.filled_by(layout.size, i => grid.potential(i))
   expect (potentials.sum() * 0.02).is_near(0.5, 1e-12)
-  expect potentials[..layout.origin].all(v => v == 0.0)
-  expect potentials[layout.barriers_end..].all(v => v == 0.0)
+  expect potentials[..layout.origin - 2].all(v => v == 0.0)
+  expect potentials[layout.barriers_end + 2..].all(v => v == 0.0)
   expect grid.absorber_depth(0) == 1.0 and grid.absorber_depth(layout.size - 1) == 1.0
   expect grid.absorber_depth(layout.left_detector) == 0.0
   expect grid.absorber_depth(layout.right_detector - 1) == 0.0

@@ -50,16 +50,31 @@ pub fn Landscape.length(self) -> F64 { @pieces.sum(piece => piece.width) }
 
 pub fn Landscape.description(self) -> Text { @pieces.map(piece => "{piece}").join(" ") }
 
-// The potential, averaged from `left` to `right`. It's zero outside the pieces. Averaging lets a
-// grid feel an edge that falls between its points, and a wall that's thinner than its spacing.
-pub fn Landscape.mean_potential(self, left: F64, right: F64) -> F64 {
-  var start = 0.0, area = 0.0
+// The potential that a grid's point feels. Each bit of a piece is shared among the four nearest
+// points, with the weights of cubic interpolation. That keeps its area and its place, even if it's
+// thinner than the spacing. A plain average over the cell would move it to the cell's center.
+pub fn Landscape.potential_near(self, position: F64, spacing: F64) -> F64 {
+  var start = 0.0, felt = 0.0
   for piece in @pieces {
     end = start + piece.width
-    overlap = min(end, right) - max(start, left)
-    if overlap > 0.0 { area += overlap * piece.potential() }
+    weight = weight_up_to((end - position) / spacing) - weight_up_to((start - position) / spacing)
+    felt += weight * piece.potential()
     start = end
   }
 
-  area / (right - left)
+  felt
+}
+
+// The integral of a point's weight, from the point to `offset` spacings away.
+fn weight_up_to(offset: F64) -> F64 {
+  u = offset.abs()
+  integral = if u < 1.0 {
+    u - u.powi(2) / 4.0 - u.powi(3) / 3.0 + u.powi(4) / 8.0
+  } else if u < 2.0 {
+    0.5 + (2.0 - u).powi(2) / 12.0 - (2.0 - u).powi(4) / 24.0
+  } else {
+    0.5
+  }
+
+  integral.copysign(offset)
 }

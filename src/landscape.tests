@@ -27,13 +27,17 @@ test "a malformed piece is refused" {
 
 test "a piece reads back as it's printed" (piece: Piece) { expect Piece.read("{piece}") == piece }
 
-test "pieces lie end to end, and the potential is averaged across their edges" {
+test "pieces lie end to end, and a point on an edge feels both sides" {
   line = landscape_of("wall:2eV:1nm gap:1nm well:4eV:0.5nm")
   expect line.length() == 2.5
-  expect line.mean_potential(-2.0, -1.0) == 0.0
-  expect line.mean_potential(-0.5, 0.5) == 1.0
-  expect line.mean_potential(0.25, 0.5) == 2.0
-  expect line.mean_potential(1.0, 2.0) == 0.0
-  expect line.mean_potential(2.0, 3.0) == -2.0
-  expect line.mean_potential(0.0, 4.0) == 0.0
+  felt = [-1.0, 0.0, 0.5, 1.5, 2.0, 2.25, 3.0].map(position => line.potential_near(position, 0.1))
+  expect felt == [0.0, 1.0, 2.0, 0.0, -2.0, -4.0, 0.0]
+}
+
+test "a thin wall keeps its area and its place, wherever it falls between points" {
+  before = each(0.01, 0.3, 0.5, 0.95)
+  line = landscape_of("gap:{before}nm wall:10eV:0.1nm")
+  positions = List.filled_by(9, i => F64(i - 4))
+  expect positions.sum(x => line.potential_near(x, 1.0)).is_near(1.0, 1e-12)
+  expect positions.sum(x => x * line.potential_near(x, 1.0)).is_near(before + 0.05, 1e-12)
 }

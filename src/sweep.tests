@@ -62,3 +62,16 @@ test "an empty line, a thin wall and an opaque wall have no resonance" {
   pieces = each("gap:1nm", "wall:1eV:0.1nm", "wall:2.5eV:3nm")
   expect measured_peaks(pieces, Plan { from: 1.0, to: 1.1, count: 9 }).is_empty()
 }
+
+// These reflect less and less as the energy rises. Each energy has its own grid, so a grid that
+// misplaced a thin piece within its cell would put steps in that slope.
+test "pieces that are thinner than the grid make no false resonance" {
+  set_time_limit(120s)
+  thin_walls = "wall:1.51eV:0.034nm gap:0.099nm wall:2.74eV:0.012nm"
+  expect measured_peaks(thin_walls, Plan { from: 2.0, to: 2.2, count: 11 }).is_empty()
+  expect measured_peaks("well:2.97eV:0.014nm wall:2.98eV:0.014nm", Plan {
+    from: 2.0,
+    to: 8.0,
+    count: 11,
+  }).is_empty()
+}

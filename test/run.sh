@@ -19,7 +19,7 @@ expect_text() {
 }
 
 expect_exit 0 "$PROGRAM" run --energy 1 wall:2eV:0.3nm
-expect_text out 'transmitted   16.966%'
+expect_text out 'transmitted   16.957%'
 expect_text out 'Finished'
 
 expect_exit 2 "$PROGRAM" run --energy 1 --grid 0.1 wall:2eV:0.3nm
