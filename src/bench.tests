@@ -1,5 +1,6 @@
 import ./model
 import ./packet { Packet }
+import ./plain
 import ./samples { coarse_grid, landscape_of }
 
 const short_packet = Packet { energy: 1.0, spread: 20.0 }
@@ -49,15 +50,42 @@ test "a wave that's trapped between two walls leaves the run unfinished, until i
 type Hundredths = Int where 1 <= it <= 200
 type FewPieces = List<(Bool, Hundredths, Hundredths)> where it.size <= 3
 
-// The coarsest grid is the closest to being unstable. A run panics if it loses probability.
-test "any barriers conserve probability" (pieces: FewPieces, time: Hundredths) {
+fn random_grid(pieces: FewPieces) -> Grid {
   words = pieces.map(((is_wall, size, width)) => {
     "{if is_wall { "wall" } else { "well" }}:{F64(size) / 100.0}eV:{F64(width) / 200.0}nm"
   })
 
-  outcome = run(coarse_grid(words.join(" "), short_packet), Quantity(F64(time) / 4.0))
+  coarse_grid(words.join(" "), short_packet)
+}
+
+// The coarsest grid is the closest to being unstable. A run panics if it loses probability.
+test "any barriers conserve probability" (pieces: FewPieces, time: Hundredths) {
+  outcome = run(random_grid(pieces), Quantity(F64(time) / 4.0))
   expect outcome.tally.total().is_near(1.0, 1e-12)
   expect outcome.trapped <= outcome.tally.remaining + 1e-12
+}
+
+fn expect_plain_answer(grid: Grid, time_limit: Quantity) {
+  Outcome { tally, trapped, time, .. } = run(grid, time_limit)
+  Tally { reflected, transmitted, remaining } = tally
+  expect plain.Result { reflected, transmitted, remaining, trapped, time }
+    == plain.run(grid, time_limit)
+}
+
+// These end because little remains, because a faint reflection or transmission has left, and
+// because the time is up.
+test "a run gives the same bits as the plain one" {
+  set_time_limit(120s)
+  pieces =
+    each("wall:1eV:0.2nm", "gap:1nm", "wall:2eV:2nm", "wall:2eV:0.4nm gap:0.3nm wall:2eV:0.4nm")
+  expect_plain_answer(coarse_grid(pieces, short_packet), 120.0)
+}
+
+test "a run gives the same bits as the plain one, on any barriers" (
+  pieces: FewPieces,
+  time: Hundredths,
+) {
+  expect_plain_answer(random_grid(pieces), Quantity(F64(time) / 16.0))
 }
 
 // Nearly all that passes here is the packet's fast edge, which crawls over the top of the wall.

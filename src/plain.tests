@@ -1,0 +1,124 @@
+// A whole run, a point and a step at a time, to check the fast code against. It rounds in the same
+// order, so their answers have to be equal to the last bit.
+import ./grid { Grid }
+import ./units
+
+const coupling = 0.45
+
+pub data Point { real: F64, imaginary: F64, weight: F64, survival: F64 }
+
+// Beyond the first point and the last, the wave is held at zero.
+pub data Line { points: List<Point> }
+
+pub fn Line.real(self, at: Int) -> F64 { @points.get(at)?.real else 0.0 }
+
+pub fn Line.imaginary(self, at: Int) -> F64 { @points.get(at)?.imaginary else 0.0 }
+
+fn Line.step(edit self) {
+  for at in 0..@points.size {
+    point = @points[at]
+    neighbors = @imaginary(at - 1) + @imaginary(at + 1)
+    @points[at].real = point.survival
+      * neighbors.mul_add(-coupling, point.imaginary.mul_add(point.weight, point.real))
+  }
+
+  for at in 0..@points.size {
+    point = @points[at]
+    neighbors = @real(at - 1) + @real(at + 1)
+    @points[at].imaginary = point.survival
+      * neighbors.mul_add(coupling, point.real.mul_add(-point.weight, point.imaginary))
+  }
+}
+
+// Returns what flowed to the right into each of the `detectors`, from the point before it.
+pub fn Line.advance(edit self, steps: Int, detectors: [Int]) -> List<F64> {
+  var flows = List.filled(detectors.size, 0.0)
+  for _ in 0..steps {
+    before = detectors.map(at => (@real(at - 1), @real(at), @imaginary(at - 1), @imaginary(at)))
+    @step()
+    for i, at in detectors {
+      (left_real, right_real, left_imaginary, right_imaginary) = before[i]
+      flows[i] += coupling * (
+        (left_real + @real(at - 1)) * right_imaginary - (right_real + @real(at)) * left_imaginary
+      )
+    }
+  }
+
+  flows
+}
+
+pub fn Line.probability(self, from: Int, to: Int) -> F64 {
+  var total = 0.0
+  for at in from..to {
+    Point { real, imaginary, weight, .. } = @points[at]
+    earlier = imaginary + weight * real - coupling * (@real(at - 1) + @real(at + 1))
+    total += real * real + earlier * imaginary
+  }
+
+  total
+}
+
+fn hopping_energy(grid: Grid) -> F64 { units.kinetic_scale / (grid.spacing * grid.spacing) }
+
+fn time_step(grid: Grid) -> F64 { coupling * units.hbar / hopping_energy(grid) }
+
+pub fn launch(grid: Grid) -> Line {
+  (layout, packet) = (grid.layout, grid.packet)
+  phase_per_ev = time_step(grid) / units.hbar
+  var points = List.filled_by(layout.size, at => Point {
+    real: 0.0,
+    imaginary: 0.0,
+    weight: 2.0 * coupling + phase_per_ev * grid.potential(at),
+    survival: (-phase_per_ev * (2.5 * packet.energy * grid.absorber_depth(at).powi(4))).exp(),
+  })
+
+  phase_per_point = 2.0 * (packet.energy / hopping_energy(grid) / 4.0).sqrt().asin()
+  center = -packet.reach() - grid.spacing
+  for at in layout.left_detector..layout.origin {
+    amplitude = packet.envelope(grid.cell_start(at) + grid.spacing / 2.0 - center)
+    phase = phase_per_point * F64(at - layout.origin)
+    points[at].real = amplitude * phase.cos()
+    points[at].imaginary = amplitude * phase.sin()
+  }
+
+  half_turn = packet.energy * time_step(grid) / units.hbar / 2.0
+  for at in layout.left_detector..layout.origin {
+    points[at].imaginary *= 1.0 - half_turn * half_turn / 2.0
+    curvature = points[at - 1].real - 2.0 * points[at].real + points[at + 1].real
+    points[at].imaginary += 0.5 * coupling * curvature
+  }
+
+  var line = Line { points }
+  factor = 1.0 / line.probability(layout.left_detector, layout.right_detector).sqrt()
+  for edit point in line.points {
+    point.real *= factor
+    point.imaginary *= factor
+  }
+
+  line
+}
+
+pub data Result { reflected: F64, transmitted: F64, remaining: F64, trapped: F64, time: F64 }
+
+// Measures every 256 steps, until little is left or the time is up.
+pub fn run(grid: Grid, time_limit: F64) -> Result {
+  layout = grid.layout
+  var line = launch(grid), steps = 0, reflected = 0.0, transmitted = 0.0
+  loop {
+    time = F64(steps) * time_step(grid)
+    remaining = line.probability(layout.left_detector, layout.right_detector)
+    trapped = line.probability(layout.origin, layout.barriers_end)
+    is_settled = remaining <= 1e-5
+      and trapped <= max(transmitted / 1000.0, 1e-9 / 10.0)
+      and remaining <= max(reflected / 1000.0, 1e-9 / 10.0)
+    if is_settled or time >= time_limit {
+      return Result { reflected, transmitted, remaining, trapped, time }
+    }
+
+    more = ((time_limit - time) / time_step(grid)).ceil().to_int_clamped(1, 256 - steps % 256)
+    flows = line.advance(more, [layout.left_detector, layout.right_detector])
+    reflected -= flows[0]
+    transmitted += flows[1]
+    steps += more
+  }
+}
