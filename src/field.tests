@@ -1,34 +1,36 @@
 import random
+import ./plain { Line, Point }
 
-// The same step, a point at a time. It rounds in the same order, so the answers have to be equal.
-fn plain_step(edit points: List<Point>) {
-  for at in 0..points.size {
-    point = points[at]
-    neighbors = (points.get(at - 1)?.imaginary else 0.0) + (points.get(at + 1)?.imaginary else 0.0)
-    points[at].real = point.survival
-      * neighbors.mul_add(-coupling, point.imaginary.mul_add(point.weight, point.real))
-  }
+fn field_of(points: [Point]) -> Field {
+  var field = Field.new(0, points.size, at => {
+    point = points.get(at) else return off_the_line
+    Medium { weight: point.weight, survival: point.survival }
+  })
 
-  for at in 0..points.size {
-    point = points[at]
-    neighbors = (points.get(at - 1)?.real else 0.0) + (points.get(at + 1)?.real else 0.0)
-    points[at].imaginary = point.survival
-      * neighbors.mul_add(coupling, point.real.mul_add(-point.weight, point.imaginary))
-  }
+  field.write(0, points.size, at => Value {
+    real: points[at].real,
+    imaginary: points[at].imaginary,
+  })
+
+  field
 }
 
-fn expect_same_steps(take points: List<Point>) {
-  var field = Field.new(points)
-  for _ in 0..5 {
-    field.step()
-    plain_step(edit points)
+// Seven steps are a whole pass and three short ones.
+fn expect_same_steps(take points: List<Point>, places: List<Int>) {
+  var field = field_of(points), line = Line { points }
+  for steps in [7, 8] {
+    var detectors = places.map(at => Detector { at })
+    field.advance(steps, edit detectors)
+    expect detectors.map(detector => detector.flow) == line.advance(steps, places)
   }
 
-  for at, point in points {
-    link = field.link(at)
-    expect link.real == [points.get(at - 1)?.real else 0.0, point.real]
-    expect link.imaginary == [points.get(at - 1)?.imaginary else 0.0, point.imaginary]
-  }
+  size = line.points.size
+  expect field.values(0, size)
+    == line.points.map(point => Value { real: point.real, imaginary: point.imaginary })
+
+  var probability = 0.0
+  field.add_probability(0, size, edit probability)
+  expect probability == line.probability(0, size)
 }
 
 fn level_points(size: Int, seed: u64) -> List<Point> {
@@ -40,8 +42,18 @@ fn level_points(size: Int, seed: u64) -> List<Point> {
   points
 }
 
+fn every_point(size: Int) -> List<Int> { List.filled_by(size, at => at) }
+
 test "the vector step equals the plain one, on short lines of every size" {
-  expect_same_steps(level_points(each(0..100), 1))
+  size = each(0..100)
+  expect_same_steps(level_points(size, 1), every_point(size))
+}
+
+test "the vector step equals the plain one, wherever a level segment ends" {
+  var points = level_points(1300, 1)
+  points[640 + each(0..granule)].weight = 0.95
+  expect field_of(points).segments.size == 5
+  expect_same_steps(points, every_point(1300))
 }
 
 type Feature = step_up(from: u16) | absorbing(at: u16)
@@ -49,9 +61,10 @@ type Feature = step_up(from: u16) | absorbing(at: u16)
 test "the vector step equals the plain one, wherever the line changes" (
   extra: u8,
   features: List<Feature>,
+  detectors: (u16, u16),
   seed: u64,
 ) {
-  var points = level_points(200 + Int(extra), seed)
+  var points = level_points(200 + 11 * Int(extra), seed)
   for feature in features {
     match feature {
       :step_up(from) => for at in Int(from) % points.size..points.size {
@@ -61,8 +74,8 @@ test "the vector step equals the plain one, wherever the line changes" (
     }
   }
 
-  expect_same_steps(points)
+  expect_same_steps(points, [Int(detectors.0) % points.size, Int(detectors.1) % points.size])
 }
 
-expect Field.new(level_points(200, 1)).stretches.map(stretch => stretch.is_level)
-  == [false, true, false]
+// The ends of the line are varied, and what's between them is level.
+expect field_of(level_points(1000, 1)).segments.map(segment => segment.from) == [0, 64, 992]

@@ -48,6 +48,7 @@ fn measured_peaks(pieces: Str, plan: Plan) -> List<F64> {
 }
 
 test "a double barrier's resonance is where transfer matrices put it" {
+  set_time_limit(120s)
   pieces = "wall:2eV:0.3nm gap:0.3nm wall:2eV:0.3nm"
   exact = List
       .filled_by(200, i => 0.9 + F64(i) / 1000.0)

@@ -3,8 +3,9 @@
 //
 // The scheme conserves its own density and current exactly, apart from rounding. So what crosses
 // the detectors and what lies between them are measured separately, and still total one.
-import ./field { Field, Link, Point, coupling }
+import ./field { Detector, Field }
 import ./grid { Grid }
+import ./segment { Medium, Value, coupling }
 import ./units
 
 // An absorber's strength at the end of the line, as a multiple of the packet's energy. It rises as
@@ -24,7 +25,7 @@ pub fn time_step(grid: Grid) -> F64 { coupling * units.hbar / hopping_energy(gri
 // Puts the grid's packet just to the left of the barriers, with a probability of one.
 pub fn Wave.launch(grid: Grid) -> Wave {
   layout = grid.layout
-  var points = List.filled_by(layout.size, at => empty_point(grid, at))
+  var points = List.filled(layout.size, Value { real: 0.0, imaginary: 0.0 })
 
   // This gives the packet its energy on the grid, where short waves have less than k² says.
   phase_per_point = 2.0 * (grid.packet.energy / hopping_energy(grid) / 4.0).sqrt().asin()
@@ -45,18 +46,19 @@ pub fn Wave.launch(grid: Grid) -> Wave {
     points[at].imaginary += 0.5 * coupling * curvature
   }
 
-  var wave = Wave { grid, field: Field.new(points) }
+  var wave = Wave { grid, field: Field.new(0, layout.size, at => medium(grid, at)) }
+  wave.field.write(0, layout.size, at => points[at])
   total = wave.probability(layout.left_detector, layout.right_detector)
   wave.field.scale(1.0 / total.sqrt())
   wave
 }
 
-fn empty_point(grid: Grid, at: Int) -> Point {
+fn medium(grid: Grid, at: Int) -> Medium {
+  if not (0 <= at < grid.layout.size) { return field.off_the_line }
+
   phase_per_ev = time_step(grid) / units.hbar
   absorption = absorber_strength * grid.packet.energy * grid.absorber_depth(at).powi(4)
-  Point {
-    real: 0.0,
-    imaginary: 0.0,
+  Medium {
     weight: 2.0 * coupling + phase_per_ev * grid.potential(at),
     survival: (-phase_per_ev * absorption).exp(),
   }
@@ -65,29 +67,13 @@ fn empty_point(grid: Grid, at: Int) -> Point {
 // The probability at the points `from..to`, which have to be outside the absorbers.
 pub fn Wave.probability(self, from: Int, to: Int) -> F64 {
   var total = 0.0
-  for at in from..to { total += @field.probability(at) }
+  @field.add_probability(from, to, edit total)
   total
 }
 
 pub fn Wave.advance(edit self, steps: Int) -> Outflow {
-  left = @grid.layout.left_detector
-  right = @grid.layout.right_detector
-  var outflow = Outflow {}
-  for _ in 0..steps {
-    left_before = @field.link(left)
-    right_before = @field.link(right)
-    @field.step()
-    outflow.left -= current(left_before, @field.link(left))
-    outflow.right += current(right_before, @field.link(right))
-  }
-
-  outflow
-}
-
-// The flow to the right in one step. It pairs the imaginary part, which is timed in the middle of
-// the step, with the real part at both of its ends.
-fn current(before: Link, after: Link) -> F64 {
-  left_real = before.real[0] + after.real[0]
-  right_real = before.real[1] + after.real[1]
-  coupling * (left_real * before.imaginary[1] - right_real * before.imaginary[0])
+  layout = @grid.layout
+  var detectors = [Detector { at: layout.left_detector }, Detector { at: layout.right_detector }]
+  @field.advance(steps, edit detectors)
+  Outflow { left: -detectors[0].flow, right: detectors[1].flow }
 }
