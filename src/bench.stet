@@ -13,7 +13,7 @@ pub const finish_threshold = 1e-5
 // Unless the student sets a time limit, a trapped wave gets this many round trips to leak out.
 const round_trips_allowed = 10.0
 
-// Measuring what remains costs several steps, so it's done only this often.
+// A run is asked this often whether it's done.
 const steps_per_look = 256
 
 pub type Outcome {
@@ -26,11 +26,11 @@ pub type Outcome {
 
 // Either answer can be smaller than the threshold. So a finished run goes on, if it has time, while
 // what's left could still add a thousandth to one. Only what's trapped can still be transmitted.
-fn Outcome.is_settled(self) -> Bool {
+fn is_settled(gone: Outflow, remaining: F64, trapped: F64) -> Bool {
   negligible = tally.tolerance / 10.0
-  @is_finished
-    and @trapped <= max(@tally.transmitted / 1000.0, negligible)
-    and @tally.remaining <= max(@tally.reflected / 1000.0, negligible)
+  remaining <= finish_threshold
+    and trapped <= max(gone.right / 1000.0, negligible)
+    and remaining <= max(gone.left / 1000.0, negligible)
 }
 
 pub type Bench {
@@ -84,11 +84,23 @@ pub fn Bench.advance_to(edit self, time: F64) {
 }
 
 pub fn Bench.finish(edit self) -> Outcome {
-  loop {
-    outcome = @measure()
-    if outcome.is_settled() or @time() >= @time_limit { return outcome }
-    @advance_toward(@time_limit)
-  }
+  while @time() < @time_limit and not @is_done() { @advance_toward(@time_limit) }
+  @measure()
+}
+
+// Measuring what remains costs a dozen steps. But it's within the tolerance of what hasn't left,
+// and that's nearly always enough to show that the run has to go on.
+fn Bench.is_done(self) -> Bool {
+  least_remaining = 1.0 - @gone.left - @gone.right - 2.0 * tally.tolerance
+  if least_remaining > finish_threshold { return false }
+
+  trapped = @trapped()
+  is_settled(@gone, least_remaining, trapped)
+    and is_settled(@gone, @measure().tally.remaining, trapped)
+}
+
+fn Bench.trapped(self) -> F64 {
+  @wave.probability(@wave.grid.layout.origin, @wave.grid.layout.barriers_end)
 }
 
 fn Bench.measure(self) -> Outcome {
@@ -97,7 +109,7 @@ fn Bench.measure(self) -> Outcome {
   tally = conserved(@gone.left, @gone.right, remaining)
   Outcome {
     tally,
-    trapped: @wave.probability(layout.origin, layout.barriers_end),
+    trapped: @trapped(),
     time: @time(),
     is_finished: tally.remaining <= finish_threshold,
   }
@@ -109,7 +121,7 @@ pub fn Bench.places(self) -> Tally {
   conserved(
     @gone.left + @wave.probability(layout.left_detector, layout.origin),
     @gone.right + @wave.probability(layout.barriers_end, layout.right_detector),
-    @wave.probability(layout.origin, layout.barriers_end),
+    @trapped(),
   )
 }
 
