@@ -2,7 +2,9 @@
 //
 //   |   varied   |        level        |            varied            |
 //   |  absorber  |      approach       | barriers | margin | absorber |
-import ./segment { Medium, Segment, Value, granule, halo, steps_per_pass }
+import ./detector { Detector }
+import ./leapfrog { Medium, Value, halo, steps_per_pass }
+import ./segment { Segment, granule }
 
 // Every segment repeats some work at its ends, so a shorter level stretch isn't worth one.
 const min_level_size = 512
@@ -11,14 +13,18 @@ const min_level_size = 512
 pub const off_the_line = Medium { weight: 0.0, survival: 0.0 }
 
 // The segments' halos are up to date between calls.
-pub type Field { segments: List<Segment> }
-
-// Totals the probability that flows to the right into the point `at`.
-pub data Detector { at: Int, flow: F64 = 0.0 }
+pub type Field { segments: List<Segment>, detectors: List<Detector> }
 
 // An empty field for the points `from..to`, and perhaps a few more. It asks for the `medium` a
 // little way beyond both ends.
-pub fn Field.new(from: Int, to: Int, medium: fn(Int) -> Medium) -> Field {
+pub fn Field.new(from: Int, to: Int, detectors: [Int], medium: fn(Int) -> Medium) -> Field {
+  Field {
+    segments: cut_into_segments(from, to, medium),
+    detectors: detectors.map(at => Detector.new(at, medium)),
+  }
+}
+
+fn cut_into_segments(from: Int, to: Int, medium: fn(Int) -> Medium) -> List<Segment> {
   end = segment_end(from, to)
   var segments = List<Segment>(), covered = from, at = from - halo
   while at < end {
@@ -43,7 +49,7 @@ pub fn Field.new(from: Int, to: Int, medium: fn(Int) -> Medium) -> Field {
     segments.push(Segment.varied(covered, segment_end(covered, end), medium))
   }
 
-  Field { segments }
+  segments
 }
 
 // Where the shortest segment that covers `from..to` ends.
@@ -51,34 +57,33 @@ fn segment_end(from: Int, to: Int) -> Int {
   from + max(to - from, segment.min_size).round_up(granule)
 }
 
-pub fn Field.advance(edit self, steps: Int, edit detectors: [Detector]) {
-  for _ in 0..steps / steps_per_pass { @pass<steps_per_pass>(edit detectors) }
-  for _ in 0..steps % steps_per_pass { @pass<1>(edit detectors) }
+pub fn Field.advance(edit self, steps: Int) {
+  for _ in 0..steps / steps_per_pass { @pass<steps_per_pass>() }
+  for _ in 0..steps % steps_per_pass { @pass<1>() }
 }
 
-fn Field.pass<steps>(edit self, edit detectors: [Detector]) {
+fn Field.pass<steps>(edit self) {
   for edit segment in @segments {
-    for edit detector in detectors {
-      if segment.from <= detector.at < segment.to() {
-        for current in segment.currents<steps>(detector.at) { detector.flow += current }
-      }
+    for edit detector in @detectors {
+      if segment.from <= detector.at < segment.to() { detector.watch(segment, steps) }
     }
 
     segment.advance<steps>()
   }
 
-  @refresh_halos()
+  segment.refresh_halos(edit @segments)
 }
 
-fn Field.refresh_halos(edit self) {
-  for edit segment in @segments { segment.refresh_halo() }
-  for i in 1..@segments.size { segment.join(edit @segments[i - 1], edit @segments[i]) }
+// What has flowed to the right through the detector at `at`, since this was last called.
+pub fn Field.take_flow(edit self, at: Int) -> F64 {
+  edit detector = @detectors.first_where(it => it.at == at) else panic("there's a detector there")
+  detector.take_flow()
 }
 
 // Sets the points `from..to`, from left to right.
 pub fn Field.write(edit self, from: Int, to: Int, value: fn(Int) -> Value) {
   for edit segment in @segments { segment.write(from, to, value) }
-  @refresh_halos()
+  segment.refresh_halos(edit @segments)
 }
 
 pub fn Field.values(self, from: Int, to: Int) -> List<Value> {

@@ -1,8 +1,8 @@
 import random
 import ./plain { Line, Point }
 
-fn field_of(points: [Point]) -> Field {
-  var field = Field.new(0, points.size, at => {
+fn field_of(points: [Point], detectors: [Int] = []) -> Field {
+  var field = Field.new(0, points.size, detectors, at => {
     point = points.get(at) else return off_the_line
     Medium { weight: point.weight, survival: point.survival }
   })
@@ -15,13 +15,12 @@ fn field_of(points: [Point]) -> Field {
   field
 }
 
-// Seven steps are a whole pass and three short ones.
+// Seven steps are a whole pass and three short ones. With 39, a detector fills all its lanes.
 fn expect_same_steps(take points: List<Point>, places: List<Int>) {
-  var field = field_of(points), line = Line { points }
-  for steps in [7, 8] {
-    var detectors = places.map(at => Detector { at })
-    field.advance(steps, edit detectors)
-    expect detectors.map(detector => detector.flow) == line.advance(steps, places)
+  var field = field_of(points, places), line = Line { points }
+  for steps in [7, 39] {
+    field.advance(steps)
+    expect places.map(at => field.take_flow(at)) == line.advance(steps, places)
   }
 
   size = line.points.size
@@ -74,7 +73,9 @@ test "the vector step equals the plain one, wherever the line changes" (
     }
   }
 
-  expect_same_steps(points, [Int(detectors.0) % points.size, Int(detectors.1) % points.size])
+  var places = [Int(detectors.0) % points.size, Int(detectors.1) % points.size].sorted()
+  places.dedup()
+  expect_same_steps(points, places)
 }
 
 // The ends of the line are varied, and what's between them is level.

@@ -3,9 +3,9 @@
 //
 // The scheme conserves its own density and current exactly, apart from rounding. So what crosses
 // the detectors and what lies between them are measured separately, and still total one.
-import ./field { Detector, Field }
+import ./field { Field }
 import ./grid { Grid }
-import ./segment { Medium, Value, coupling }
+import ./leapfrog { Medium, Value, coupling }
 import ./units
 
 // An absorber's strength at the end of the line, as a multiple of the packet's energy. It rises as
@@ -46,7 +46,8 @@ pub fn Wave.launch(grid: Grid) -> Wave {
     points[at].imaginary += 0.5 * coupling * curvature
   }
 
-  var wave = Wave { grid, field: Field.new(0, layout.size, at => medium(grid, at)) }
+  detectors = [Int(layout.left_detector), Int(layout.right_detector)]
+  var wave = Wave { grid, field: Field.new(0, layout.size, detectors, at => medium(grid, at)) }
   wave.field.write(0, layout.size, at => points[at])
   total = wave.probability(layout.left_detector, layout.right_detector)
   wave.field.scale(1.0 / total.sqrt())
@@ -72,8 +73,9 @@ pub fn Wave.probability(self, from: Int, to: Int) -> F64 {
 }
 
 pub fn Wave.advance(edit self, steps: Int) -> Outflow {
-  layout = @grid.layout
-  var detectors = [Detector { at: layout.left_detector }, Detector { at: layout.right_detector }]
-  @field.advance(steps, edit detectors)
-  Outflow { left: -detectors[0].flow, right: detectors[1].flow }
+  @field.advance(steps)
+  Outflow {
+    left: -@field.take_flow(@grid.layout.left_detector),
+    right: @field.take_flow(@grid.layout.right_detector),
+  }
 }
