@@ -23,8 +23,8 @@ pub type Row = [F64; lanes]
 
 // The wave at one point.
 pub data Value {
-  real: F64,
-  imaginary: F64,  // half a step ahead of the real part
+  real: F64 = 0.0,
+  imaginary: F64 = 0.0,  // half a step ahead of the real part
 }
 
 // What the line does to the wave at one point.

@@ -25,33 +25,44 @@ pub fn time_step(grid: Grid) -> F64 { coupling * units.hbar / hopping_energy(gri
 // Puts the grid's packet just to the left of the barriers, with a probability of one.
 pub fn Wave.launch(grid: Grid) -> Wave {
   layout = grid.layout
-  var points = List.filled(layout.size, Value { real: 0.0, imaginary: 0.0 })
+  detectors = [Int(layout.left_detector), Int(layout.right_detector)]
+  var wave = Wave { grid, field: Field.new(0, layout.size, detectors, at => medium(grid, at)) }
 
   // This gives the packet its energy on the grid, where short waves have less than k² says.
   phase_per_point = 2.0 * (grid.packet.energy / hopping_energy(grid) / 4.0).sqrt().asin()
-  center = -grid.packet.reach() - grid.spacing
-  for at in layout.left_detector..layout.origin {
-    amplitude = grid.packet.envelope(grid.cell_start(at) + grid.spacing / 2.0 - center)
-    phase = phase_per_point * F64(at - layout.origin)
-    points[at].real = amplitude * phase.cos()
-    points[at].imaginary = amplitude * phase.sin()
-  }
+  wave.field.write(
+    layout.left_detector,
+    layout.origin,
+    at => first_value(grid, phase_per_point, at),
+  )
 
-  // The imaginary part takes half a step, to get ahead of the real part. Any error in that step
-  // would set off backward and pass for a reflection, so it's taken to second order.
-  half_turn = grid.packet.energy * time_step(grid) / units.hbar / 2.0
-  for at in layout.left_detector..layout.origin {
-    points[at].imaginary *= 1.0 - half_turn * half_turn / 2.0
-    curvature = points[at - 1].real - 2.0 * points[at].real + points[at + 1].real
-    points[at].imaginary += 0.5 * coupling * curvature
-  }
-
-  detectors = [Int(layout.left_detector), Int(layout.right_detector)]
-  var wave = Wave { grid, field: Field.new(0, layout.size, detectors, at => medium(grid, at)) }
-  wave.field.write(0, layout.size, at => points[at])
   total = wave.probability(layout.left_detector, layout.right_detector)
   wave.field.scale(1.0 / total.sqrt())
   wave
+}
+
+// The imaginary part takes half a step, to get ahead of the real part. Any error in that step would
+// set off backward and pass for a reflection, so it's taken to second order.
+fn first_value(grid: Grid, phase_per_point: F64, at: Int) -> Value {
+  Value { real, imaginary } = packet_at(grid, phase_per_point, at)
+  curvature = packet_at(grid, phase_per_point, at - 1).real
+    - 2.0 * real
+    + packet_at(grid, phase_per_point, at + 1).real
+  half_turn = grid.packet.energy * time_step(grid) / units.hbar / 2.0
+  Value {
+    real,
+    imaginary: imaginary * (1.0 - half_turn * half_turn / 2.0) + 0.5 * coupling * curvature,
+  }
+}
+
+// Both parts at the same moment, before they're normalized.
+fn packet_at(grid: Grid, phase_per_point: F64, at: Int) -> Value {
+  if not (grid.layout.left_detector <= at < grid.layout.origin) { return Value {} }
+
+  center = -grid.packet.reach() - grid.spacing
+  amplitude = grid.packet.envelope(grid.cell_start(at) + grid.spacing / 2.0 - center)
+  phase = phase_per_point * F64(at - grid.layout.origin)
+  Value { real: amplitude * phase.cos(), imaginary: amplitude * phase.sin() }
 }
 
 fn medium(grid: Grid, at: Int) -> Medium {
