@@ -2,6 +2,7 @@
 import parallel
 import ./grid { Grid }
 import ./packet { Packet }
+import ./split { Cores }
 import ./tally { Tally }
 import ./units { Quantity }
 import ./wave { Outflow, Wave }
@@ -40,9 +41,9 @@ pub type Bench {
   gone: Outflow = Outflow {},
 }
 
-pub fn Bench.new(grid: Grid, time_limit: Quantity?) -> Bench {
+pub fn Bench.new(grid: Grid, time_limit: Quantity?, cores: Cores = 1) -> Bench {
   Bench {
-    wave: Wave.launch(grid),
+    wave: Wave.launch(grid, cores),
     time_limit: if time_limit is some(given) {
       given
     } else {
@@ -130,14 +131,18 @@ fn conserved(left: F64, right: F64, between: F64) -> Tally {
     else panic("probability wasn't conserved, so this run can't be trusted")
 }
 
-pub fn run(grid: Grid, time_limit: Quantity?) -> Outcome {
-  var bench = Bench.new(grid, time_limit)
+pub fn run(grid: Grid, time_limit: Quantity?, cores: Cores = 1) -> Outcome {
+  var bench = Bench.new(grid, time_limit, cores)
   bench.finish()
 }
 
 pub data Trial { packet: Packet, outcome: Outcome }
 
-// Runs them on all cores.
-pub fn run_all(grids: [Grid], time_limit: Quantity?) -> List<Trial> {
-  parallel.map(grids, grid => Trial { packet: grid.packet, outcome: run(grid, time_limit) })
+// Runs them side by side. One that's over a core's share of the work is split among several.
+pub fn run_all(grids: [Grid], time_limit: Quantity?, cores: Cores = 1) -> List<Trial> {
+  work_per_core = grids.sum(grid => expected_work(grid, time_limit)) / F64(cores)
+  parallel.map(grids, grid => {
+    share = (expected_work(grid, time_limit) / work_per_core).ceil().to_int_clamped(1, cores)
+    Trial { packet: grid.packet, outcome: run(grid, time_limit, Cores(share)) }
+  })
 }

@@ -65,8 +65,8 @@ test "any barriers conserve probability" (pieces: FewPieces, time: Hundredths) {
   expect outcome.trapped <= outcome.tally.remaining + 1e-12
 }
 
-fn expect_plain_answer(grid: Grid, time_limit: Quantity) {
-  Outcome { tally, trapped, time, .. } = run(grid, time_limit)
+fn expect_plain_answer(grid: Grid, time_limit: Quantity, cores: Cores = 1) {
+  Outcome { tally, trapped, time, .. } = run(grid, time_limit, cores)
   Tally { reflected, transmitted, remaining } = tally
   expect plain.Result { reflected, transmitted, remaining, trapped, time }
     == plain.run(grid, time_limit)
@@ -79,6 +79,13 @@ test "a run gives the same bits as the plain one" {
   pieces =
     each("wall:1eV:0.2nm", "gap:1nm", "wall:2eV:2nm", "wall:2eV:0.4nm gap:0.3nm wall:2eV:0.4nm")
   expect_plain_answer(coarse_grid(pieces, short_packet), 120.0)
+}
+
+test "a run that's split among cores gives the same bits as the plain one" {
+  set_time_limit(120s)
+  grid = Grid.new(landscape_of("wall:1eV:0.2nm"), short_packet, 0.008)
+  expect grid.layout.size > 3000
+  expect_plain_answer(grid, 2.0, cores: 3)
 }
 
 test "a run gives the same bits as the plain one, on any barriers" (

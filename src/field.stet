@@ -86,10 +86,9 @@ pub fn Field.write(edit self, from: Int, to: Int, value: fn(Int) -> Value) {
   segment.refresh_halos(edit @segments)
 }
 
-pub fn Field.values(self, from: Int, to: Int) -> List<Value> {
-  var values = List<Value>()
-  for segment in @segments { segment.read(from, to, value => values.push(value)) }
-  values
+// Fills `values` with the points from `from` on.
+pub fn Field.read(self, from: Int, edit values: [Value]) {
+  for segment in @segments { segment.read(from, edit values) }
 }
 
 // Adds the probability at the points `from..to`, which have to be outside the absorbers.

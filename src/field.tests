@@ -24,8 +24,9 @@ fn expect_same_steps(take points: List<Point>, places: List<Int>) {
   }
 
   size = line.points.size
-  expect field.values(0, size)
-    == line.points.map(point => Value { real: point.real, imaginary: point.imaginary })
+  var values = List.filled(size, Value {})
+  field.read(0, edit values)
+  expect values == line.points.map(point => Value { real: point.real, imaginary: point.imaginary })
 
   var probability = 0.0
   field.add_probability(0, size, edit probability)

@@ -1,5 +1,6 @@
 // The command line. Only this module prints.
 import cli
+import cores
 import io
 import system
 import ./bench { Bench }
@@ -61,7 +62,7 @@ fn run(options: Options, line: Landscape, request: Run) {
   Console.print("{report.setup(grid)}\n")
   warn_if_slow(options, [grid])
 
-  var experiment = Bench.new(grid, options.time)
+  var experiment = Bench.new(grid, options.time, cores.count())
   pictures = view.draw(line, view.watch(edit experiment, request.snapshots))
   Console.print(pictures + report.outcome(experiment.finish()))
 }
@@ -77,13 +78,13 @@ fn run_sweep(options: Options, line: Landscape, request: Sweep) {
   Console.print("{report.series_setup(line, options.spread)}\n")
   warn_if_slow(options, grids)
 
-  trials = bench.run_all(grids, options.time)
+  trials = bench.run_all(grids, options.time, cores.count())
   peaks = sweep.find_peaks(trials.map(sweep.admitted))
   Console.print("{report.sweep_table(plan, trials, peaks)}\n")
 
   // Each peak gets one more run, where its top is estimated to be, and the better run is reported.
   tops = grids_for(options, line, peaks.map(peak => plan.energy_at(peak.position)))
-  var found = bench.run_all(tops, options.time)
+  var found = bench.run_all(tops, options.time, cores.count())
   for i, peak in peaks {
     if sweep.admitted(trials[peak.index]) > sweep.admitted(found[i]) {
       found[i] = trials[peak.index]
@@ -104,7 +105,7 @@ fn compare(options: Options, barrier: Piece, request: Compare) {
   grids = grids_for(options, line, energies)
   Console.print("{report.series_setup(line, options.spread)}\n")
   warn_if_slow(options, grids)
-  Console.print(report.comparison(barrier, bench.run_all(grids, options.time)))
+  Console.print(report.comparison(barrier, bench.run_all(grids, options.time, cores.count())))
 }
 
 // These are all made first, so that a refusal comes before any work.

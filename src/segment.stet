@@ -135,8 +135,10 @@ pub fn Segment.write(edit self, from: Int, to: Int, value: fn(Int) -> Value) {
   each_place(@from, @strip_size, from, to, (at, row, lane) => rows[row].set(lane, value(at)))
 }
 
-pub fn Segment.read(self, from: Int, to: Int, visit: fn(Value)) {
-  each_place(@from, @strip_size, from, to, (_, row, lane) => visit(@rows[row].get(lane)))
+pub fn Segment.read(self, from: Int, edit values: [Value]) {
+  each_place(@from, @strip_size, from, from + values.size, (at, row, lane) => {
+    values[at - from] = @rows[row].get(lane)
+  })
 }
 
 // Adds the probability at points outside the absorbers. In place of the imaginary part's square, it

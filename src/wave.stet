@@ -3,16 +3,17 @@
 //
 // The scheme conserves its own density and current exactly, apart from rounding. So what crosses
 // the detectors and what lies between them are measured separately, and still total one.
-import ./field { Field }
+import ./field
 import ./grid { Grid }
 import ./leapfrog { Medium, Value, coupling }
+import ./split { Cores, Split }
 import ./units
 
 // An absorber's strength at the end of the line, as a multiple of the packet's energy. It rises as
 // the fourth power of the depth, since a sudden start would reflect the wave.
 const absorber_strength = 2.5
 
-pub type Wave { pub readonly grid: Grid, field: Field }
+pub type Wave { pub readonly grid: Grid, split: Split }
 
 // The net probability that left through each detector.
 pub data Outflow { left: F64 = 0.0, right: F64 = 0.0 }
@@ -23,27 +24,30 @@ fn hopping_energy(grid: Grid) -> F64 { units.kinetic_scale / (grid.spacing * gri
 pub fn time_step(grid: Grid) -> F64 { coupling * units.hbar / hopping_energy(grid) }
 
 // Puts the grid's packet just to the left of the barriers, with a probability of one.
-pub fn Wave.launch(grid: Grid) -> Wave {
+pub fn Wave.launch(grid: Grid, cores: Cores = 1) -> Wave {
   layout = grid.layout
-  detectors = [Int(layout.left_detector), Int(layout.right_detector)]
-  var wave = Wave { grid, field: Field.new(0, layout.size, detectors, at => medium(grid, at)) }
 
   // This gives the packet its energy on the grid, where short waves have less than k² says.
   phase_per_point = 2.0 * (grid.packet.energy / hopping_energy(grid) / 4.0).sqrt().asin()
-  wave.field.write(
-    layout.left_detector,
-    layout.origin,
+  split = Split.new(
+    layout.size,
+    cores,
+    [Int(layout.left_detector), Int(layout.right_detector)],
+    at => medium(grid, at),
     at => first_value(grid, phase_per_point, at),
   )
 
+  var wave = Wave { grid, split }
   total = wave.probability(layout.left_detector, layout.right_detector)
-  wave.field.scale(1.0 / total.sqrt())
+  wave.split.scale(1.0 / total.sqrt())
   wave
 }
 
 // The imaginary part takes half a step, to get ahead of the real part. Any error in that step would
 // set off backward and pass for a reflection, so it's taken to second order.
 fn first_value(grid: Grid, phase_per_point: F64, at: Int) -> Value {
+  if not is_in_approach(grid, at) { return Value {} }
+
   Value { real, imaginary } = packet_at(grid, phase_per_point, at)
   curvature = packet_at(grid, phase_per_point, at - 1).real
     - 2.0 * real
@@ -57,12 +61,16 @@ fn first_value(grid: Grid, phase_per_point: F64, at: Int) -> Value {
 
 // Both parts at the same moment, before they're normalized.
 fn packet_at(grid: Grid, phase_per_point: F64, at: Int) -> Value {
-  if not (grid.layout.left_detector <= at < grid.layout.origin) { return Value {} }
+  if not is_in_approach(grid, at) { return Value {} }
 
   center = -grid.packet.reach() - grid.spacing
   amplitude = grid.packet.envelope(grid.cell_start(at) + grid.spacing / 2.0 - center)
   phase = phase_per_point * F64(at - grid.layout.origin)
   Value { real: amplitude * phase.cos(), imaginary: amplitude * phase.sin() }
+}
+
+fn is_in_approach(grid: Grid, at: Int) -> Bool {
+  grid.layout.left_detector <= at < grid.layout.origin
 }
 
 fn medium(grid: Grid, at: Int) -> Medium {
@@ -77,16 +85,12 @@ fn medium(grid: Grid, at: Int) -> Medium {
 }
 
 // The probability at the points `from..to`, which have to be outside the absorbers.
-pub fn Wave.probability(self, from: Int, to: Int) -> F64 {
-  var total = 0.0
-  @field.add_probability(from, to, edit total)
-  total
-}
+pub fn Wave.probability(self, from: Int, to: Int) -> F64 { @split.probability(from, to) }
 
 pub fn Wave.advance(edit self, steps: Int) -> Outflow {
-  @field.advance(steps)
+  @split.advance(steps)
   Outflow {
-    left: -@field.take_flow(@grid.layout.left_detector),
-    right: @field.take_flow(@grid.layout.right_detector),
+    left: -@split.take_flow(@grid.layout.left_detector),
+    right: @split.take_flow(@grid.layout.right_detector),
   }
 }

@@ -51,5 +51,5 @@ test "the ends absorb what reaches them, and nothing echoes back" {
   crossing = (4.0 * wave.grid.packet.reach() + 5.0) / wave.grid.packet.speed()
   _ = wave.advance((1.2 * crossing / time_step(wave.grid)).to_int() else panic("it's finite"))
   expect wave.between_detectors() < 1e-8
-  for value in wave.field.values(0, wave.grid.layout.size) { expect value.real.abs() < 1e-3 }
+  for at in 0..wave.grid.layout.size { expect wave.split.value(at).real.abs() < 1e-3 }
 }
