@@ -26,18 +26,22 @@ pub fn Field.new(from: Int, to: Int, detectors: [Int], medium: fn(Int) -> Medium
 
 fn cut_into_segments(from: Int, to: Int, medium: fn(Int) -> Medium) -> List<Segment> {
   end = segment_end(from, to)
-  var segments = List<Segment>(), covered = from, at = from - halo
-  while at < end {
+  var segments = List<Segment>(), covered = from
+
+  // A stretch that's long enough has one of these points in it.
+  for at in from..end by min_level_size {
+    if at < covered { continue }
+
     here = medium(at)
-    stretch_start = at
-    at += 1
     if here.survival != 1.0 { continue }
-    while at < end + halo and medium(at) == here { at += 1 }
+
+    var first = at, last = at
+    while first > covered - halo and medium(first - 1) == here { first -= 1 }
+    while last + 1 < end + halo and medium(last + 1) == here { last += 1 }
 
     // A level segment keeps a halo away from both ends of its stretch.
-    first = stretch_start + halo
-    level_from = if first > covered { segment_end(covered, first) } else { covered }
-    level_size = (at - halo - level_from) / granule * granule
+    level_from = if first + halo > covered { segment_end(covered, first + halo) } else { covered }
+    level_size = (last + 1 - halo - level_from) / granule * granule
     if level_size >= min_level_size {
       if level_from > covered { segments.push(Segment.varied(covered, level_from, medium)) }
       covered = level_from + level_size

@@ -123,6 +123,8 @@ pub fn Segment.copy_around(self, at: Int, edit rows: [Values; 2 * halo], lane: I
 
 // Visits the point, row and lane of all that a segment has of `from..to`, from left to right.
 inline fn each_place(first: Int, strip_size: Size, from: Int, to: Int, visit: fn(Int, Int, Int)) {
+  if max(from, first) >= min(to, first + lanes * strip_size) { return }
+
   for lane in 0..lanes {
     start = first + lane * strip_size
     for at in max(from, start)..min(to, start + strip_size) { visit(at, halo + at - start, lane) }

@@ -6,6 +6,7 @@
 import parallel
 import ./field { Field }
 import ./leapfrog { Medium, Value }
+import ./segment { granule }
 
 const steps_per_round = 64
 const margin = 2 * steps_per_round
@@ -55,19 +56,19 @@ fn block_count(size: Size, cores: Cores) -> Int {
   max(min(for_cache, size / min_block_size), 1)
 }
 
-// Gives each block the same amount of arithmetic.
+// Gives each block about the same amount of arithmetic.
 fn even_bounds(size: Size, count: Int, medium: fn(Int) -> Medium) -> List<Int> {
   if count == 1 { return [0, size] }
 
-  var total = 0
-  for at in 0..size { total += cost(medium(at)) }
-
+  costs = List.filled_by(size / granule, i => cost(medium(i * granule)))
+  total = costs.sum()
   var bounds: List<Int> = [0], so_far = 0
-  for at in 0..size {
-    so_far += cost(medium(at))
-    if so_far * count >= total * bounds.size { bounds.push(at + 1) }
+  for i, granule_cost in costs {
+    if so_far * count >= total * bounds.size { bounds.push(i * granule) }
+    so_far += granule_cost
   }
 
+  bounds.push(size)
   bounds
 }
 
