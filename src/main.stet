@@ -113,8 +113,8 @@ fn grids_for(options: Options, line: Landscape, energies: [Quantity]) -> List<Gr
   energies.map(energy => Grid.new(line, Packet { energy, spread: options.spread }, options.grid))
 }
 
-// A core advances one or two billion points in a second.
-const slow_work = 1e11
+// A core advances about four billion points in a second, or half as many without AVX-512.
+const slow_work = 2.5e11
 
 fn warn_if_slow(options: Options, grids: [Grid]) {
   if grids.sum(grid => bench.expected_work(grid, options.time)) > slow_work {
