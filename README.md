@@ -44,14 +44,20 @@ Finished after 152.9 fs, with at most 0.001% left near the barriers.
 | `--grid NM` | The distance between points. Half of it gives about a quarter of the error, and takes eight times as long. | 1/40 of the shortest wavelength |
 | `--time FS` | When to stop a run that hasn't finished. | ten round trips of the line |
 
-A run like the one above takes under 0.1 s, and a sweep takes seconds. A wall that's 100 times the
-packet's energy needs so fine a grid that a run takes half a minute.
+On four cores with AVX-512, a run like the one above takes 0.02 s and the sweep 0.2 s. A sweep with a
+spread of 1%, or with packets that stay trapped, takes about ten seconds. A wall that's 100 times the
+packet's energy needs so fine a grid that a run takes six. `STET_CORES` sets how many cores are used,
+which never changes an answer.
 
 ## How it measures
 The real and imaginary parts advance each other from neighboring points (Visscher's leapfrog), with
 eight strips of the line side by side in SIMD lanes. Both ends absorb. One detector stands behind
 the packet's starting place, and one a wavelength past the barriers. *Reflected* and *transmitted*
 are the current that has crossed them, and *remaining* is the density between them.
+
+Each pass over the line takes four steps in registers (src/leapfrog.stet), so its speed is set by the
+processor's arithmetic. A sweep's packets run side by side, and a single long line is split among the
+cores (src/split.stet). slow/hunt.sh has the three commands that the program was tuned on.
 
 On the usual grid, a transmission is typically within half a percentage point of the exact one. A
 tiny one can be off by several percent of itself. To check a number, run it again on a finer grid.
@@ -72,4 +78,5 @@ Checked on every measurement: the three probabilities are measured separately an
 1e-9. If they didn't, the program would stop with an error and not print them.
 
 Only tested: that the results match transfer matrices and the textbook formula, that the ends don't
-echo, that the SIMD step gives the same bits as a plain loop, and the pictures.
+echo, that a run gives the same bits as a plain loop (src/plain.tests) with SIMD and on several
+cores, and the pictures.
