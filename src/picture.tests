@@ -46,6 +46,12 @@ test "a barrier that's thinner than a column is still drawn" {
   expect List.filled_by(5, column => view.ground(line, column).base).join("") == "─#UU─"
 }
 
+test "a caption's percentages total 100, where rounding each by itself wouldn't" {
+  places = Tally.of(0.599996, 0.399997, 0.000007) else panic("they total one")
+  expect caption(Snapshot { time: 2.0, densities: [], places })
+    == "t = 2 fs: 59.999% to the left, 0.001% among the barriers, 40.000% to the right"
+}
+
 test cell {
   1.0, 5, :wall     => "█"
   0.5, 2, :level    => "█"

@@ -6,7 +6,7 @@ import ./grid { Grid, Refusal }
 import ./landscape { Landscape, Piece }
 import ./packet { Spread }
 import ./sweep { Peak, Plan }
-import ./tally { Percent }
+import ./tally { Percent, Tally }
 import ./textbook
 
 // Up to four significant digits.
@@ -39,9 +39,17 @@ pub fn series_setup(line: Landscape, spread: Spread) -> Text {
 }
 
 pub fn outcome(measured: Outcome) -> Text {
-  counts = measured.tally
+  rows = outcome_rows(measured.tally)
+  "{unicode.format_table(rows, [:left, :right, :right])}\n{verdict(measured)}"
+}
+
+fn outcome_rows(counts: Tally) -> List<List<Text>> {
+  claim result is [_, [first, reflected, _], [second, transmitted, _], [third, remaining, _], _]
+    and (first, second, third) == ("reflected", "transmitted", "remaining")
+    and counts.is_shown_as(reflected, transmitted, remaining)
+
   shares = counts.percentages()
-  rows: List<List<Text>> = [
+  [
     ["", "share", "probability"],
     ["reflected", "{shares.reflected}%", probability(counts.reflected)],
     ["transmitted", "{shares.transmitted}%", probability(counts.transmitted)],
@@ -52,10 +60,11 @@ pub fn outcome(measured: Outcome) -> Text {
       "1 ± {tally.tolerance}",
     ],
   ]
-  "{unicode.format_table(rows, [:left, :right, :right])}\n{verdict(measured)}"
 }
 
 fn verdict(measured: Outcome) -> Text {
+  claim result.starts_with("Finished") == (measured.tally.remaining <= 1e-5)
+
   time = number(measured.time)
   if measured.is_finished {
     return "Finished after {time} fs, with at most 0.001% left near the barriers."
@@ -112,21 +121,28 @@ const bar_columns = 20
 pub fn sweep_table(plan: Plan, trials: [Trial], peaks: [Peak]) -> Text {
   var rows: List<List<Text>> = [["energy", "reflected", "transmitted", "remaining"]]
   for index, trial in trials {
-    shares = trial.outcome.tally.percentages()
-    var notes = List<Str>()
-    if peaks.any(peak => peak.index == index) { notes.push("peak") }
-    if not trial.outcome.is_finished { notes.push("not finished") }
-    rows.push([
-      sweep_energy(plan, trial),
-      "{shares.reflected}%",
-      "{shares.transmitted}%",
-      "{shares.remaining}%",
-      "│{bar(shares.transmitted)} {notes.join(", ")}".trim_end(),
-    ])
+    rows.push(sweep_row(plan, trial, is_peak: peaks.any(peak => peak.index == index)))
   }
 
   unicode.format_table(rows, [unicode.Align.right; 4])
     + "\nIn each row, the probabilities total 1 ± {tally.tolerance}."
+}
+
+fn sweep_row(plan: Plan, trial: Trial, is_peak: Bool) -> List<Text> {
+  claim result is [_, reflected, transmitted, remaining, _]
+    and trial.outcome.tally.is_shown_as(reflected, transmitted, remaining)
+
+  shares = trial.outcome.tally.percentages()
+  var notes = List<Str>()
+  if is_peak { notes.push("peak") }
+  if not trial.outcome.is_finished { notes.push("not finished") }
+  [
+    sweep_energy(plan, trial),
+    "{shares.reflected}%",
+    "{shares.transmitted}%",
+    "{shares.remaining}%",
+    "│{bar(shares.transmitted)} {notes.join(", ")}".trim_end(),
+  ]
 }
 
 // Has one more decimal place than it takes to tell the two closest energies apart.

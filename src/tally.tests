@@ -17,11 +17,12 @@ test printed {
   F64.infinity(), 0.0, 0.0        => "refused"
 }
 
+// Rounding three numbers together never moves one by more than two thirds of a digit.
 test "the printed digits total 100, and each is close to its probability" (a: u32, b: u32, c: u32) {
   whole = F64(a) + F64(b) + F64(c) + 1.0
   probabilities = [F64(a) / whole, F64(b) / whole, (F64(c) + 1.0) / whole]
   line = printed(probabilities[0], probabilities[1], probabilities[2])
   thousandths = line.replace(".", "").words().filter_map(word => word.to_int())
   expect thousandths.size == 3 and thousandths.sum() == 100_000
-  for i, share in thousandths { expect F64(share).is_near(probabilities[i] * 1e5, 1.0) }
+  for i, share in thousandths { expect F64(share).is_near(probabilities[i] * 1e5, 0.667) }
 }
