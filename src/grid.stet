@@ -24,11 +24,29 @@ pub type Refusal =
 pub type Grid {
   pub readonly landscape: Landscape,
   pub readonly packet: Packet,
-  pub readonly spacing: F64,
+  pub readonly spacing: Quantity,
   pub readonly shortest_wavelength: F64,
   pub readonly layout: Layout,
 }
   claim @spacing * 20.0 <= @shortest_wavelength
+  // No part of the packet has a wavelength under twenty points, in free space or in any piece.
+  claim carries(@spacing, @packet, 0.0)
+  claim every piece in @landscape.pieces { carries(@spacing, @packet, piece.potential()) }
+
+// For an electron, a kinetic energy times the square of its wavelength is 1.50412 eV nm². The last
+// digit here leaves room for rounding.
+spec fn has_twenty_points(spacing: F64, kinetic_energy: F64) -> Bool {
+  kinetic_energy * (spacing * spacing) <= 1.504121 / 400.0
+}
+
+// This is about all of the packet that's within three standard deviations of its middle.
+pub spec fn carries(spacing: F64, packet: Packet, potential: F64) -> Bool {
+  every energy: F64 {
+    if packet.energy_at(-3.0) <= energy <= packet.energy_at(3.0) {
+      has_twenty_points(spacing, max(energy - potential, potential - energy))
+    }
+  }
+}
 
 // Each of these is the index of the first point to the right of what it names.
 pub data Layout {
@@ -47,15 +65,32 @@ pub fn Grid.new(
   spacing: Quantity?,
   runway: F64 = 0.0,
 ) -> Grid {
-  shortest_wavelength = units.wavelength(largest_kinetic_energy(landscape, packet))
-  chosen: F64 = if spacing is some(given) {
-    given
-  } else {
-    round_down(shortest_wavelength / usual_points_per_wavelength)
+  claim if succeeds {
+    identical(result.landscape, landscape) and identical(result.packet, packet)
   }
+
+  claim if succeeds and spacing is some(given) { result.spacing == given }
+
+  // A grid is only called too coarse for a wavelength that's really on the line.
+  claim if fails :too_coarse(refused, wavelength) {
+    not (refused * 20.0 <= wavelength) and any energy: F64 {
+      is_reached(landscape, packet, energy) and identical(wavelength, units.wavelength(energy))
+    }
+  }
+
+  largest = largest_kinetic_energy(landscape, packet)
+  shortest_wavelength = units.wavelength(largest)
+  chosen = spacing else Quantity(round_down(shortest_wavelength / usual_points_per_wavelength))
 
   if not (chosen * min_points_per_wavelength <= shortest_wavelength) {
     fail Refusal.too_coarse(spacing: chosen, wavelength: shortest_wavelength)
+  }
+
+  proof {
+    carries_all_below(chosen, packet, largest, 0.0)
+    prove every piece in landscape.pieces { carries(chosen, packet, piece.potential()) } by {
+      carries_all_below(chosen, packet, largest, piece.potential())
+    }
   }
 
   layout = lay_out(landscape, packet, chosen, runway)
@@ -65,6 +100,10 @@ pub fn Grid.new(
 // The wave is shortest where its kinetic energy is furthest from zero: for its fast side over a
 // well, or its slow side in a wall, where it dies away too steeply for a coarse grid to follow.
 fn largest_kinetic_energy(landscape: Landscape, packet: Packet) -> F64 {
+  claim 1e-9 <= result <= 3e9, is_at_most(packet, 0.0, result)
+  claim every piece in landscape.pieces { is_at_most(packet, piece.potential(), result) }
+  claim is_reached(landscape, packet, result)
+
   fastest = packet.energy_at(3.0)
   slowest = packet.energy_at(-3.0)
   var largest = fastest
@@ -73,6 +112,45 @@ fn largest_kinetic_energy(landscape: Landscape, packet: Packet) -> F64 {
   }
 
   largest
+}
+
+// Whether the packet's kinetic energy over that potential is no further than `limit` from zero.
+spec fn is_at_most(packet: Packet, potential: F64, limit: F64) -> Bool {
+  packet.energy_at(3.0) - potential <= limit and potential - packet.energy_at(-3.0) <= limit
+}
+
+// Whether an edge of the packet has that much kinetic energy somewhere, or lacks that much.
+pub spec fn is_reached(landscape: Landscape, packet: Packet, kinetic_energy: F64) -> Bool {
+  kinetic_energy == packet.energy_at(3.0) or any piece in landscape.pieces {
+    kinetic_energy == packet.energy_at(3.0) - piece.potential()
+      or kinetic_energy == piece.potential() - packet.energy_at(-3.0)
+  }
+}
+
+proof fn carries_all_below(spacing: Quantity, packet: Packet, largest: F64, potential: F64) {
+  require 1e-9 <= largest <= 3e9, -1e9 <= potential <= 1e9, is_at_most(packet, potential, largest)
+  require spacing * 20.0 <= units.wavelength(largest)
+  claim carries(spacing, packet, potential)
+
+  prove every energy: F64 {
+    if packet.energy_at(-3.0) <= energy <= packet.energy_at(3.0) {
+      has_twenty_points(spacing, max(energy - potential, potential - energy))
+    }
+  } by {
+    prove 0.0 <= packet.energy_at(-3.0), packet.energy_at(3.0) <= 2e9
+    prove energy - potential <= packet.energy_at(3.0) - potential
+    prove potential - energy <= potential - packet.energy_at(-3.0)
+    less_energy_has_more_points(spacing, largest, max(energy - potential, potential - energy))
+  }
+}
+
+proof fn less_energy_has_more_points(spacing: Quantity, largest: F64, kinetic_energy: F64) {
+  require 1e-9 <= largest <= 3e9, -4e9 <= kinetic_energy <= largest
+  require spacing * 20.0 <= units.wavelength(largest)
+  claim has_twenty_points(spacing, kinetic_energy)
+
+  prove largest * (spacing * spacing) <= 1.5041207 / 400.0
+  prove kinetic_energy * (spacing * spacing) <= largest * (spacing * spacing)
 }
 
 fn lay_out(landscape: Landscape, packet: Packet, spacing: F64, runway: F64) -> Layout {

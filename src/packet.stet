@@ -24,6 +24,10 @@ pub fn Packet.reach(self) -> F64 { reach_in_widths * @width() }
 
 // The energy of the part whose wave number is that many standard deviations above the mean.
 pub fn Packet.energy_at(self, deviations: F64) -> F64 {
+  // Three deviations take in at least three spreads above the packet's energy, and 2.5 below.
+  claim if deviations == 3.0 { 1.0 + 0.03 * @spread - 1e-12 <= result / @energy <= 1.7 }
+  claim if deviations == -3.0 { 0.48 <= result / @energy <= 1.0 - 0.025 * @spread + 1e-12 }
+
   ratio = 1.0 + deviations * @spread / 200.0
   @energy * ratio * ratio
 }
