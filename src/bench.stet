@@ -85,6 +85,8 @@ pub fn Bench.advance_to(edit self, time: F64) {
 }
 
 pub fn Bench.finish(edit self) -> Outcome {
+  claim result.is_finished == (@near_the_barriers() <= 1e-5)
+
   while @time() < @time_limit and not @is_done() { @advance_toward(@time_limit) }
   @measure()
 }
@@ -104,7 +106,15 @@ fn Bench.trapped(self) -> F64 {
   @wave.probability(@wave.grid.layout.origin, @wave.grid.layout.barriers_end)
 }
 
+// All that's between the detectors, which is the whole approach and all of the barriers.
+spec fn Bench.near_the_barriers(self) -> F64 {
+  @wave.probability(@wave.grid.layout.left_detector, @wave.grid.layout.right_detector)
+}
+
 fn Bench.measure(self) -> Outcome {
+  claim result.tally.remaining == @near_the_barriers()
+  claim result.tally.reflected == @gone.left and result.tally.transmitted == @gone.right
+
   layout = @wave.grid.layout
   remaining = @wave.probability(layout.left_detector, layout.right_detector)
   tally = conserved(@gone.left, @gone.right, remaining)

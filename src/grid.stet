@@ -32,6 +32,7 @@ pub type Grid {
   // No part of the packet has a wavelength under twenty points, in free space or in any piece.
   claim carries(@spacing, @packet, 0.0)
   claim every piece in @landscape.pieces { carries(@spacing, @packet, piece.potential()) }
+  claim encloses(@layout, @spacing, @landscape, @packet)
 
 // For an electron, a kinetic energy times the square of its wavelength is 1.50412 eV nm². The last
 // digit here leaves room for rounding.
@@ -57,6 +58,20 @@ pub data Layout {
   runway_end: Size,
   size: Size,
 }
+
+// Whether the detectors have the whole packet and all the barriers between them, with some points
+// to spare, and each has an absorber beyond it.
+pub spec fn encloses(layout: Layout, spacing: F64, landscape: Landscape, packet: Packet) -> Bool {
+  Layout { left_detector, origin, barriers_end, right_detector, runway_end, size } = layout
+  0 < left_detector
+    and left_detector + 10 <= origin <= barriers_end
+    and barriers_end + 10 <= right_detector <= runway_end < size <= 1_000_000
+    and spans(origin - left_detector, spacing, 2.0 * (packet.reach() + spacing))
+    and spans(barriers_end - origin, spacing, landscape.length())
+}
+
+// Whether that many points cover a length, apart from rounding.
+spec fn spans(points: Int, spacing: F64, length: F64) -> Bool { length / spacing <= F64(points) }
 
 // With no `spacing`, this picks one. The `runway` is room to watch the transmitted wave in, in nm.
 pub fn Grid.new(
@@ -153,20 +168,44 @@ proof fn less_energy_has_more_points(spacing: Quantity, largest: F64, kinetic_en
   prove kinetic_energy * (spacing * spacing) <= largest * (spacing * spacing)
 }
 
-fn lay_out(landscape: Landscape, packet: Packet, spacing: F64, runway: F64) -> Layout {
+fn lay_out(landscape: Landscape, packet: Packet, spacing: Quantity, runway: F64) -> Layout {
+  proved require carries(spacing, packet, 0.0)
+  claim if succeeds { encloses(result, spacing, landscape, packet) }
+
   absorber = absorber_wavelengths * packet.wavelength()
   approach = 2.0 * (packet.reach() + spacing)
   lengths = [absorber, approach, landscape.length(), packet.wavelength(), runway, absorber]
+  proof wavelength_is_long(packet, spacing)
 
-  var ends = [Size(0); 6], points = 0.0
-  for i, length in lengths {
-    points += (length / spacing).ceil()
-    ends[i] = points.to_int(0, max_points)
-      else fail Refusal.too_many_points(spacing: spacing, length: lengths.sum())
+  too_many = Refusal.too_many_points(spacing: spacing, length: lengths.sum())
+  left_detector = point_after(0, lengths[0], spacing) else fail too_many
+  origin = point_after(left_detector, lengths[1], spacing) else fail too_many
+  barriers_end = point_after(origin, lengths[2], spacing) else fail too_many
+  right_detector = point_after(barriers_end, lengths[3], spacing) else fail too_many
+  runway_end = point_after(right_detector, lengths[4], spacing) else fail too_many
+  size = point_after(runway_end, lengths[5], spacing) else fail too_many
+  Layout { left_detector, origin, barriers_end, right_detector, runway_end, size }
+}
+
+// The first point that's at least `length` past the point `from`, unless that makes too many.
+fn point_after(from: Size, length: F64, spacing: F64) -> Size? {
+  require from <= max_points
+  claim if result is some(at) {
+    from <= at <= max_points and spans(at - from, spacing, length)
   }
 
-  [left_detector, origin, barriers_end, right_detector, runway_end, size] = ends
-  Layout { left_detector, origin, barriers_end, right_detector, runway_end, size }
+  Size(from + try (length / spacing).ceil().to_int(0, max_points - from))
+}
+
+proof fn wavelength_is_long(packet: Packet, spacing: Quantity) {
+  require carries(spacing, packet, 0.0)
+  claim packet.wavelength() / spacing >= 10.0
+  claim absorber_wavelengths * packet.wavelength() / spacing >= 10.0
+  claim 2.0 * (packet.reach() + spacing) / spacing >= 10.0
+
+  prove packet.energy_at(-3.0) <= packet.energy <= packet.energy_at(3.0)
+  prove has_twenty_points(spacing, packet.energy)
+  prove packet.wave_number() * spacing <= 0.32
 }
 
 // Rounds down to two significant digits, to give a spacing that's easy to read and to type.
@@ -189,11 +228,45 @@ pub fn Grid.index_at(self, position: F64) -> Int {
 }
 
 pub fn Grid.potential(self, index: Int) -> F64 {
+  // No barrier is felt on either side of a detector, or beyond one.
+  claim if 0 <= index <= @layout.left_detector
+      or @layout.right_detector - 1 <= index < @layout.size {
+    result == 0.0
+  }
+
+  proof if 0 <= index < @layout.size {
+    far_points_are_clear(
+      @landscape.length(),
+      @spacing,
+      @layout.barriers_end - @layout.origin,
+      index - @layout.origin,
+    )
+  }
+
   @landscape.potential_near(@cell_start(index) + @spacing / 2.0, @spacing)
+}
+
+proof fn far_points_are_clear(length: F64, spacing: Quantity, points: Int, index: Int) {
+  require 0.0 <= length <= 2e18, 0 <= points <= 1_000_000, spans(points, spacing, length)
+  require -1_000_000 <= index <= 1_000_000
+  claim if index <= -5 or index >= points + 5 {
+    landscape.is_clear_of(length, F64(index) * spacing + spacing / 2.0, spacing)
+  }
+
+  position = F64(index) * spacing + spacing / 2.0
+  if index <= -5 {
+    prove (0.0 - position) / spacing >= 2.0
+  } else if index >= points + 5 {
+    prove length <= 2e6 * spacing
+    prove position / spacing >= F64(points) + 4.0
+    prove (length - position) / spacing <= -2.0
+  }
 }
 
 // How far a point is into an absorber, from 0 outside them to 1 at either end of the line.
 pub fn Grid.absorber_depth(self, index: Int) -> F64 {
+  claim if @layout.left_detector <= index < @layout.right_detector { result == 0.0 }
+
   points = max(@layout.left_detector - index, index + 1 - @layout.runway_end)
   F64(max(points, 0)) / F64(@layout.left_detector)
 }

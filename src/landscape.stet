@@ -44,20 +44,43 @@ fn read_quantity(text: Str, unit: Str) -> Quantity? {
   Quantity.of(try number.to_float())
 }
 
-pub data Landscape { pieces: List<Piece> }
+// No command line has room for this many. The limit keeps the rounding of a sum over them small.
+pub data Landscape { pieces: List<Piece> } where pieces.size <= 1_000_000_000
 
-pub fn Landscape.length(self) -> F64 { @pieces.sum(piece => piece.width) }
+pub fn Landscape.length(self) -> F64 {
+  claim 0.0 <= result <= 2e18
+
+  proof widths_add_up(@pieces)
+
+  @pieces.sum(piece => piece.width)
+}
+
+proof fn widths_add_up(pieces: [Piece]) {
+  require pieces.size <= 1_000_000_000
+  claim 0.0 <= pieces.sum(piece => F64(piece.width)) <= 2e9 * F64(pieces.size)
+
+  if pieces.size > 0 { widths_add_up(pieces[..pieces.size - 1]) }
+}
 
 pub fn Landscape.description(self) -> Text { @pieces.map(piece => "{piece}").join(" ") }
 
 // The potential that a grid's point feels. Each bit of a piece is shared among the four nearest
 // points, with the weights of cubic interpolation. That keeps its area and its place, even if it's
 // thinner than the spacing. A plain average over the cell would move it to the cell's center.
-pub fn Landscape.potential_near(self, position: F64, spacing: F64) -> F64 {
+pub fn Landscape.potential_near(self, position: F64, spacing: Quantity) -> F64 {
+  proved require position.abs() <= 1e30
+  claim if is_clear_of(@length(), position, spacing) { result == 0.0 }
+
   var start = 0.0, felt = 0.0
-  for piece in @pieces {
+  for done, piece in @pieces {
+    invariant identical(start, @pieces[..done].sum(it => F64(it.width)))
+    invariant 0.0 <= start <= 2e9 * F64(done)
+    invariant if is_clear_of(start, position, spacing) { felt == 0.0 }
+
     end = start + piece.width
     weight = weight_up_to((end - position) / spacing) - weight_up_to((start - position) / spacing)
+    prove (0.0 - position) / spacing <= (start - position) / spacing <= (end - position) / spacing
+    prove if is_clear_of(end, position, spacing) { weight == 0.0 }
     felt += weight * piece.potential()
     start = end
   }
@@ -65,8 +88,17 @@ pub fn Landscape.potential_near(self, position: F64, spacing: F64) -> F64 {
   felt
 }
 
+// Whether a position is at least two spacings away from all of the line from 0 to `end`.
+pub spec fn is_clear_of(end: F64, position: F64, spacing: F64) -> Bool {
+  (0.0 - position) / spacing >= 2.0 or (end - position) / spacing <= -2.0
+}
+
 // The integral of a point's weight, from the point to `offset` spacings away.
 fn weight_up_to(offset: F64) -> F64 {
+  claim if offset.abs() >= 2.0 {
+    result == if offset > 0.0 { 0.5 } else { -0.5 }
+  }
+
   u = offset.abs()
   integral = if u < 1.0 {
     u - u.powi(2) / 4.0 - u.powi(3) / 3.0 + u.powi(4) / 8.0

@@ -74,13 +74,17 @@ fn is_in_approach(grid: Grid, at: Int) -> Bool {
 }
 
 fn medium(grid: Grid, at: Int) -> Medium {
+  // Nothing is absorbed between the detectors.
+  claim if grid.layout.left_detector <= at < grid.layout.right_detector { result.survival == 1.0 }
+
   if not (0 <= at < grid.layout.size) { return field.off_the_line }
 
   phase_per_ev = time_step(grid) / units.hbar
-  absorption = absorber_strength * grid.packet.energy * grid.absorber_depth(at).powi(4)
+  depth = grid.absorber_depth(at)
+  absorption = absorber_strength * grid.packet.energy * depth.powi(4)
   Medium {
     weight: 2.0 * coupling + phase_per_ev * grid.potential(at),
-    survival: (-phase_per_ev * absorption).exp(),
+    survival: if depth == 0.0 { 1.0 } else { (-phase_per_ev * absorption).exp() },
   }
 }
 
