@@ -234,6 +234,10 @@ pub fn Grid.potential(self, index: Int) -> F64 {
     result == 0.0
   }
 
+  // That's under a quarter of the energy that couples neighboring points.
+  claim result.abs() <= 0.0092 / (@spacing * @spacing)
+
+  proof pieces_are_gentle(self)
   proof if 0 <= index < @layout.size {
     far_points_are_clear(
       @landscape.length(),
@@ -244,6 +248,37 @@ pub fn Grid.potential(self, index: Int) -> F64 {
   }
 
   @landscape.potential_near(@cell_start(index) + @spacing / 2.0, @spacing)
+}
+
+// A wall's top is at most one kinetic energy above the packet's own, which is one more.
+proof fn pieces_are_gentle(grid: Grid) {
+  claim grid.landscape.is_within(0.0076 / (grid.spacing * grid.spacing))
+
+  prove every piece in grid.landscape.pieces {
+    piece.potential().abs() <= 0.0076 / (grid.spacing * grid.spacing)
+  } by {
+    potential_is_gentle(grid.spacing, grid.packet, piece.potential())
+  }
+}
+
+proof fn potential_is_gentle(spacing: Quantity, packet: Packet, potential: F64) {
+  require -1e9 <= potential <= 1e9,
+    carries(spacing, packet, 0.0),
+    carries(spacing, packet, potential)
+  claim potential.abs() <= 0.0076 / (spacing * spacing)
+
+  energy: F64 = packet.energy
+  prove packet.energy_at(-3.0) <= energy <= packet.energy_at(3.0)
+  prove has_twenty_points(spacing, max(energy - 0.0, 0.0 - energy))
+  prove has_twenty_points(spacing, max(energy - potential, potential - energy))
+  energies_add_up(spacing, energy, potential)
+}
+
+proof fn energies_add_up(spacing: Quantity, energy: F64, potential: F64) {
+  require -1e9 <= potential <= 1e9, 1e-9 <= energy <= 1e9
+  require has_twenty_points(spacing, max(energy - 0.0, 0.0 - energy))
+  require has_twenty_points(spacing, max(energy - potential, potential - energy))
+  claim potential.abs() <= 0.0076 / (spacing * spacing)
 }
 
 proof fn far_points_are_clear(length: F64, spacing: Quantity, points: Int, index: Int) {

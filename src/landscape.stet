@@ -2,6 +2,8 @@
 // begins at 0 nm, and each of the others begins where the last one ended, so none can overlap.
 import ./units { Quantity }
 
+part proofs/landscape
+
 pub type Shape = wall(Quantity) | well(Quantity) | gap
 pub data Piece { shape: Shape, width: Quantity }
 
@@ -55,13 +57,6 @@ pub fn Landscape.length(self) -> F64 {
   @pieces.sum(piece => piece.width)
 }
 
-proof fn widths_add_up(pieces: [Piece]) {
-  require pieces.size <= 1_000_000_000
-  claim 0.0 <= pieces.sum(piece => F64(piece.width)) <= 2e9 * F64(pieces.size)
-
-  if pieces.size > 0 { widths_add_up(pieces[..pieces.size - 1]) }
-}
-
 pub fn Landscape.description(self) -> Text { @pieces.map(piece => "{piece}").join(" ") }
 
 // The potential that a grid's point feels. Each bit of a piece is shared among the four nearest
@@ -71,21 +66,33 @@ pub fn Landscape.potential_near(self, position: F64, spacing: Quantity) -> F64 {
   proved require position.abs() <= 1e30
   claim if is_clear_of(@length(), position, spacing) { result == 0.0 }
 
+  // Some of the weights are negative, so a point can feel a little more than any piece has.
+  claim every limit: F64 {
+    if @is_within(limit) { result.abs() <= 1.2 * limit }
+  }
+
+  proof nothing_is_felt(self, position, spacing)
   var start = 0.0, felt = 0.0
   for done, piece in @pieces {
-    invariant identical(start, @pieces[..done].sum(it => F64(it.width)))
-    invariant 0.0 <= start <= 2e9 * F64(done)
-    invariant if is_clear_of(start, position, spacing) { felt == 0.0 }
+    invariant is_felt(self, position, spacing, done, start, felt)
 
+    proof piece_is_felt(self, position, spacing, done, start, felt)
     end = start + piece.width
-    weight = weight_up_to((end - position) / spacing) - weight_up_to((start - position) / spacing)
-    prove (0.0 - position) / spacing <= (start - position) / spacing <= (end - position) / spacing
-    prove if is_clear_of(end, position, spacing) { weight == 0.0 }
-    felt += weight * piece.potential()
+    felt += weight_between(start, end, position, spacing) * piece.potential()
     start = end
   }
 
+  proof all_is_felt(self, position, spacing, start, felt)
   felt
+}
+
+fn weight_between(start: F64, end: F64, position: F64, spacing: F64) -> F64 {
+  weight_up_to((end - position) / spacing) - weight_up_to((start - position) / spacing)
+}
+
+// Whether no wall is higher than `limit`, and no well is deeper.
+pub spec fn Landscape.is_within(self, limit: F64) -> Bool {
+  1e-30 <= limit <= 1e30 and every piece in @pieces { piece.potential().abs() <= limit }
 }
 
 // Whether a position is at least two spacings away from all of the line from 0 to `end`.
@@ -100,13 +107,17 @@ fn weight_up_to(offset: F64) -> F64 {
   }
 
   u = offset.abs()
-  integral = if u < 1.0 {
-    u - u.powi(2) / 4.0 - u.powi(3) / 3.0 + u.powi(4) / 8.0
-  } else if u < 2.0 {
-    0.5 + (2.0 - u).powi(2) / 12.0 - (2.0 - u).powi(4) / 24.0
-  } else {
-    0.5
-  }
-
+  integral = if u < 1.0 { near_integral(u) } else if u < 2.0 { far_integral(2.0 - u) } else { 0.5 }
   integral.copysign(offset)
+}
+
+// The prover follows the rounding of these products, but not of `powi`.
+fn near_integral(u: F64) -> F64 {
+  square = u * u
+  u - square / 4.0 - u * square / 3.0 + square * square / 8.0
+}
+
+fn far_integral(to_go: F64) -> F64 {
+  square = to_go * to_go
+  0.5 + square / 12.0 - square * square / 24.0
 }

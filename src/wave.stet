@@ -77,8 +77,13 @@ fn medium(grid: Grid, at: Int) -> Medium {
   // Nothing is absorbed between the detectors.
   claim if grid.layout.left_detector <= at < grid.layout.right_detector { result.survival == 1.0 }
 
+  // The leapfrog is stable if the Hamiltonian turns no wave's phase by 2 or more in a step. No
+  // eigenvalue is further from some point's weight than the sum of its neighbors' (Gershgorin).
+  claim result.weight.abs() + 2.0 * coupling < 2.0
+
   if not (0 <= at < grid.layout.size) { return field.off_the_line }
 
+  proof gentle_potential_is_stable(grid, grid.potential(at))
   phase_per_ev = time_step(grid) / units.hbar
   depth = grid.absorber_depth(at)
   absorption = absorber_strength * grid.packet.energy * depth.powi(4)
@@ -86,6 +91,11 @@ fn medium(grid: Grid, at: Int) -> Medium {
     weight: 2.0 * coupling + phase_per_ev * grid.potential(at),
     survival: if depth == 0.0 { 1.0 } else { (-phase_per_ev * absorption).exp() },
   }
+}
+
+proof fn gentle_potential_is_stable(grid: Grid, potential: F64) {
+  require potential.abs() <= 0.0092 / (grid.spacing * grid.spacing)
+  claim (2.0 * coupling + time_step(grid) / units.hbar * potential).abs() + 2.0 * coupling < 2.0
 }
 
 // The probability at the points `from..to`, which have to be outside the absorbers.

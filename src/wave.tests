@@ -43,6 +43,21 @@ test "what leaves through the detectors is what's missing between them, at every
   expect gone > 0.9
 }
 
+// A wall twice as high as the packet's energy is the highest that needs no finer grid. Walls that
+// are two spacings wide, with gaps between, make some points feel more than that.
+test "the coarsest grid is stable where the potential overshoots most" {
+  packet = Packet { energy: 1.0, spread: 20.0 }
+  spacing = coarse_grid("wall:2.18eV:1nm", packet).spacing
+  teeth = " wall:2.18eV:{2.0 * spacing}nm gap:{2.0 * spacing}nm".repeat(20)
+  var wave =
+    Wave.launch(coarse_grid("gap:{each(0.5, 1.0) * spacing}nm{teeth} wall:2.18eV:1nm", packet))
+  expect any at in 0..wave.grid.layout.size { wave.grid.potential(at) > 2.18 }
+
+  outflow = wave.advance(5000)
+  expect (outflow.left + outflow.right + wave.between_detectors()).is_near(1.0, 1e-12)
+  for at in 0..wave.grid.layout.size { expect wave.split.value(at).real.abs() < 1.0 }
+}
+
 // An echo from the right end would come back through the detector, and an echo from the left end
 // would be the only thing left between them.
 test "the ends absorb what reaches them, and nothing echoes back" {
