@@ -6,6 +6,8 @@ import ./landscape { Landscape }
 import ./packet { Packet }
 import ./units { Quantity }
 
+part proofs/grid
+
 // With this few, the grid already misjudges a wave's energy by 0.8%.
 pub const min_points_per_wavelength = 20.0
 
@@ -142,32 +144,6 @@ pub spec fn is_reached(landscape: Landscape, packet: Packet, kinetic_energy: F64
   }
 }
 
-proof fn carries_all_below(spacing: Quantity, packet: Packet, largest: F64, potential: F64) {
-  require 1e-9 <= largest <= 3e9, -1e9 <= potential <= 1e9, is_at_most(packet, potential, largest)
-  require spacing * 20.0 <= units.wavelength(largest)
-  claim carries(spacing, packet, potential)
-
-  prove every energy: F64 {
-    if packet.energy_at(-3.0) <= energy <= packet.energy_at(3.0) {
-      has_twenty_points(spacing, max(energy - potential, potential - energy))
-    }
-  } by {
-    prove 0.0 <= packet.energy_at(-3.0), packet.energy_at(3.0) <= 2e9
-    prove energy - potential <= packet.energy_at(3.0) - potential
-    prove potential - energy <= potential - packet.energy_at(-3.0)
-    less_energy_has_more_points(spacing, largest, max(energy - potential, potential - energy))
-  }
-}
-
-proof fn less_energy_has_more_points(spacing: Quantity, largest: F64, kinetic_energy: F64) {
-  require 1e-9 <= largest <= 3e9, -4e9 <= kinetic_energy <= largest
-  require spacing * 20.0 <= units.wavelength(largest)
-  claim has_twenty_points(spacing, kinetic_energy)
-
-  prove largest * (spacing * spacing) <= 1.5041207 / 400.0
-  prove kinetic_energy * (spacing * spacing) <= largest * (spacing * spacing)
-}
-
 fn lay_out(landscape: Landscape, packet: Packet, spacing: Quantity, runway: F64) -> Layout {
   proved require carries(spacing, packet, 0.0)
   claim if succeeds { encloses(result, spacing, landscape, packet) }
@@ -195,17 +171,6 @@ fn point_after(from: Size, length: F64, spacing: F64) -> Size? {
   }
 
   Size(from + try (length / spacing).ceil().to_int(0, max_points - from))
-}
-
-proof fn wavelength_is_long(packet: Packet, spacing: Quantity) {
-  require carries(spacing, packet, 0.0)
-  claim packet.wavelength() / spacing >= 10.0
-  claim absorber_wavelengths * packet.wavelength() / spacing >= 10.0
-  claim 2.0 * (packet.reach() + spacing) / spacing >= 10.0
-
-  prove packet.energy_at(-3.0) <= packet.energy <= packet.energy_at(3.0)
-  prove has_twenty_points(spacing, packet.energy)
-  prove packet.wave_number() * spacing <= 0.32
 }
 
 // Rounds down to two significant digits, to give a spacing that's easy to read and to type.
@@ -248,54 +213,6 @@ pub fn Grid.potential(self, index: Int) -> F64 {
   }
 
   @landscape.potential_near(@cell_start(index) + @spacing / 2.0, @spacing)
-}
-
-// A wall's top is at most one kinetic energy above the packet's own, which is one more.
-proof fn pieces_are_gentle(grid: Grid) {
-  claim grid.landscape.is_within(0.0076 / (grid.spacing * grid.spacing))
-
-  prove every piece in grid.landscape.pieces {
-    piece.potential().abs() <= 0.0076 / (grid.spacing * grid.spacing)
-  } by {
-    potential_is_gentle(grid.spacing, grid.packet, piece.potential())
-  }
-}
-
-proof fn potential_is_gentle(spacing: Quantity, packet: Packet, potential: F64) {
-  require -1e9 <= potential <= 1e9,
-    carries(spacing, packet, 0.0),
-    carries(spacing, packet, potential)
-  claim potential.abs() <= 0.0076 / (spacing * spacing)
-
-  energy: F64 = packet.energy
-  prove packet.energy_at(-3.0) <= energy <= packet.energy_at(3.0)
-  prove has_twenty_points(spacing, max(energy - 0.0, 0.0 - energy))
-  prove has_twenty_points(spacing, max(energy - potential, potential - energy))
-  energies_add_up(spacing, energy, potential)
-}
-
-proof fn energies_add_up(spacing: Quantity, energy: F64, potential: F64) {
-  require -1e9 <= potential <= 1e9, 1e-9 <= energy <= 1e9
-  require has_twenty_points(spacing, max(energy - 0.0, 0.0 - energy))
-  require has_twenty_points(spacing, max(energy - potential, potential - energy))
-  claim potential.abs() <= 0.0076 / (spacing * spacing)
-}
-
-proof fn far_points_are_clear(length: F64, spacing: Quantity, points: Int, index: Int) {
-  require 0.0 <= length <= 2e18, 0 <= points <= 1_000_000, spans(points, spacing, length)
-  require -1_000_000 <= index <= 1_000_000
-  claim if index <= -5 or index >= points + 5 {
-    landscape.is_clear_of(length, F64(index) * spacing + spacing / 2.0, spacing)
-  }
-
-  position = F64(index) * spacing + spacing / 2.0
-  if index <= -5 {
-    prove (0.0 - position) / spacing >= 2.0
-  } else if index >= points + 5 {
-    prove length <= 2e6 * spacing
-    prove position / spacing >= F64(points) + 4.0
-    prove (length - position) / spacing <= -2.0
-  }
 }
 
 // How far a point is into an absorber, from 0 outside them to 1 at either end of the line.

@@ -1,5 +1,7 @@
 // Three probabilities that account for the whole particle, and their percentages.
 
+part proofs/tally
+
 // How far the three may be from totaling one. Rounding errors stay far below this.
 pub const tolerance = 1e-9
 
@@ -79,23 +81,6 @@ pub fn Tally.percentages(self) -> Percentages {
 // Whether `part` is `probability` in trillionths, give or take the tolerance.
 spec fn is_rounded(part: Int, probability: F64) -> Bool {
   0 <= part <= 2_000_000_000_000 and (F64(part) - 1e12 * probability).abs() <= 1001.0
-}
-
-proof fn whole_is_about_one(tally: Tally, reflected: Int, transmitted: Int, remaining: Int) {
-  require is_rounded(reflected, tally.reflected), is_rounded(transmitted, tally.transmitted)
-  require is_rounded(remaining, tally.remaining)
-  claim -5000 <= reflected + transmitted + remaining - 1_000_000_000_000 <= 5000
-
-  prove tally.reflected <= 1.1, tally.transmitted <= 1.1, tally.remaining <= 1.1
-}
-
-proof fn fair_is_close(share: Percent, part: Size, whole: Int, probability: F64) {
-  require 0 <= share <= 100, is_fair(share, part, whole)
-  require -5000 <= whole - 1_000_000_000_000 <= 5000
-  require -1e-9 <= probability <= 1.1, is_rounded(part, probability)
-  claim is_close(share, probability)
-
-  prove -10_006_000 <= share.units * 10_000_000 - part <= 10_006_000
 }
 
 // Rounding errors can leave a probability just below zero, and that counts as nothing.
