@@ -33,25 +33,67 @@ pub fn Plan.has_gaps(self, spread: Spread) -> Bool {
 
 // A resonance lets the particle in. Behind thick walls, most of that is still trapped when the time
 // is up, so this counts all that wasn't reflected.
-pub fn admitted(trial: Trial) -> F64 { 1.0 - trial.outcome.tally.reflected }
+pub fn admitted(trial: Trial) -> F64 {
+  claim is_probability(result)
+
+  1.0 - trial.outcome.tally.reflected
+}
+
+// Give or take a few times the tolerance.
+pub spec fn is_probability(value: F64) -> Bool { -1e-8 <= value <= 1.00000001 }
 
 // `position` estimates where the top is, within half a step of the sample at `index`.
 pub data Peak { index: Size, position: F64 }
 
-// A peak has to stand out on both sides, so neither end of a sweep is one.
+// Whether a sample is above the one before it, and falls to a valley on each side before it meets
+// higher ground, by more than 0.002 points, 2% of the smaller outcome and `spare`. The first sample
+// of a level top is its peak, and neither end of a sweep is one.
+pub spec fn is_peak(values: [F64], index: Int, spare: F64) -> Bool {
+  0 < index < values.size - 1 and any left in 0..index {
+    any right in index + 1..values.size {
+      (every at in left..index { values[at] < values[index] })
+        and (every at in index..right + 1 { values[at] <= values[index] })
+        and rises(max(values[left], values[right]), values[index], spare)
+    }
+  }
+}
+
+spec fn rises(valley: F64, top: F64, spare: F64) -> Bool {
+  top - valley > 2e-5 + 0.02 * min(valley, 1.0 - valley) + spare
+}
+
+pub spec fn is_within_half_a_step(index: Int, position: F64) -> Bool {
+  F64(index) + -0.5 <= position <= F64(index) + 0.5
+}
+
 pub fn find_peaks(values: [F64]) -> List<Peak> {
+  proved require every value in values { is_probability(value) }
   claim every peak in result {
     0 < peak.index < values.size - 1
       and values[peak.index - 1] < values[peak.index]
       and values[peak.index] >= values[peak.index + 1]
   }
 
+  // No ripple is listed, and no peak is missed, unless it's within rounding of being a ripple.
+  claim every peak in result { is_peak(values, peak.index, 0.0) }
+  claim every index in 0..values.size {
+    if is_peak(values, index, 1e-12) {
+      any peak in result { peak.index == index }
+    }
+  }
+
+  claim every i in 1..result.size { result[i - 1].index < result[i].index }
+  claim every peak in result { is_within_half_a_step(peak.index, peak.position) }
+
   var peaks = List<Peak>()
   for index in 1..values.size - 1 {
+    invariant every peak in peaks { is_within_half_a_step(peak.index, peak.position) }
+
     if values[index - 1] < values[index]
         and values[index] >= values[index + 1]
         and stands_out(values, index) {
       offset = vertex(values[index - 1], values[index], values[index + 1])
+      proof offset_is_kept(index, offset)
       peaks.push(Peak { index, position: F64(index) + offset })
     }
   }
@@ -59,22 +101,76 @@ pub fn find_peaks(values: [F64]) -> List<Peak> {
   peaks
 }
 
+proof fn offset_is_kept(index: Int, offset: F64) {
+  require 0 <= index <= 1 << 56, -0.5 <= offset <= 0.5
+  claim is_within_half_a_step(index, F64(index) + offset)
+}
+
 // Compares a top with the higher of the two valleys that part it from higher ground.
 fn stands_out(values: [F64], index: Size) -> Bool {
+  proved require index < values.size, every value in values { is_probability(value) }
+  claim if result { is_peak(values, index, 0.0) }
+  claim if is_peak(values, index, 1e-12) { result }
+
   top = values[index]
-  var left_valley = top, right_valley = top
-  for value in reverse values[..index] {
-    if value >= top { break }
-    left_valley = min(left_valley, value)
+  valley = max(left_valley(values, index), right_valley(values, index))
+  proof {
+    prove every higher: F64 {
+      if valley <= higher <= 1.00000001 and rises(higher, top, 1e-12) { rises(valley, top, 0.0) }
+    }
+
+    prove not rises(top, top, 0.0)
   }
 
-  for value in values[index + 1..] {
-    if value > top { break }
-    right_valley = min(right_valley, value)
-  }
-
-  valley = max(left_valley, right_valley)
   top - valley > ripple(valley)
+}
+
+// The lowest value before `index`, and after the last one that's as high as it.
+fn left_valley(values: [F64], index: Size) -> F64 {
+  proved require index < values.size, every value in values { is_probability(value) }
+  claim any left in 0..index + 1 {
+    identical(result, values[left]) and every at in left..index { values[at] < values[index] }
+  }
+
+  claim every left in 0..index + 1 {
+    if every at in left..index { values[at] < values[index] } { result <= values[left] }
+  }
+
+  var lowest = index
+  for at in reverse 0..index {
+    invariant at <= lowest <= index
+    invariant every i in at..index { values[i] < values[index] }
+    invariant every i in at..index + 1 { values[lowest] <= values[i] }
+
+    if values[at] >= values[index] { break }
+    if values[at] < values[lowest] { lowest = at }
+  }
+
+  values[lowest]
+}
+
+// The lowest value after `index`, and before the first one that's higher than it.
+fn right_valley(values: [F64], index: Size) -> F64 {
+  proved require index < values.size, every value in values { is_probability(value) }
+  claim any right in index..values.size {
+    identical(result, values[right])
+      and every at in index..right + 1 { values[at] <= values[index] }
+  }
+
+  claim every right in index..values.size {
+    if every at in index..right + 1 { values[at] <= values[index] } { result <= values[right] }
+  }
+
+  var lowest = index
+  for at in index + 1..values.size {
+    invariant index <= lowest < at
+    invariant every i in index..at { values[lowest] <= values[i] <= values[index] }
+
+    if values[at] > values[index] { break }
+    if values[at] < values[lowest] { lowest = at }
+  }
+
+  values[lowest]
 }
 
 // How much two runs can differ for no physical reason: each stops with up to the threshold still
@@ -85,9 +181,14 @@ fn ripple(value: F64) -> F64 {
 
 // The top of the Gaussian through three samples, which is the shape a packet gives a narrow peak.
 fn vertex(before: F64, top: F64, after: F64) -> F64 {
+  claim -0.5 <= result <= 0.5
+
   (left, middle, right) = (logarithm(before), logarithm(top), logarithm(after))
   bend = 2.0 * middle - left - right
-  if bend > 0.0 { (right - left) / (2.0 * bend) } else { 0.0 }
+  offset = (right - left) / (2.0 * bend)
+
+  // On a top that's nearly level, rounding could put it further than half a step away.
+  if bend > 0.0 { offset.max_ignoring_nan(-0.5).min_ignoring_nan(0.5) } else { 0.0 }
 }
 
 // A probability that's lost in the noise may be zero, or just below it.

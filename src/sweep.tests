@@ -20,6 +20,12 @@ test "slopes, plateaus and ripples aren't peaks" {
   expect peak_indexes([0.99999, 1.0, 0.99999]).is_empty()
 }
 
+test "a top that's nearly level stays within half a step" {
+  before = (0.5).nextafter(0.0)
+  [peak] = find_peaks([0.1, before, 0.5, each(before, 0.5), 0.1]) else panic("one peak")
+  expect peak.index == 2 and 1.5 <= peak.position <= 2.5
+}
+
 test "the top of a Gaussian is found between its samples" {
   top = each(1.6, 2.0, 2.3)
   [peak] =
