@@ -150,6 +150,9 @@ pub data Trial { packet: Packet, outcome: Outcome }
 
 // Runs them side by side. One that's over a core's share of the work is split among several.
 pub fn run_all(grids: [Grid], time_limit: Quantity?, cores: Cores = 1) -> List<Trial> {
+  claim result.size == grids.size
+  claim every i, trial in result { identical(trial.packet, grids[i].packet) }
+
   work_per_core = grids.sum(grid => expected_work(grid, time_limit)) / F64(cores)
   parallel.map(grids, grid => {
     share = (expected_work(grid, time_limit) / work_per_core).ceil().to_int_clamped(1, cores)

@@ -9,7 +9,7 @@ import ./landscape { Landscape, Piece }
 import ./packet { Packet, Spread }
 import ./picture { View }
 import ./report
-import ./sweep { Count, Plan }
+import ./sweep { Count, Plan, Resonance }
 import ./textbook
 import ./units { Quantity }
 
@@ -83,14 +83,9 @@ fn run_sweep(options: Options, line: Landscape, request: Sweep) {
   Console.print("{report.sweep_table(plan, trials, peaks)}\n")
 
   // Each peak gets one more run, where its top is estimated to be, and the better run is reported.
-  tops = grids_for(options, line, peaks.map(peak => plan.energy_at(peak.position)))
-  var found = bench.run_all(tops, options.time, cores.count())
-  for i, peak in peaks {
-    if sweep.admitted(trials[peak.index]) > sweep.admitted(found[i]) {
-      found[i] = trials[peak.index]
-    }
-  }
-
+  energies = peaks.map(peak => plan.top_energy(trials, peak))
+  tops = bench.run_all(grids_for(options, line, energies), options.time, cores.count())
+  found = List.filled_by(peaks.size, i => Resonance.new(trials, peaks[i], tops[i]))
   Console.print(report.resonances(plan, options.spread, found))
 }
 
@@ -110,6 +105,10 @@ fn compare(options: Options, barrier: Piece, request: Compare) {
 
 // These are all made first, so that a refusal comes before any work.
 fn grids_for(options: Options, line: Landscape, energies: [Quantity]) -> List<Grid> {
+  claim if succeeds {
+    result.size == energies.size and every i, grid in result { grid.packet.energy == energies[i] }
+  }
+
   energies.map(energy => Grid.new(line, Packet { energy, spread: options.spread }, options.grid))
 }
 

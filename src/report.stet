@@ -5,7 +5,7 @@ import ./bench { Outcome, Trial }
 import ./grid { Grid, Refusal }
 import ./landscape { Landscape, Piece }
 import ./packet { Spread }
-import ./sweep { Peak, Plan }
+import ./sweep { Peak, Plan, Resonance }
 import ./tally { Percent, Tally }
 import ./textbook
 
@@ -156,8 +156,8 @@ fn bar(share: Percent) -> Text {
   "█".repeat(eighths / 8) + ["", "▏", "▎", "▍", "▌", "▋", "▊", "▉"][eighths % 8]
 }
 
-pub fn resonances(plan: Plan, spread: Spread, found: [Trial]) -> Text {
-  var lines = found.map(trial => resonance(plan, trial))
+pub fn resonances(plan: Plan, spread: Spread, found: [Resonance]) -> Text {
+  var lines = found.map(it => resonance(plan, it.trial))
   if lines.is_empty() { lines.push("No resonance stands out in this range.") }
   if plan.has_gaps(spread) {
     lines.push("The packets are too far apart to overlap, so a resonance could lie between them.")

@@ -193,3 +193,44 @@ fn vertex(before: F64, top: F64, after: F64) -> F64 {
 
 // A probability that's lost in the noise may be zero, or just below it.
 fn logarithm(probability: F64) -> F64 { max(probability, tally.tolerance).ln() }
+
+// The run that's reported for one of a sweep's peaks.
+pub type Resonance { pub readonly trial: Trial, sweep: ProofOnly<List<Trial>>, index: Size }
+  claim is_peak(@sweep.map(admitted), @index, 0.0)
+  claim 0 < @index < @sweep.size - 1 and is_beside(@sweep, @index, @trial.packet.energy)
+  claim admitted(@trial) >= admitted(@sweep[@index])
+
+// Whether an energy is that of the sample at `index`, or between those of the two beside it.
+pub spec fn is_beside(trials: [Trial], index: Int, energy: F64) -> Bool {
+  0 < index < trials.size - 1
+    and (energy == trials[index].packet.energy
+      or trials[index - 1].packet.energy <= energy <= trials[index + 1].packet.energy)
+}
+
+// The energy at which a peak's top is estimated to be.
+pub fn Plan.top_energy(self, trials: [Trial], peak: Peak) -> Quantity {
+  require 0 < peak.index < trials.size - 1
+  claim is_beside(trials, peak.index, result)
+
+  // Only rounding could put it outside, in a sweep whose energies can hardly be told apart.
+  energy = @energy_at(peak.position)
+  if trials[peak.index - 1].packet.energy <= energy <= trials[peak.index + 1].packet.energy {
+    energy
+  } else {
+    trials[peak.index].packet.energy
+  }
+}
+
+// `top` is one more run, at the peak's `top_energy`. The better of the two runs is kept.
+pub fn Resonance.new(trials: [Trial], peak: Peak, top: Trial) -> Resonance {
+  proved require is_peak(trials.map(admitted), peak.index, 0.0)
+  proved require is_beside(trials, peak.index, top.packet.energy)
+  claim admitted(result.trial) >= admitted(top)
+
+  sample = trials[peak.index]
+  Resonance {
+    trial: if admitted(sample) > admitted(top) { sample } else { top },
+    sweep: proof_only(trials),
+    index: peak.index,
+  }
+}
