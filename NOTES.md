@@ -4,6 +4,10 @@
 - SPEC.md names no particle and no units. The particle is an electron, in eV, nm and fs.
 - SPEC.md doesn't say how far "near the barriers" reaches. A packet that hasn't arrived yet leaves
   little at the barriers themselves, so here it reaches back to behind the packet's starting place.
+- SPEC.md doesn't say what a resonance is when the run can't finish. What's trapped counts, but on
+  long barriers the time limit alone can make a peak in it, as in
+  `sweep --from 0.3 --to 2.5 --spread 15 wall:2eV:0.4nm gap:30nm wall:7eV:2nm`. Such a peak is shown
+  as unconfirmed. Should it be left out, at the risk of hiding a real one?
 
 ## Rules that must always hold
 1. My reflected, transmitted and remaining probabilities total one, within the stated 1e-9.
@@ -29,4 +33,6 @@
 - A resonance is a peak in what isn't reflected, so one that's still trapped counts. It has to rise
   above its surroundings by 0.002 percentage points, plus 2% of the smaller of what's reflected
   there and what isn't. Neither end of a sweep is a peak.
+- A peak whose run isn't finished, on barriers longer than π times the packet's width, is called an
+  "Unconfirmed peak" and not a resonance, since it could be an echo between distant walls.
 - A command that's expected to take over a minute of processor time warns first, on standard error.

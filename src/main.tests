@@ -143,6 +143,19 @@ test "sweep finds a resonance that's still trapped, and doesn't call it finished
       "sweep --from 0.5 --to 1.1 --points 3 --spread 20 --grid 0.04 --time 200 wall:2eV:0.8nm gap:0.4nm wall:2eV:0.8nm"
     )
     expect output.contains("peak, not finished") and output.contains("remains (not finished).")
+    expect output.contains("Resonance near") and not output.contains("echo")
+  })
+}
+
+// All of the wave is reflected in the end. But a slow packet seldom passes the first wall, and a
+// fast one is back in time, so what's left at 130 fs has a peak.
+test "sweep doesn't call an echo between distant walls a resonance" with scenarios {
+  with_tool(() => {
+    output = output_of(
+      "sweep --from 0.4 --to 1.6 --points 3 --spread 20 --grid 0.03 --time 130 wall:1eV:0.2nm gap:30nm wall:4eV:2nm"
+    )
+    expect output.contains("Unconfirmed peak near") and output.contains("could be just an echo")
+    expect not output.contains("Resonance")
   })
 }
 

@@ -156,9 +156,13 @@ fn bar(share: Percent) -> Text {
   "█".repeat(eighths / 8) + ["", "▏", "▎", "▍", "▌", "▋", "▊", "▉"][eighths % 8]
 }
 
-pub fn resonances(plan: Plan, spread: Spread, found: [Resonance]) -> Text {
-  var lines = found.map(it => resonance(plan, it.trial))
+pub fn resonances(line: Landscape, plan: Plan, spread: Spread, found: [Resonance]) -> Text {
+  var lines = found.map(it => resonance(plan, it.trial, is_doubtful: it.could_be_an_echo(line)))
   if lines.is_empty() { lines.push("No resonance stands out in this range.") }
+  if found.any(it => it.could_be_an_echo(line)) {
+    lines.push("On barriers this long, that could be just an echo. A longer --time would tell.")
+  }
+
   if plan.has_gaps(spread) {
     lines.push("The packets are too far apart to overlap, so a resonance could lie between them.")
   }
@@ -166,7 +170,7 @@ pub fn resonances(plan: Plan, spread: Spread, found: [Resonance]) -> Text {
   lines.join("\n")
 }
 
-fn resonance(plan: Plan, trial: Trial) -> Text {
+fn resonance(plan: Plan, trial: Trial, is_doubtful: Bool = false) -> Text {
   shares = trial.outcome.tally.percentages()
   unfinished = if trial.outcome.is_finished {
     ""
@@ -174,5 +178,6 @@ fn resonance(plan: Plan, trial: Trial) -> Text {
     ", and {shares.remaining}% remains (not finished)"
   }
 
-  "Resonance near {sweep_energy(plan, trial)}: {shares.transmitted}% is transmitted{unfinished}."
+  name = if is_doubtful { "Unconfirmed peak" } else { "Resonance" }
+  "{name} near {sweep_energy(plan, trial)}: {shares.transmitted}% is transmitted{unfinished}."
 }

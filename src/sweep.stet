@@ -1,5 +1,7 @@
 // Chooses the energies of a sweep, and finds the resonances among its results.
+import math { pi }
 import ./bench { Trial }
+import ./landscape { Landscape }
 import ./packet { Spread }
 import ./tally
 import ./units { Quantity }
@@ -233,4 +235,11 @@ pub fn Resonance.new(trials: [Trial], peak: Peak, top: Trial) -> Resonance {
     sweep: proof_only(trials),
     index: peak.index,
   }
+}
+
+// A packet that's shorter than the barriers can bounce between two of them as a ball does. What's
+// still inside when the time is up then rises and falls with the energy, with no resonance. Their
+// length is compared with π widths, since beyond that their modes are too close to tell apart.
+pub fn Resonance.could_be_an_echo(self, line: Landscape) -> Bool {
+  not @trial.outcome.is_finished and line.length() > pi * @trial.packet.width()
 }
