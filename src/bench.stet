@@ -17,6 +17,9 @@ const round_trips_allowed = 10.0
 // A run is asked this often whether it's done.
 const steps_per_look = 256
 
+// Its total is checked this often on the way, so that a run which has gone wrong stops soon.
+const steps_per_check = 32 * steps_per_look
+
 pub type Outcome {
   pub readonly tally: Tally,
   pub readonly trapped: F64,  // the part of what remains that's among the barriers
@@ -37,7 +40,7 @@ fn is_settled(gone: Outflow, remaining: F64, trapped: F64) -> Bool {
 pub type Bench {
   pub readonly wave: Wave,
   pub readonly time_limit: F64,
-  steps: Int = 0,
+  steps: Size = 0,
   gone: Outflow = Outflow {},
 }
 
@@ -72,12 +75,17 @@ pub fn Bench.time(self) -> F64 { F64(@steps) * wave.time_step(@wave.grid) }
 
 // Advances to the next look, or to the first step at or after `time` if that comes sooner.
 fn Bench.advance_toward(edit self, time: F64) {
+  // No run gets past a multiple of 8,192 steps without a total of one.
+  claim old @steps < @steps <= (old @steps / 8192 + 1) * 8192
+  claim if @steps % 8192 == 0 { @is_conserved() }
+
   needed = ((time - @time()) / wave.time_step(@wave.grid)).ceil()
   steps = needed.to_int_clamped(1, steps_per_look - @steps.floor_mod(steps_per_look))
   outflow = @wave.advance(steps)
   @gone.left += outflow.left
   @gone.right += outflow.right
   @steps += steps
+  if @steps % steps_per_check == 0 { _ = @measure() }
 }
 
 pub fn Bench.advance_to(edit self, time: F64) {
@@ -86,6 +94,7 @@ pub fn Bench.advance_to(edit self, time: F64) {
 
 pub fn Bench.finish(edit self) -> Outcome {
   claim result.is_finished == (@near_the_barriers() <= 1e-5)
+  claim result.is_finished or not (result.time < @time_limit)
 
   while @time() < @time_limit and not @is_done() { @advance_toward(@time_limit) }
   @measure()
@@ -94,7 +103,13 @@ pub fn Bench.finish(edit self) -> Outcome {
 // Measuring what remains costs a dozen steps. But it's within the tolerance of what hasn't left,
 // and that's nearly always enough to show that the run has to go on.
 fn Bench.is_done(self) -> Bool {
+  // If the total is right, the shortcut changes no answer. If it's wrong, no run ends early.
+  spec is_measured_done = is_settled(@gone, @near_the_barriers(), @trapped())
+  claim if @is_conserved() { result == is_measured_done }
+  claim if result { @is_conserved() and is_measured_done }
+
   least_remaining = 1.0 - @gone.left - @gone.right - 2.0 * tally.tolerance
+  prove if @is_conserved() { least_remaining <= @near_the_barriers() }
   if least_remaining > finish_threshold { return false }
 
   trapped = @trapped()
@@ -111,7 +126,12 @@ spec fn Bench.near_the_barriers(self) -> F64 {
   @wave.probability(@wave.grid.layout.left_detector, @wave.grid.layout.right_detector)
 }
 
+spec fn Bench.is_conserved(self) -> Bool {
+  Tally.of(@gone.left, @gone.right, @near_the_barriers()) is not none
+}
+
 fn Bench.measure(self) -> Outcome {
+  claim @is_conserved()
   claim result.tally.remaining == @near_the_barriers()
   claim result.tally.reflected == @gone.left and result.tally.transmitted == @gone.right
 

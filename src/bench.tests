@@ -1,3 +1,5 @@
+import sim
+import tasks
 import ./model
 import ./packet { Packet }
 import ./plain
@@ -63,6 +65,18 @@ test "any barriers conserve probability" (pieces: FewPieces, time: Hundredths) {
   outcome = run(random_grid(pieces), Quantity(F64(time) / 4.0))
   expect outcome.tally.total().is_near(1.0, 1e-12)
   expect outcome.trapped <= outcome.tally.remaining + 1e-12
+}
+
+// Without a check on the way, `finish` would go on for hours, and `advance_to` would return.
+test "a run that has lost probability is stopped, however much time it has left" {
+  grid = coarse_grid("wall:1eV:0.2nm", short_packet)
+  is_finishing = each(true, false)
+  sim.allow_panics(1)
+  expect tasks.isolated(() => {
+    var bench = Bench.new(grid, 1e9)
+    bench.gone.left = -0.01
+    if is_finishing { _ = bench.finish() } else { bench.advance_to(8192.0 * wave.time_step(grid)) }
+  }) fails tasks.StopReport { .. }
 }
 
 fn expect_plain_answer(grid: Grid, time_limit: Quantity, cores: Cores = 1) {
