@@ -48,6 +48,7 @@ simd fn Detector.catch_up(edit self) {
     @saved,
     at => @media[at].weight,
     (at, row) => times(@media[at].survival, row),
+    proof_only([]),
     (stage, before, imaginary, after) => {
       if stage % 2 == 0 {
         for k in 0..lanes {

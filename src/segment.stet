@@ -17,6 +17,8 @@ pub const min_size = lanes * halo
 type Ground = level(weight: F64) | varied(List<Media>)
 
 pub type Segment { pub readonly from: Int, strip_size: Size, rows: List<Values>, ground: Ground }
+  claim @strip_size >= halo and @strip_size % leapfrog.rows_at_once == 0
+  claim @rows.size == @strip_size + 2 * halo
 
 // The line has to be level for a halo beyond each end too.
 pub fn Segment.level(from: Int, to: Int, weight: F64) -> Segment {
@@ -49,13 +51,15 @@ pub simd fn Segment.advance<steps>(edit self) {
   first = halo - 2 * steps
   end = @rows.size - first
   match @ground {
-    :level(weight) => pass<steps>(edit @rows[first..end], _ => [weight; lanes], (_, row) => row)
+    :level(weight) =>
+      pass<steps>(edit @rows[first..end], _ => [weight; lanes], (_, row) => row, proof_only([]))
     :varied(all_media) => {
       media = all_media[first..end]
       pass<steps>(
         edit @rows[first..end],
         at => media[at].weight,
         (at, row) => times(media[at].survival, row),
+        proof_only([]),
       )
     }
   }

@@ -1,0 +1,122 @@
+// Why the same arithmetic on numbers that agree gives numbers that agree.
+part of scheme
+
+pub proof fn equals_agree(fast: F64, plain: F64) {
+  require fast == plain or identical(fast, plain)
+  claim agrees(fast, plain)
+
+  unfold agrees(fast, plain)
+}
+
+pub proof fn agreement_chains(a: F64, b: F64, c: F64) {
+  require agrees(a, b), agrees(b, c)
+  claim agrees(a, c)
+
+  unfold agrees(a, b)
+  unfold agrees(b, c)
+  unfold agrees(a, c)
+}
+
+pub proof fn sums_agree(a: F64, b: F64, x: F64, y: F64) {
+  require agrees(a, x), agrees(b, y)
+  claim agrees(a + b, x + y)
+
+  unfold agrees(a, x)
+  unfold agrees(b, y)
+  unfold agrees(a + b, x + y)
+}
+
+pub proof fn products_agree(a: F64, b: F64, x: F64, y: F64) {
+  require agrees(a, x), agrees(b, y)
+  claim agrees(a * b, x * y)
+
+  unfold agrees(a, x)
+  unfold agrees(b, y)
+  unfold agrees(a * b, x * y)
+}
+
+proof fn negations_agree(a: F64, x: F64) {
+  require agrees(a, x)
+  claim agrees(-a, -x)
+
+  unfold agrees(a, x)
+  unfold agrees(-a, -x)
+}
+
+proof fn mul_adds_agree(a: F64, b: F64, c: F64, x: F64, y: F64, z: F64) {
+  require agrees(a, x), agrees(b, y), agrees(c, z)
+  claim agrees(a.mul_add(b, c), x.mul_add(y, z))
+
+  unfold agrees(a, x)
+  unfold agrees(b, y)
+  unfold agrees(c, z)
+  unfold agrees(a.mul_add(b, c), x.mul_add(y, z))
+  unfold mul_add_is_regular()
+}
+
+proof fn driven_agrees(
+  time: Int,
+  value: F64,
+  neighbors: F64,
+  own: F64,
+  weight: F64,
+  v: F64,
+  n: F64,
+  o: F64,
+  w: F64,
+) {
+  require agrees(value, v), agrees(neighbors, n), agrees(own, o), agrees(weight, w)
+  claim agrees(driven(time, value, neighbors, own, weight), driven(time, v, n, o, w))
+
+  if time % 2 == 0 {
+    equals_agree(-0.45, -0.45)
+    mul_adds_agree(own, weight, value, o, w, v)
+    mul_adds_agree(neighbors, -0.45, own.mul_add(weight, value), n, -0.45, o.mul_add(w, v))
+  } else {
+    equals_agree(0.45, 0.45)
+    negations_agree(weight, w)
+    mul_adds_agree(own, -weight, value, o, -w, v)
+    mul_adds_agree(neighbors, 0.45, own.mul_add(-weight, value), n, 0.45, o.mul_add(-w, v))
+  }
+}
+
+// Half a step on parts that fit gives a part that fits.
+pub proof fn half_step_fits(
+  cone: Cone,
+  stage: Int,
+  at: Int,
+  value: F64,
+  left: F64,
+  own: F64,
+  right: F64,
+  weight: F64,
+  next: F64,
+) {
+  require stage >= 0, cone.fits(stage, at, value), cone.fits(stage + 1, at, own)
+  require cone.fits(stage + 1, at - 1, left), cone.fits(stage + 1, at + 1, right)
+  require agrees(weight, cone.line.medium(at).weight)
+  require agrees(
+    next,
+    cone.line.medium(at).survival * driven(stage, value, left + right, own, weight),
+  )
+  claim cone.fits(stage + 2, at, next)
+
+  unfold cone.fits(stage + 2, at, next)
+  if cone.covers(stage + 2, at) {
+    unfold cone.fits(stage, at, value)
+    unfold cone.fits(stage + 1, at - 1, left)
+    unfold cone.fits(stage + 1, at, own)
+    unfold cone.fits(stage + 1, at + 1, right)
+    (line, time) = (cone.line, 2 * cone.since + stage)
+    Medium { weight: w, survival } = line.medium(at)
+    (v, o) = (line.part(time, at), line.part(time + 1, at))
+    (l, r) = (line.part(time + 1, at - 1), line.part(time + 1, at + 1))
+    sums_agree(left, right, l, r)
+    driven_agrees(stage, value, left + right, own, weight, v, l + r, o, w)
+    equals_agree(survival, survival)
+    (fast, plain) = (driven(stage, value, left + right, own, weight), driven(stage, v, l + r, o, w))
+    products_agree(survival, fast, survival, plain)
+    prove identical(line.part(time + 2, at), survival * plain) by { unfold line.part(time + 2, at) }
+    agreement_chains(next, survival * fast, survival * plain)
+  }
+}
