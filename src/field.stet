@@ -4,7 +4,8 @@
 //   |  absorber  |      approach       | barriers | margin | absorber |
 import ./detector { Detector }
 import ./leapfrog { Medium, Value, halo, steps_per_pass }
-import ./segment { Segment, granule }
+import ./scheme { Now }
+import ./segment { Segment, granule, is_chain, is_level }
 
 // Every segment repeats some work at its ends, so a shorter level stretch isn't worth one.
 const min_level_size = 512
@@ -13,47 +14,121 @@ const min_level_size = 512
 pub const off_the_line = Medium { weight: 0.0, survival: 0.0 }
 
 // The segments' halos are up to date between calls.
-pub type Field { segments: List<Segment>, detectors: List<Detector> }
+pub type Field {
+  segments: List<Segment>,
+  detectors: List<Detector>,
+  pub readonly now: ProofOnly<Now>,
+  pub readonly from: ProofOnly<Int>,
+  pub readonly to: ProofOnly<Int>,
+}
+  // The segments have each of the points `from..to` once, with the plain run's value.
+  claim is_chain(@segments, @from, @to) and @now.is_within(@from, @to)
+  claim every segment in @segments { segment.has_all(@now) }
+
+pub spec fn Field.is_in_place_of(self, other: Field) -> Bool {
+  @from == other.from and @to == other.to
+}
 
 // An empty field for the points `from..to`, and perhaps a few more. It asks for the `medium` a
 // little way beyond both ends.
-pub fn Field.new(from: Int, to: Int, detectors: [Int], medium: fn(Int) -> Medium) -> Field {
+pub fn Field.new(
+  from: Int,
+  to: Int,
+  detectors: [Int],
+  medium: fn(Int) -> Medium,
+  blank: ProofOnly<Now>,
+) -> Field {
+  proved require blank.is_blank(), blank.is_within(from, to)
+  proved require every at: Int { identical(medium(at), blank.cone.line.medium(at)) }
+  claim result.from == from and result.to >= to and identical(result.now, blank)
+
+  segments = cut_into_segments(from, to, medium, blank)
+  end = segments[segments.size - 1].to()
   Field {
-    segments: cut_into_segments(from, to, medium),
+    segments,
     detectors: detectors.map(at => Detector.new(at, medium)),
+    now: blank,
+    from: proof_only(from),
+    to: proof_only(end),
   }
 }
 
-fn cut_into_segments(from: Int, to: Int, medium: fn(Int) -> Medium) -> List<Segment> {
+fn cut_into_segments(
+  from: Int,
+  to: Int,
+  medium: fn(Int) -> Medium,
+  blank: ProofOnly<Now>,
+) -> List<Segment> {
+  proved require blank.is_blank()
+  proved require every at: Int { identical(medium(at), blank.cone.line.medium(at)) }
+  claim result.size > 0
+    and is_chain(result, from, result[result.size - 1].end())
+    and result[result.size - 1].end() >= to
+  claim every segment in result { segment.has_all(blank) }
+
   end = segment_end(from, to)
   var segments = List<Segment>(), covered = from
 
   // A stretch that's long enough has one of these points in it.
   for at in from..end by min_level_size {
+    invariant if segments.size == 0 { covered == from } else { is_chain(segments, from, covered) }
+    invariant every segment in segments { segment.has_all(blank) }
+
     if at < covered { continue }
 
     here = medium(at)
     if here.survival != 1.0 { continue }
 
-    var first = at, last = at
-    while first > covered - halo and medium(first - 1) == here { first -= 1 }
-    while last + 1 < end + halo and medium(last + 1) == here { last += 1 }
+    (first, last) = level_stretch(at, covered - halo, end + halo, medium, blank)
 
     // A level segment keeps a halo away from both ends of its stretch.
     level_from = if first + halo > covered { segment_end(covered, first + halo) } else { covered }
     level_size = (last + 1 - halo - level_from) / granule * granule
     if level_size >= min_level_size {
-      if level_from > covered { segments.push(Segment.varied(covered, level_from, medium)) }
+      if level_from > covered {
+        segments.push(Segment.varied(covered, level_from, medium, blank))
+      }
+
       covered = level_from + level_size
-      segments.push(Segment.level(level_from, covered, here.weight))
+      segments.push(Segment.level(level_from, covered, here.weight, blank))
     }
   }
 
   if covered < end {
-    segments.push(Segment.varied(covered, segment_end(covered, end), medium))
+    segments.push(Segment.varied(covered, segment_end(covered, end), medium, blank))
   }
 
   segments
+}
+
+// The first and the last of the points around `at` that have its medium, within `from..to`.
+fn level_stretch(
+  at: Int,
+  from: Int,
+  to: Int,
+  medium: fn(Int) -> Medium,
+  blank: ProofOnly<Now>,
+) -> (Int, Int) {
+  spec line = blank.cone.line
+  proved require every any_at: Int { identical(medium(any_at), line.medium(any_at)) }
+  proved require line.medium(at).survival == 1.0
+  claim is_level(line.media, result.0, result.1 + 1, line.medium(at).weight)
+
+  here = medium(at)
+  var first = at, last = at
+  while first > from and medium(first - 1) == here {
+    invariant is_level(line.media, first, at + 1, here.weight)
+
+    first -= 1
+  }
+
+  while last + 1 < to and medium(last + 1) == here {
+    invariant is_level(line.media, first, last + 1, here.weight)
+
+    last += 1
+  }
+
+  (first, last)
 }
 
 // Where the shortest segment that covers `from..to` ends.
@@ -61,21 +136,44 @@ fn segment_end(from: Int, to: Int) -> Int {
   from + max(to - from, segment.min_size).round_up(granule)
 }
 
-pub fn Field.advance(edit self, steps: Int) {
-  for _ in 0..steps / steps_per_pass { @pass<steps_per_pass>() }
-  for _ in 0..steps % steps_per_pass { @pass<1>() }
+pub fn Field.advance(edit self, steps: Size) {
+  claim @is_in_place_of(old self) and identical(@now, (old @now).after(steps))
+
+  for done in 0..steps / steps_per_pass {
+    invariant @is_in_place_of(old self) and identical(@now, (old @now).after(done * steps_per_pass))
+
+    @pass<steps_per_pass>()
+  }
+
+  for done in 0..steps % steps_per_pass {
+    invariant @is_in_place_of(old self)
+      and identical(@now, (old @now).after(steps / steps_per_pass * steps_per_pass + done))
+
+    @pass<1>()
+  }
 }
 
 fn Field.pass<steps>(edit self) {
-  for edit segment in @segments {
+  claim @is_in_place_of(old self) and identical(@now, (old @now).after(steps))
+
+  now = @now
+  edit segments = @segments[..]
+  for i in 0..segments.size {
+    invariant every j, it in segments {
+      it.is_in_place_of((old @segments)[j])
+        and if j < i { it.has_own(now.after(steps)) } else { it.has_all(now) }
+    }
+
+    edit segment = segments[i]
     for edit detector in @detectors {
       if segment.from <= detector.at < segment.to() { detector.watch(segment, steps) }
     }
 
-    segment.advance<steps>()
+    segment.advance<steps>(now)
   }
 
-  segment.refresh_halos(edit @segments)
+  @now = proof_only(now.after(steps))
+  segment.refresh_halos(edit @segments, @now)
 }
 
 // What has flowed to the right through the detector at `at`, since this was last called.
@@ -84,15 +182,51 @@ pub fn Field.take_flow(edit self, at: Int) -> F64 {
   detector.take_flow()
 }
 
-// Sets the points `from..to`, from left to right.
-pub fn Field.write(edit self, from: Int, to: Int, value: fn(Int) -> Value) {
-  for edit segment in @segments { segment.write(from, to, value) }
-  segment.refresh_halos(edit @segments)
+// Sets the points `from..to`, from left to right. That may widen its cone to the `next`.
+pub fn Field.write(edit self, from: Int, to: Int, value: fn(Int) -> Value, next: ProofOnly<Now>) {
+  proved require @now.carries_over(next, @from, @to, from, to), next.is_within(@from, @to)
+  proved require every at in from..to { next.has(at, value(at)) }
+  claim @is_in_place_of(old self) and identical(@now, next)
+
+  now = @now
+  proof segment.chain_is_within(@segments, @from, @to)
+  for i in 0..@segments.size {
+    invariant @segments.size == (old @segments).size
+    invariant every j, it in @segments {
+      it.is_in_place_of((old @segments)[j])
+        and if j < i { it.has_own(next) } else { it.has_all(now) }
+    }
+
+    proof scheme.less_carries_over(
+      now,
+      next,
+      @from,
+      @to,
+      from,
+      to,
+      @segments[i].from,
+      @segments[i].end(),
+    )
+    @segments[i].write(from, to, value, now, next)
+  }
+
+  @now = next
+  segment.refresh_halos(edit @segments, next)
 }
 
 // Fills `values` with the points from `from` on.
 pub fn Field.read(self, from: Int, edit values: [Value]) {
-  for segment in @segments { segment.read(from, edit values) }
+  claim every i, value in values {
+    if @from <= from + i < @to { @now.has(from + i, value) }
+  }
+
+  for done, segment in @segments {
+    invariant done == 0 or every i, value in values {
+      if @from <= from + i < @segments[done - 1].end() { @now.has(from + i, value) }
+    }
+
+    segment.read(from, edit values, @now)
+  }
 }
 
 // Adds the probability at the points `from..to`, which have to be outside the absorbers.
@@ -101,5 +235,19 @@ pub fn Field.add_probability(self, from: Int, to: Int, edit total: F64) {
 }
 
 pub fn Field.scale(edit self, factor: F64) {
-  for edit segment in @segments { segment.scale(factor) }
+  proved require @now.can_scale(factor)
+  claim @is_in_place_of(old self) and identical(@now, (old @now).scaled(factor))
+
+  now = @now
+  for i in 0..@segments.size {
+    invariant @segments.size == (old @segments).size
+    invariant every j, it in @segments {
+      it.is_in_place_of((old @segments)[j])
+        and it.has_all(if j < i { now.scaled(factor) } else { now })
+    }
+
+    @segments[i].scale(factor, now)
+  }
+
+  @now = proof_only(now.scaled(factor))
 }

@@ -2,15 +2,25 @@ import random
 import ./plain { Line, Point }
 
 fn field_of(points: [Point], detectors: [Int] = []) -> Field {
+  // Only proofs read this, and tests aren't proved.
+  cone: ProofOnly<Now> = proof_only(
+    Now {
+      cone: scheme.Cone { line: scheme.Line { values: [], media: [] }, since: 0, from: 0, to: 0 },
+      taken: 0,
+    }
+  )
+
   var field = Field.new(0, points.size, detectors, at => {
     point = points.get(at) else return off_the_line
     Medium { weight: point.weight, survival: point.survival }
-  })
+  }, cone)
 
-  field.write(0, points.size, at => Value {
-    real: points[at].real,
-    imaginary: points[at].imaginary,
-  })
+  field.write(
+    0,
+    points.size,
+    at => Value { real: points[at].real, imaginary: points[at].imaginary },
+    cone,
+  )
 
   field
 }

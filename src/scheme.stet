@@ -78,3 +78,54 @@ pub spec fn Cone.fits(self, stage: Int, at: Int, part: F64) -> Bool {
   opaque
   not @covers(stage, at) or agrees(part, @line.part(2 * @since + stage, at))
 }
+
+// A moment of the plain run, `taken` steps into a cone.
+pub spec data Now { cone: Cone, taken: Int } where taken >= 0
+
+pub spec fn Now.after(self, steps: Int) -> Now {
+  Now { cone: @cone, taken: @taken + max(steps, 0) }
+}
+
+// Whether the plain run has that value at that point, or else the point is outside the cone.
+pub spec fn Now.has(self, at: Int, value: Value) -> Bool {
+  @cone.fits(2 * @taken, at, value.real) and @cone.fits(2 * @taken + 1, at, value.imaginary)
+}
+
+// Whether the cone has none of the line's points but `from..to`.
+pub spec fn Now.is_within(self, from: Int, to: Int) -> Bool {
+  from <= @cone.from and @cone.to <= to
+}
+
+// Whether it has none of the line's points at all.
+pub spec fn Now.is_blank(self) -> Bool { @cone.from == @cone.to }
+
+pub spec fn Now.steps(self) -> Int { @cone.since + @taken }
+
+// Whether `next` starts a new cone now, which in `first..beyond` has no points that this one lacks,
+// except in `from..to`.
+pub spec fn Now.carries_over(self, next: Now, first: Int, beyond: Int, from: Int, to: Int) -> Bool {
+  opaque
+  identical(next.cone.line, @cone.line)
+    and next.cone.since == @steps()
+    and next.taken == 0
+    and every at in first..beyond {
+      if next.cone.covers(1, at) and not (from <= at < to) { @cone.covers(2 * @taken + 1, at) }
+    }
+}
+
+pub spec fn Line.scaled(self, factor: F64) -> Line {
+  Line { values: @values.map(value => value_times(value, factor)), media: @media }
+}
+
+pub spec fn value_times(value: Value, factor: F64) -> Value {
+  Value { real: value.real * factor, imaginary: value.imaginary * factor }
+}
+
+pub spec fn Now.scaled(self, factor: F64) -> Now {
+  Now { cone: Cone { ..@cone, line: @cone.line.scaled(factor) }, taken: @taken }
+}
+
+// Scaling makes it the run of another line only before the first step, since each step rounds.
+pub spec fn Now.can_scale(self, factor: F64) -> Bool {
+  @cone.since == 0 and @taken == 0 and factor.is_finite()
+}

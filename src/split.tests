@@ -1,8 +1,8 @@
 import random
-import ./plain { Line, Point }
+import ./plain { Point }
 
 // The wave is as rough as it can be, so that a spoiled point would show.
-fn rough_line(size: Size, seed: u64) -> Line {
+fn rough_line(size: Size, seed: u64) -> plain.Line {
   var rng = random.new(seed), points = List<Point>()
   for at in 0..size {
     points.push(Point {
@@ -13,24 +13,22 @@ fn rough_line(size: Size, seed: u64) -> Line {
     })
   }
 
-  Line { points }
+  plain.Line { points }
 }
 
-fn split_of(line: Line, cores: Cores, detectors: [Int]) -> Split {
+fn split_of(line: plain.Line, cores: Cores, detectors: [Int]) -> Split {
   Split.new(
     line.points.size,
     cores,
     detectors,
-    at => {
-      point = line.points.get(at) else return field.off_the_line
-      Medium { weight: point.weight, survival: point.survival }
-    },
+    at => Medium { weight: line.points[at].weight, survival: line.points[at].survival },
     at => Value { real: line.real(at), imaginary: line.imaginary(at) },
+    proof_only(Line { values: [], media: [] }),
   )
 }
 
 // There's a detector on each side of every cut.
-fn expect_same_as_plain(take line: Line, cores: Cores, advances: [Int]) {
+fn expect_same_as_plain(take line: plain.Line, cores: Cores, advances: [Int]) {
   size = line.points.size
   places = split_of(line, cores, []).blocks.flat_map(block => [block.from, block.to - 1])
   var split = split_of(line, cores, places)

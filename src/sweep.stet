@@ -42,7 +42,7 @@ pub fn admitted(trial: Trial) -> F64 {
 }
 
 // Give or take a few times the tolerance.
-pub spec fn is_probability(value: F64) -> Bool { -1e-8 <= value <= 1.00000001 }
+pub fn is_probability(value: F64) -> Bool { -1e-8 <= value <= 1.00000001 }
 
 // `position` estimates where the top is, within half a step of the sample at `index`.
 pub data Peak { index: Size, position: F64 }
@@ -69,7 +69,7 @@ pub spec fn is_within_half_a_step(index: Int, position: F64) -> Bool {
 }
 
 pub fn find_peaks(values: [F64]) -> List<Peak> {
-  proved require every value in values { is_probability(value) }
+  require every value in values { is_probability(value) }
   claim every peak in result {
     0 < peak.index < values.size - 1
       and values[peak.index - 1] < values[peak.index]

@@ -3,9 +3,9 @@
 //
 // The scheme conserves its own density and current exactly, apart from rounding. So what crosses
 // the detectors and what lies between them are measured separately, and still total one.
-import ./field
 import ./grid { Grid }
 import ./leapfrog { Medium, Value, coupling }
+import ./scheme { Line }
 import ./split { Cores, Split }
 import ./units
 
@@ -25,22 +25,51 @@ pub fn time_step(grid: Grid) -> F64 { coupling * units.hbar / hopping_energy(gri
 
 // Puts the grid's packet just to the left of the barriers, with a probability of one.
 pub fn Wave.launch(grid: Grid, cores: Cores = 1) -> Wave {
+  claim identical(result.grid, grid)
+
   layout = grid.layout
 
   // This gives the packet its energy on the grid, where short waves have less than k² says.
   phase_per_point = 2.0 * (grid.packet.energy / hopping_energy(grid) / 4.0).sqrt().asin()
-  split = Split.new(
+  line = line_of(grid, phase_per_point)
+  var split = Split.new(
     layout.size,
     cores,
     [Int(layout.left_detector), Int(layout.right_detector)],
     at => medium(grid, at),
     at => first_value(grid, phase_per_point, at),
+    line,
   )
 
-  var wave = Wave { grid, split }
-  total = wave.probability(layout.left_detector, layout.right_detector)
-  wave.split.scale(1.0 / total.sqrt())
-  wave
+  prove split.run.steps == 0
+  total = split.probability(layout.left_detector, layout.right_detector)
+  split.scale(1.0 / total.sqrt())
+  Wave { grid, split }
+}
+
+// The line that the plain run starts from. Only proofs read it, so its lists are never made.
+fn line_of(grid: Grid, phase_per_point: F64) -> ProofOnly<Line> {
+  claim result.media.size == grid.layout.size
+  claim every at in 0..grid.layout.size { identical(medium(grid, at), result.medium(at)) }
+  claim every at in 0..grid.layout.size {
+    identical(first_value(grid, phase_per_point, at), result.start(at))
+  }
+
+  proof_only(Line { values: all_values(grid, phase_per_point), media: all_media(grid) })
+}
+
+fn all_values(grid: Grid, phase_per_point: F64) -> List<Value> {
+  claim never panics
+  claim terminates
+
+  List.filled_by(grid.layout.size, at => first_value(grid, phase_per_point, at))
+}
+
+fn all_media(grid: Grid) -> List<Medium> {
+  claim never panics
+  claim terminates
+
+  List.filled_by(grid.layout.size, at => medium(grid, at))
 }
 
 // The imaginary part takes half a step, to get ahead of the real part. Any error in that step would
@@ -74,22 +103,27 @@ fn is_in_approach(grid: Grid, at: Int) -> Bool {
 }
 
 fn medium(grid: Grid, at: Int) -> Medium {
-  // Nothing is absorbed between the detectors.
-  claim if grid.layout.left_detector <= at < grid.layout.right_detector { result.survival == 1.0 }
-
-  // The leapfrog is stable if the Hamiltonian turns no wave's phase by 2 or more in a step. No
-  // eigenvalue is further from some point's weight than the sum of its neighbors' (Gershgorin).
-  claim result.weight.abs() + 2.0 * coupling < 2.0
-
-  if not (0 <= at < grid.layout.size) { return field.off_the_line }
-
-  proof gentle_potential_is_stable(grid, grid.potential(at))
   phase_per_ev = time_step(grid) / units.hbar
   depth = grid.absorber_depth(at)
   absorption = absorber_strength * grid.packet.energy * depth.powi(4)
   Medium {
     weight: 2.0 * coupling + phase_per_ev * grid.potential(at),
     survival: if depth == 0.0 { 1.0 } else { (-phase_per_ev * absorption).exp() },
+  }
+}
+
+pub proof fn every_grid_is_sound(grid: Grid, at: Int) {
+  require 0 <= at < grid.layout.size
+
+  // Nothing is absorbed between the detectors.
+  claim if grid.layout.left_detector <= at < grid.layout.right_detector {
+    medium(grid, at).survival == 1.0
+  }
+
+  // The leapfrog is stable if the Hamiltonian turns no wave's phase by 2 or more in a step. No
+  // eigenvalue is further from some point's weight than the sum of its neighbors' (Gershgorin).
+  claim medium(grid, at).weight.abs() + 2.0 * coupling < 2.0 by {
+    gentle_potential_is_stable(grid, grid.potential(at))
   }
 }
 
@@ -101,7 +135,7 @@ proof fn gentle_potential_is_stable(grid: Grid, potential: F64) {
 // The probability at the points `from..to`, which have to be outside the absorbers.
 pub fn Wave.probability(self, from: Int, to: Int) -> F64 { @split.probability(from, to) }
 
-pub fn Wave.advance(edit self, steps: Int) -> Outflow {
+pub fn Wave.advance(edit self, steps: Size) -> Outflow {
   @split.advance(steps)
   Outflow {
     left: -@split.take_flow(@grid.layout.left_detector),

@@ -120,3 +120,94 @@ pub proof fn half_step_fits(
     agreement_chains(next, survival * fast, survival * plain)
   }
 }
+
+// Beyond the line, the plain run has zeros. Beyond the cone, anything will do.
+pub proof fn zero_is_outside(now: Now, at: Int) {
+  require at < now.cone.from or at >= now.cone.to
+  claim now.has(at, Value {})
+
+  zero_fits_outside(now.cone, 2 * now.taken, at)
+  zero_fits_outside(now.cone, 2 * now.taken + 1, at)
+}
+
+proof fn zero_fits_outside(cone: Cone, stage: Int, at: Int) {
+  require at < cone.from or at >= cone.to
+  claim cone.fits(stage, at, 0.0)
+
+  unfold cone.fits(stage, at, 0.0)
+  if cone.covers(stage, at) {
+    time = 2 * cone.since + stage
+    prove not (0 <= at < cone.line.media.size)
+    unfold cone.line.part(time, at)
+    unfold agrees(0.0, cone.line.part(time, at))
+  }
+}
+
+pub proof fn scaling_keeps(now: Now, at: Int, value: Value, factor: F64) {
+  require now.has(at, value), now.can_scale(factor)
+  claim now.scaled(factor).has(at, value_times(value, factor))
+
+  scaling_fits(now.cone, 0, at, value.real, factor)
+  scaling_fits(now.cone, 1, at, value.imaginary, factor)
+}
+
+proof fn scaling_fits(cone: Cone, stage: Int, at: Int, part: F64, factor: F64) {
+  require cone.since == 0, 0 <= stage <= 1, factor.is_finite(), cone.fits(stage, at, part)
+
+  spec scaled = Cone { ..cone, line: cone.line.scaled(factor) }
+  claim scaled.fits(stage, at, part * factor)
+
+  unfold cone.fits(stage, at, part)
+  unfold scaled.fits(stage, at, part * factor)
+  if cone.covers(stage, at) {
+    (plain, next) = (cone.line.part(stage, at), scaled.line.part(stage, at))
+    equals_agree(factor, factor)
+    products_agree(part, factor, plain, factor)
+    prove plain * factor == next or identical(plain * factor, next) by {
+      unfold cone.line.part(stage, at)
+      unfold scaled.line.part(stage, at)
+      cases 0 <= at < min(cone.line.values.size, cone.line.media.size)
+    }
+
+    equals_agree(plain * factor, next)
+    agreement_chains(part * factor, plain * factor, next)
+  }
+}
+
+pub proof fn point_carries_over(
+  now: Now,
+  next: Now,
+  first: Int,
+  beyond: Int,
+  from: Int,
+  to: Int,
+  at: Int,
+  value: Value,
+) {
+  require now.carries_over(next, first, beyond, from, to), first <= at < beyond, now.has(at, value)
+  claim from <= at < to or next.has(at, value)
+
+  unfold now.carries_over(next, first, beyond, from, to)
+  unfold now.cone.fits(2 * now.taken, at, value.real)
+  unfold now.cone.fits(2 * now.taken + 1, at, value.imaginary)
+  unfold next.cone.fits(0, at, value.real)
+  unfold next.cone.fits(1, at, value.imaginary)
+  prove next.cone.covers(0, at) == next.cone.covers(1, at)
+}
+
+pub proof fn less_carries_over(
+  now: Now,
+  next: Now,
+  first: Int,
+  beyond: Int,
+  from: Int,
+  to: Int,
+  start: Int,
+  end: Int,
+) {
+  require now.carries_over(next, first, beyond, from, to), first <= start, end <= beyond
+  claim now.carries_over(next, start, end, from, to)
+
+  unfold now.carries_over(next, first, beyond, from, to)
+  unfold now.carries_over(next, start, end, from, to)
+}
