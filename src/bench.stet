@@ -1,7 +1,8 @@
 // Runs one experiment until its wave has left or its time is up, and says where the particle went.
 import parallel
-import ./grid { Grid }
+import ./grid { Grid, Layout }
 import ./packet { Packet }
+import ./scheme
 import ./split { Cores }
 import ./tally { Tally }
 import ./units { Quantity }
@@ -43,6 +44,7 @@ pub type Bench {
   steps: Size = 0,
   gone: Outflow = Outflow {},
 }
+  claim @steps == @wave.run().steps
 
 pub fn Bench.new(grid: Grid, time_limit: Quantity?, cores: Cores = 1) -> Bench {
   Bench {
@@ -94,6 +96,7 @@ pub fn Bench.advance_to(edit self, time: F64) {
 
 pub fn Bench.finish(edit self) -> Outcome {
   claim result.is_finished == (@near_the_barriers() <= 1e-5)
+  claim @is_plain(result.tally.remaining)
   claim result.is_finished or not (result.time < @time_limit)
 
   while @time() < @time_limit and not @is_done() { @advance_toward(@time_limit) }
@@ -126,12 +129,18 @@ spec fn Bench.near_the_barriers(self) -> F64 {
   @wave.probability(@wave.grid.layout.left_detector, @wave.grid.layout.right_detector)
 }
 
+// Whether the plain scheme has that much between the detectors, after as many steps.
+spec fn Bench.is_plain(self, remaining: F64) -> Bool {
+  Layout { left_detector, right_detector, .. } = @wave.grid.layout
+  scheme.agrees(remaining, @wave.run().line.probability(@steps, left_detector, right_detector))
+}
+
 spec fn Bench.is_conserved(self) -> Bool {
   Tally.of(@gone.left, @gone.right, @near_the_barriers()) is not none
 }
 
 fn Bench.measure(self) -> Outcome {
-  claim @is_conserved()
+  claim @is_conserved() and @is_plain(result.tally.remaining)
   claim result.tally.remaining == @near_the_barriers()
   claim result.tally.reflected == @gone.left and result.tally.transmitted == @gone.right
 

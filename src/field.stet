@@ -231,7 +231,35 @@ pub fn Field.read(self, from: Int, edit values: [Value]) {
 
 // Adds the probability at the points `from..to`, which have to be outside the absorbers.
 pub fn Field.add_probability(self, from: Int, to: Int, edit total: F64) {
-  for segment in @segments { segment.add_probability(from, to, edit total) }
+  proved require @now.can_measure(from, to)
+  claim @now.adds(max(from, @from), min(to, @to), old total, total)
+
+  spec line = @now.cone.line
+  proof segment.chain_is_within(@segments, @from, @to)
+  proof scheme.nothing_adds(line, @now.steps(), max(from, @from), min(to, @from), total)
+  for done, it in @segments {
+    invariant @now.adds(
+      max(from, @from),
+      min(to, if done == 0 { @from } else { @segments[done - 1].end() }),
+      old total,
+      total,
+    )
+
+    spec before = total
+    it.add_probability(from, to, edit total, @now)
+    proof scheme.adds_join(
+      line,
+      @now.steps(),
+      from,
+      to,
+      @from,
+      it.from,
+      it.end(),
+      old total,
+      before,
+      total,
+    )
+  }
 }
 
 pub fn Field.scale(edit self, factor: F64) {

@@ -39,6 +39,35 @@ pub spec fn driven(time: Int, value: F64, neighbors: F64, own: F64, weight: F64)
   }
 }
 
+// In place of the imaginary part's square, this has the product of its values half a step before
+// and after the real part's time.
+pub spec fn Line.density(self, steps: Int, at: Int) -> F64 {
+  (real, later) = (@part(2 * steps, at), @part(2 * steps + 1, at))
+  neighbors = @part(2 * steps, at - 1) + @part(2 * steps, at + 1)
+  real * real + (later + @medium(at).weight * real - 0.45 * neighbors) * later
+}
+
+// Adds up the points `from..to` from left to right, once each.
+pub spec fn Line.probability(self, steps: Int, from: Int, to: Int) -> F64 {
+  opaque
+
+  decreases to - from
+
+  if to <= from { 0.0 } else { @probability(steps, from, to - 1) + @density(steps, to - 1) }
+}
+
+// Whether a running total went from `before` to `after` by taking in the points `from..to`.
+pub spec fn Line.adds(self, steps: Int, from: Int, to: Int, before: F64, after: F64) -> Bool {
+  opaque
+  if to <= from { return identical(before, after) }
+
+  every first in 0..from + 1 {
+    if agrees(before, @probability(steps, first, from)) {
+      agrees(after, @probability(steps, first, to))
+    }
+  }
+}
+
 // Whether the fast code's number equals the plain one's, unless that has overflowed into a NaN.
 // They can't be compared by their bits, since a zero beyond the line's ends may have either sign.
 pub spec fn agrees(fast: F64, plain: F64) -> Bool {
@@ -128,4 +157,17 @@ pub spec fn Now.scaled(self, factor: F64) -> Now {
 // Scaling makes it the run of another line only before the first step, since each step rounds.
 pub spec fn Now.can_scale(self, factor: F64) -> Bool {
   @cone.since == 0 and @taken == 0 and factor.is_finite()
+}
+
+// Whether the cone has the points `from..to`, and the real parts beside them.
+pub spec fn Now.can_measure(self, from: Int, to: Int) -> Bool {
+  to <= from
+    or (@cone.covers(2 * @taken, from - 1)
+      and @cone.covers(2 * @taken, to)
+      and @cone.covers(2 * @taken + 1, from)
+      and @cone.covers(2 * @taken + 1, to - 1))
+}
+
+pub spec fn Now.adds(self, from: Int, to: Int, before: F64, after: F64) -> Bool {
+  @cone.line.adds(@steps(), from, to, before, after)
 }

@@ -395,10 +395,70 @@ pub fn Segment.read(self, from: Int, edit values: [Value], now: ProofOnly<Now>) 
 
 // Adds the probability at points outside the absorbers. In place of the imaginary part's square, it
 // has the product of its values half a step before and after the real part's time.
-pub fn Segment.add_probability(self, from: Int, to: Int, edit total: F64) {
+pub fn Segment.add_probability(self, from: Int, to: Int, edit total: F64, now: ProofOnly<Now>) {
+  proved require @has_all(now), now.can_measure(from, to)
+  claim now.adds(max(from, @from), min(to, @end()), old total, total)
+
+  spec line = now.cone.line
+  proof scheme.nothing_adds(line, now.steps(), max(from, @from), min(to, @from), total)
   for lane in 0..lanes {
+    invariant now.adds(max(from, @from), min(to, @from + lane * @strip_size), old total, total)
+
+    spec before = total
     (start, first, end) = @overlap(lane, from, to)
-    for at in first..end { total += @density(halo + at - start, lane) }
+    @add_strip(lane, start, first, end, edit total, now)
+    proof scheme.adds_join(
+      line,
+      now.steps(),
+      from,
+      to,
+      @from,
+      start,
+      start + @strip_size,
+      old total,
+      before,
+      total,
+    )
+  }
+}
+
+inline fn Segment.add_strip(
+  self,
+  lane: Int,
+  start: Int,
+  from: Int,
+  to: Int,
+  edit total: F64,
+  now: ProofOnly<Now>,
+) {
+  proved require @has_all(now), now.can_measure(from, to), 0 <= lane < lanes
+  proved require start == @from + lane * @strip_size, start <= from, to <= start + @strip_size
+  claim now.adds(from, to, old total, total)
+
+  spec line = now.cone.line
+  proof scheme.nothing_adds(line, now.steps(), from, min(from, to), total)
+  for at in from..to {
+    invariant now.adds(from, min(at, to), old total, total)
+
+    density = @density(halo + at - start, lane)
+    proof {
+      density_is_plain(self, now, halo + at - start, lane)
+      scheme.point_adds(line, now.steps(), at, total, density)
+      scheme.adds_join(
+        line,
+        now.steps(),
+        from,
+        to,
+        from,
+        at,
+        at + 1,
+        old total,
+        total,
+        total + density,
+      )
+    }
+
+    total += density
   }
 }
 

@@ -342,11 +342,27 @@ pub fn Split.take_flow(edit self, at: Int) -> F64 {
 // The probability at the points `from..to`, which have to be outside the absorbers. A point's
 // probability needs the real part beside it, which a round leaves unspoiled for one point more.
 pub fn Split.probability(self, from: Int, to: Int) -> F64 {
+  spec line = @run.line
+  claim scheme.agrees(result, line.probability(@run.steps, max(from, 0), min(to, line.media.size)))
+
   var total = 0.0
-  for block in @blocks {
+  proof scheme.nothing_adds(line, @run.steps, max(from, 0), min(to, 0), total)
+  for done, block in @blocks {
+    invariant line.adds(
+      @run.steps,
+      max(from, 0),
+      min(to, if done == 0 { 0 } else { @blocks[done - 1].to }),
+      0.0,
+      total,
+    )
+
+    spec before = total
+    proof unfold block.follows(@run)
     block.field.add_probability(max(from, block.from), min(to, block.to), edit total)
+    proof scheme.adds_join(line, @run.steps, from, to, 0, block.from, block.to, 0.0, before, total)
   }
 
+  proof scheme.adds_from_zero(line, @run.steps, max(from, 0), min(to, line.media.size), total)
   total
 }
 

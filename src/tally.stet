@@ -17,7 +17,7 @@ pub type Tally {
 // Returns none if probability was lost or made up. Nothing is rescaled to hide that.
 pub fn Tally.of(reflected: F64, transmitted: F64, remaining: F64) -> Tally? {
   claim if result is some(it) {
-    it.reflected == reflected and it.transmitted == transmitted and it.remaining == remaining
+    identical((it.reflected, it.transmitted, it.remaining), (reflected, transmitted, remaining))
   }
 
   claim if (reflected + transmitted + remaining - 1.0).abs() <= 1e-9

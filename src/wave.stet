@@ -6,7 +6,7 @@
 import ./grid { Grid }
 import ./leapfrog { Medium, Value, coupling }
 import ./scheme { Line }
-import ./split { Cores, Split }
+import ./split { Cores, Run, Split }
 import ./units
 
 // An absorber's strength at the end of the line, as a multiple of the packet's energy. It rises as
@@ -14,6 +14,10 @@ import ./units
 const absorber_strength = 2.5
 
 pub type Wave { pub readonly grid: Grid, split: Split }
+  claim @split.run.line.media.size == @grid.layout.size
+
+// The plain run that this wave follows.
+pub spec fn Wave.run(self) -> Run { @split.run }
 
 // The net probability that left through each detector.
 pub data Outflow { left: F64 = 0.0, right: F64 = 0.0 }
@@ -25,7 +29,10 @@ pub fn time_step(grid: Grid) -> F64 { coupling * units.hbar / hopping_energy(gri
 
 // Puts the grid's packet just to the left of the barriers, with a probability of one.
 pub fn Wave.launch(grid: Grid, cores: Cores = 1) -> Wave {
-  claim identical(result.grid, grid)
+  claim identical(result.grid, grid) and result.run().steps == 0
+  claim every at in 0..grid.layout.size {
+    identical(medium(grid, at), result.run().line.medium(at))
+  }
 
   layout = grid.layout
 
@@ -41,7 +48,6 @@ pub fn Wave.launch(grid: Grid, cores: Cores = 1) -> Wave {
     line,
   )
 
-  prove split.run.steps == 0
   total = split.probability(layout.left_detector, layout.right_detector)
   split.scale(1.0 / total.sqrt())
   Wave { grid, split }
@@ -136,6 +142,8 @@ proof fn gentle_potential_is_stable(grid: Grid, potential: F64) {
 pub fn Wave.probability(self, from: Int, to: Int) -> F64 { @split.probability(from, to) }
 
 pub fn Wave.advance(edit self, steps: Size) -> Outflow {
+  claim identical(@grid, old @grid) and identical(@run(), (old self).run().after(steps))
+
   @split.advance(steps)
   Outflow {
     left: -@split.take_flow(@grid.layout.left_detector),

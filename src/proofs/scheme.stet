@@ -211,3 +211,102 @@ pub proof fn less_carries_over(
   unfold now.carries_over(next, first, beyond, from, to)
   unfold now.carries_over(next, start, end, from, to)
 }
+
+proof fn differences_agree(a: F64, b: F64, x: F64, y: F64) {
+  require agrees(a, x), agrees(b, y)
+  claim agrees(a - b, x - y)
+
+  unfold agrees(a, x)
+  unfold agrees(b, y)
+  unfold agrees(a - b, x - y)
+}
+
+pub proof fn density_agrees(now: Now, at: Int, left: Value, own: Value, right: Value, weight: F64) {
+  require now.can_measure(at, at + 1), agrees(weight, now.cone.line.medium(at).weight)
+  require now.has(at - 1, left), now.has(at, own), now.has(at + 1, right)
+
+  spec earlier = own.imaginary + weight * own.real - 0.45 * (left.real + right.real)
+  claim agrees(
+    own.real * own.real + earlier * own.imaginary,
+    now.cone.line.density(now.steps(), at),
+  )
+
+  unfold now.cone.fits(2 * now.taken, at - 1, left.real)
+  unfold now.cone.fits(2 * now.taken, at, own.real)
+  unfold now.cone.fits(2 * now.taken + 1, at, own.imaginary)
+  unfold now.cone.fits(2 * now.taken, at + 1, right.real)
+  (line, time) = (now.cone.line, 2 * now.steps())
+  (real, later, w) = (line.part(time, at), line.part(time + 1, at), line.medium(at).weight)
+  (l, r) = (line.part(time, at - 1), line.part(time, at + 1))
+  sums_agree(left.real, right.real, l, r)
+  equals_agree(0.45, 0.45)
+  products_agree(0.45, left.real + right.real, 0.45, l + r)
+  products_agree(weight, own.real, w, real)
+  sums_agree(own.imaginary, weight * own.real, later, w * real)
+  differences_agree(
+    own.imaginary + weight * own.real,
+    0.45 * (left.real + right.real),
+    later + w * real,
+    0.45 * (l + r),
+  )
+  plain = later + w * real - 0.45 * (l + r)
+  products_agree(earlier, own.imaginary, plain, later)
+  products_agree(own.real, own.real, real, real)
+  sums_agree(own.real * own.real, earlier * own.imaginary, real * real, plain * later)
+}
+
+pub proof fn nothing_adds(line: Line, steps: Int, from: Int, to: Int, total: F64) {
+  require to <= from
+  claim line.adds(steps, from, to, total, total)
+
+  unfold line.adds(steps, from, to, total, total)
+}
+
+pub proof fn point_adds(line: Line, steps: Int, at: Int, total: F64, density: F64) {
+  require agrees(density, line.density(steps, at))
+  claim line.adds(steps, at, at + 1, total, total + density)
+
+  prove every first in 0..at + 1 {
+    if agrees(total, line.probability(steps, first, at)) {
+      agrees(total + density, line.probability(steps, first, at + 1))
+    }
+  } by {
+    sums_agree(total, density, line.probability(steps, first, at), line.density(steps, at))
+    unfold line.probability(steps, first, at + 1)
+  }
+
+  unfold line.adds(steps, at, at + 1, total, total + density)
+}
+
+// Adding what's in `from..to` of `a..b`, and then of `b..c`, adds what's in it of `a..c`.
+pub proof fn adds_join(
+  line: Line,
+  steps: Int,
+  from: Int,
+  to: Int,
+  a: Int,
+  b: Int,
+  c: Int,
+  first: F64,
+  second: F64,
+  third: F64,
+) {
+  require a <= b <= c
+  require line.adds(steps, max(from, a), min(to, b), first, second)
+  require line.adds(steps, max(from, b), min(to, c), second, third)
+  claim line.adds(steps, max(from, a), min(to, c), first, third)
+
+  unfold line.adds(steps, max(from, a), min(to, b), first, second)
+  unfold line.adds(steps, max(from, b), min(to, c), second, third)
+  unfold line.adds(steps, max(from, a), min(to, c), first, third)
+}
+
+pub proof fn adds_from_zero(line: Line, steps: Int, from: Int, to: Int, total: F64) {
+  require from >= 0, line.adds(steps, from, to, 0.0, total)
+  claim agrees(total, line.probability(steps, from, to))
+
+  equals_agree(0.0, 0.0)
+  unfold line.adds(steps, from, to, 0.0, total)
+  unfold line.probability(steps, from, from)
+  unfold line.probability(steps, from, to)
+}

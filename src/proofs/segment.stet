@@ -449,3 +449,33 @@ pub proof fn chain_is_within(segments: [Segment], from: Int, to: Int) {
     chain_is_within(segments[..segments.size - 1], from, segments[segments.size - 1].from)
   }
 }
+
+proof fn density_is_plain(segment: Segment, now: Now, row: Int, lane: Int) {
+  spec at = place(segment.from, segment.strip_size, row, lane)
+
+  require segment.has_all(now), halo <= row < halo + segment.strip_size, 0 <= lane < lanes
+  require now.can_measure(at, at + 1)
+
+  claim agrees(segment.density(row, lane), now.cone.line.density(now.steps(), at))
+
+  point_is_known(segment, now, row - 1, lane)
+  point_is_known(segment, now, row, lane)
+  point_is_known(segment, now, row + 1, lane)
+  weight = segment.weight(row, lane)
+  prove agrees(weight, now.cone.line.medium(at).weight) by {
+    unfold segment.has_all(now)
+    unfold is_ground_of(segment.media, segment.from, segment.strip_size, segment.ground)
+    prove is_medium(segment.ground, row, lane, medium_in(segment.media, at))
+    scheme.equals_agree(weight, weight)
+  }
+
+  rows = segment.rows
+  scheme.density_agrees(
+    now,
+    at,
+    rows[row - 1].get(lane),
+    rows[row].get(lane),
+    rows[row + 1].get(lane),
+    weight,
+  )
+}
