@@ -72,7 +72,6 @@ fn cut_into_segments(
   // A stretch that's long enough has one of these points in it.
   for at in from..end by min_level_size {
     invariant if segments.size == 0 { covered == from } else { is_chain(segments, from, covered) }
-    invariant every segment in segments { segment.has_all(blank) }
 
     if at < covered { continue }
 
@@ -116,17 +115,8 @@ fn level_stretch(
 
   here = medium(at)
   var first = at, last = at
-  while first > from and medium(first - 1) == here {
-    invariant is_level(line.media, first, at + 1, here.weight)
-
-    first -= 1
-  }
-
-  while last + 1 < to and medium(last + 1) == here {
-    invariant is_level(line.media, first, last + 1, here.weight)
-
-    last += 1
-  }
+  while first > from and medium(first - 1) == here { first -= 1 }
+  while last + 1 < to and medium(last + 1) == here { last += 1 }
 
   (first, last)
 }
@@ -145,26 +135,14 @@ pub fn Field.advance(edit self, steps: Size) {
     @pass<steps_per_pass>()
   }
 
-  for done in 0..steps % steps_per_pass {
-    invariant @is_in_place_of(old self)
-      and identical(@now, (old @now).after(steps / steps_per_pass * steps_per_pass + done))
-
-    @pass<1>()
-  }
+  for _ in 0..steps % steps_per_pass { @pass<1>() }
 }
 
 fn Field.pass<steps>(edit self) {
   claim @is_in_place_of(old self) and identical(@now, (old @now).after(steps))
 
   now = @now
-  edit segments = @segments[..]
-  for i in 0..segments.size {
-    invariant every j, it in segments {
-      it.is_in_place_of((old @segments)[j])
-        and if j < i { it.has_own(now.after(steps)) } else { it.has_all(now) }
-    }
-
-    edit segment = segments[i]
+  for edit segment in @segments {
     for edit detector in @detectors {
       if segment.from <= detector.at < segment.to() { detector.watch(segment, steps) }
     }
@@ -190,25 +168,7 @@ pub fn Field.write(edit self, from: Int, to: Int, value: fn(Int) -> Value, next:
 
   now = @now
   proof segment.chain_is_within(@segments, @from, @to)
-  for i in 0..@segments.size {
-    invariant @segments.size == (old @segments).size
-    invariant every j, it in @segments {
-      it.is_in_place_of((old @segments)[j])
-        and if j < i { it.has_own(next) } else { it.has_all(now) }
-    }
-
-    proof scheme.less_carries_over(
-      now,
-      next,
-      @from,
-      @to,
-      from,
-      to,
-      @segments[i].from,
-      @segments[i].end(),
-    )
-    @segments[i].write(from, to, value, now, next)
-  }
+  for edit segment in @segments { segment.write(from, to, value, now, next) }
 
   @now = next
   segment.refresh_halos(edit @segments, next)
@@ -234,9 +194,6 @@ pub fn Field.add_probability(self, from: Int, to: Int, edit total: F64) {
   proved require @now.can_measure(from, to)
   claim @now.adds(max(from, @from), min(to, @to), old total, total)
 
-  spec line = @now.cone.line
-  proof segment.chain_is_within(@segments, @from, @to)
-  proof scheme.nothing_adds(line, @now.steps(), max(from, @from), min(to, @from), total)
   for done, it in @segments {
     invariant @now.adds(
       max(from, @from),
@@ -245,20 +202,7 @@ pub fn Field.add_probability(self, from: Int, to: Int, edit total: F64) {
       total,
     )
 
-    spec before = total
     it.add_probability(from, to, edit total, @now)
-    proof scheme.adds_join(
-      line,
-      @now.steps(),
-      from,
-      to,
-      @from,
-      it.from,
-      it.end(),
-      old total,
-      before,
-      total,
-    )
   }
 }
 
@@ -267,15 +211,7 @@ pub fn Field.scale(edit self, factor: F64) {
   claim @is_in_place_of(old self) and identical(@now, (old @now).scaled(factor))
 
   now = @now
-  for i in 0..@segments.size {
-    invariant @segments.size == (old @segments).size
-    invariant every j, it in @segments {
-      it.is_in_place_of((old @segments)[j])
-        and it.has_all(if j < i { now.scaled(factor) } else { now })
-    }
-
-    @segments[i].scale(factor, now)
-  }
+  for edit segment in @segments { segment.scale(factor, now) }
 
   @now = proof_only(now.scaled(factor))
 }

@@ -74,6 +74,7 @@ pub fn Landscape.potential_near(self, position: F64, spacing: Quantity) -> F64 {
   proof nothing_is_felt(self, position, spacing)
   var start = 0.0, felt = 0.0
   for done, piece in @pieces {
+    // Both claims hold of the pieces so far, with a bound that grows as their weights do.
     invariant is_felt(self, position, spacing, done, start, felt)
 
     proof piece_is_felt(self, position, spacing, done, start, felt)

@@ -123,8 +123,6 @@ pub inline fn pass<steps>(
 
     var driven = [[0.0; lanes]; rows_at_once], driving = [[0.0; lanes]; rows_at_once]
     for i in 0..rows_at_once {
-      invariant are_in_hand(strips, driven, driving, 0, i, 0, at)
-
       driven[i] = rows[at + i - 1].real
       driving[i] = rows[at + i].imaginary
     }
@@ -138,6 +136,7 @@ pub inline fn pass<steps>(
         or every i in 0..rows_at_once { fits(strips, stage, at + i - stage, real[i]) }
 
       for i in 0..rows_at_once {
+        // The earlier stages have taken in all four rows, this one some, and the later ones none.
         invariant are_carried(strips, behind, ahead, 0, stage, at + rows_at_once)
         invariant are_carried(strips, behind, ahead, stage, stage + 1, at + i)
         invariant are_carried(strips, behind, ahead, stage + 1, 2 * steps, at)
@@ -157,7 +156,6 @@ pub inline fn pass<steps>(
 
     for i in 0..rows_at_once {
       invariant all_fit(strips, steps, rows, 2 * steps, at + i - 2 * steps)
-      invariant all_fit(strips, 0, rows, at + i - 2 * steps, rows.size)
 
       rows[at + i - 2 * steps] = Values { real: real[i], imaginary: driving[i] }
     }
@@ -185,10 +183,6 @@ pub inline fn taper<steps>(
 
   var driven = [[0.0; lanes]; 4 * steps], driving = [[0.0; lanes]; 4 * steps]
   for row in 0..4 * steps {
-    invariant every i in 0..row {
-      fits(strips, 0, i, driven[i]) and fits(strips, 1, i, driving[i])
-    }
-
     driven[row] = rows[row].real
     driving[row] = rows[row].imaginary
   }

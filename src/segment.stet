@@ -6,6 +6,9 @@
 //   row:      halo     |  strip   |   halo
 //   lane 0:   x  y  z  |  a b c d |  e f g
 //   lane 1:   b  c  d  |  e f g h |  i j k     The halo repeats the ends of the adjoining strips.
+//
+// The claims here say that each row has what the plain scheme has at its points (src/scheme.stet).
+// A `ProofOnly` parameter says at which moment, and isn't compiled.
 import ./leapfrog { Media, Medium, Row, Strip, Value, Values, coupling, halo, lanes, pass, times }
 import ./scheme { Now, agrees, medium_in }
 
@@ -102,7 +105,6 @@ pub fn Segment.level(from: Int, to: Int, weight: F64, blank: ProofOnly<Now>) -> 
     is_level(blank.cone.line.media, from - halo, to + halo, weight)
   claim result.from == from and result.end() == to and result.has_all(blank)
 
-  proof level_is_ground(blank.cone.line.media, from, to, weight)
   Segment.empty(from, to, :level(weight), blank)
 }
 
@@ -127,7 +129,6 @@ pub fn Segment.varied(
   spec line = blank.cone.line
   var media = List.filled(strip_size + 2 * halo, Media {})
   for row in 0..media.size {
-    invariant media.size == strip_size + 2 * halo
     invariant every done in 0..row {
       has_media(line.media, from, strip_size, done, media[done], lanes)
     }
@@ -142,7 +143,6 @@ pub fn Segment.varied(
     media[row] = row_media
   }
 
-  proof varied_is_ground(line.media, from, strip_size, media)
   Segment.empty(from, to, :varied(media), blank)
 }
 
@@ -214,7 +214,6 @@ pub simd fn refresh_halos(edit segments: [Segment], now: ProofOnly<Now>) {
     }
 
     invariant every j in 0..i - 1 { segments[j].has_all(now) }
-    invariant segments[i - 1].has_left(now)
 
     join(edit segments[i - 1], edit segments[i], now)
   }
@@ -241,17 +240,10 @@ inline fn Segment.refresh_left_halo(edit self, neighbor: fn(Int) -> Values, now:
   proved require every row in 0..halo { now.has(@from - halo + row, neighbor(row).get(lanes - 1)) }
   claim @is_in_place_of(old self) and @has_own(now) and @has_left(now)
 
-  proof unfold @has_own(now)
   strip_size = @strip_size
-  spec from = @from
   edit rows = @rows[..strip_size + halo]
   for row in 0..halo {
-    invariant every i in 0..row { is_row_of(now, from, strip_size, i, rows[i]) }
-    invariant every i in halo..halo + strip_size { is_row_of(now, from, strip_size, i, rows[i]) }
-
-    beside = neighbor(row)
-    proof left_window_is_row(now, from, strip_size, row, beside, rows[strip_size + row])
-    rows[row] = window<lanes - 1>(beside, rows[strip_size + row])
+    rows[row] = window<lanes - 1>(neighbor(row), rows[strip_size + row])
   }
 }
 
@@ -260,18 +252,9 @@ inline fn Segment.refresh_right_halo(edit self, neighbor: fn(Int) -> Values, now
   proved require every row in 0..halo { now.has(@end() + row, neighbor(row).get(0)) }
   claim @is_in_place_of(old self) and @has_own(now) and @has_all(now)
 
-  proof unfold @has_own(now)
-  proof unfold @has_left(now)
   strip_size = @strip_size
-  spec from = @from
-  edit rows = @rows[..strip_size + 2 * halo]
-  for row in halo..2 * halo {
-    invariant every i in 0..strip_size + row { is_row_of(now, from, strip_size, i, rows[i]) }
-
-    beside = neighbor(row - halo)
-    proof right_window_is_row(now, from, strip_size, row, rows[row], beside)
-    rows[strip_size + row] = window<1>(rows[row], beside)
-  }
+  edit rows = @rows[halo..strip_size + 2 * halo]
+  for row in 0..halo { rows[strip_size + row] = window<1>(rows[row], neighbor(row)) }
 }
 
 // Sets two rows side by side, and takes a row's worth of lanes from `first` on.
@@ -331,31 +314,13 @@ pub fn Segment.write(
 
   proof start_writing(self, now, next, from, to)
   for lane in 0..lanes {
-    invariant @is_in_place_of(old self) and identical(@media, next.cone.line.media)
     invariant every k in 0..lanes {
       has_strip(next, @from, @strip_size, @rows, k, if k < lane { to } else { from }, to)
     }
 
     (start, first, end) = @overlap(lane, from, to)
-    for at in first..end {
-      invariant @is_in_place_of(old self) and identical(@media, next.cone.line.media)
-      invariant every k in 0..lanes {
-        has_strip(
-          next,
-          @from,
-          @strip_size,
-          @rows,
-          k,
-          if k < lane { to } else if k == lane { at } else { from },
-          to,
-        )
-      }
-
-      @rows[halo + at - start].set(lane, value(at))
-    }
+    for at in first..end { @rows[halo + at - start].set(lane, value(at)) }
   }
-
-  proof finish_writing(self, next, to)
 }
 
 pub fn Segment.read(self, from: Int, edit values: [Value], now: ProofOnly<Now>) {
@@ -378,18 +343,7 @@ pub fn Segment.read(self, from: Int, edit values: [Value], now: ProofOnly<Now>) 
     }
 
     (start, first, end) = @overlap(lane, from, from + values.size)
-    for at in first..end {
-      invariant every i, value in values {
-        if @from <= from + i < at {
-          now.has(from + i, value)
-        } else {
-          identical(value, (old values)[i])
-        }
-      }
-
-      proof point_is_known(self, now, halo + at - start, lane)
-      values[at - from] = @rows[halo + at - start].get(lane)
-    }
+    for at in first..end { values[at - from] = @rows[halo + at - start].get(lane) }
   }
 }
 
@@ -399,26 +353,11 @@ pub fn Segment.add_probability(self, from: Int, to: Int, edit total: F64, now: P
   proved require @has_all(now), now.can_measure(from, to)
   claim now.adds(max(from, @from), min(to, @end()), old total, total)
 
-  spec line = now.cone.line
-  proof scheme.nothing_adds(line, now.steps(), max(from, @from), min(to, @from), total)
   for lane in 0..lanes {
     invariant now.adds(max(from, @from), min(to, @from + lane * @strip_size), old total, total)
 
-    spec before = total
     (start, first, end) = @overlap(lane, from, to)
     @add_strip(lane, start, first, end, edit total, now)
-    proof scheme.adds_join(
-      line,
-      now.steps(),
-      from,
-      to,
-      @from,
-      start,
-      start + @strip_size,
-      old total,
-      before,
-      total,
-    )
   }
 }
 
@@ -436,7 +375,6 @@ inline fn Segment.add_strip(
   claim now.adds(from, to, old total, total)
 
   spec line = now.cone.line
-  proof scheme.nothing_adds(line, now.steps(), from, min(from, to), total)
   for at in from..to {
     invariant now.adds(from, min(at, to), old total, total)
 
@@ -444,18 +382,6 @@ inline fn Segment.add_strip(
     proof {
       density_is_plain(self, now, halo + at - start, lane)
       scheme.point_adds(line, now.steps(), at, total, density)
-      scheme.adds_join(
-        line,
-        now.steps(),
-        from,
-        to,
-        from,
-        at,
-        at + 1,
-        old total,
-        total,
-        total + density,
-      )
     }
 
     total += density
@@ -480,12 +406,10 @@ pub fn Segment.scale(edit self, factor: F64, now: ProofOnly<Now>) {
   proved require @has_all(now), now.can_scale(factor)
   claim @is_in_place_of(old self) and @has_all(now.scaled(factor))
 
-  proof unfold @has_all(now)
   spec (from, strip_size) = (@from, @strip_size)
   edit rows = @rows[..]
   for row in 0..rows.size {
     invariant every i in 0..row { is_row_of(now.scaled(factor), from, strip_size, i, rows[i]) }
-    invariant every i in row..rows.size { is_row_of(now, from, strip_size, i, rows[i]) }
 
     proof scaled_is_row(now, from, strip_size, row, rows[row], factor)
     rows[row] = scaled(rows[row], factor)

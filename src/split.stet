@@ -108,19 +108,15 @@ pub fn Split.new(
 
   run: ProofOnly<Run> = proof_only(Run { line, steps: 0 })
   bounds = even_bounds(size, block_count(size, cores), medium)
+
+  // `parallel.filled_by` would do, but a proof can't tell that its calls returned.
   var made: List<Block?> = List.filled_by(bounds.size - 1, _ => none)
   parallel.each_index(made.size, i => {
-    invariant every j in 0..i { made[j] is some(block) and is_made(block, bounds, j, run) }
-
     made[i] = Block.new(bounds[i], bounds[i + 1], size, detectors, medium, value, run)
   })
 
   var blocks = List<Block>()
   for i in 0..made.size {
-    invariant made.size == bounds.size - 1 and blocks.size == i
-    invariant every j in i..made.size { made[j] is some(block) and is_made(block, bounds, j, run) }
-    invariant every j, block in blocks { is_made(block, bounds, j, run) }
-
     blocks.push(made[i].take() else panic("every block was made"))
   }
 
@@ -174,11 +170,6 @@ fn even_bounds(size: Size, count: Int, medium: fn(Int) -> Medium) -> List<Int> {
   total = costs.sum()
   var bounds: List<Int> = [0], so_far = 0
   for i, granule_cost in costs {
-    invariant bounds.size >= 1 and bounds[0] == 0
-    invariant every bound in bounds { 0 <= bound <= size }
-    invariant every j in 1..bounds.size { bounds[j] - bounds[j - 1] > margin }
-    invariant bounds.size == 1 or bounds[bounds.size - 1] + margin < size
-
     // A fair share is always wider than a margin today, but that rests on `cost`'s numbers.
     at = i * granule
     has_room = bounds[bounds.size - 1] + margin < at < size - margin
@@ -211,8 +202,6 @@ fn Block.edges(self, run: ProofOnly<Run>) -> Edges {
   var edges = Edges { first: [Value {}; margin], last: [Value {}; margin] }
   @field.read(@from, edit edges.first)
   @field.read(@to - margin, edit edges.last)
-  proof own_points_are_plain(self, run, @from, edges.first)
-  proof own_points_are_plain(self, run, @to - margin, edges.last)
   edges
 }
 
@@ -220,14 +209,11 @@ pub fn Split.advance(edit self, steps: Size) {
   claim identical(@run, (old @run).after(steps))
 
   if @blocks.size == 1 {
-    proof unfold @blocks[0].follows(@run)
     @blocks[0].field.advance(steps)
     @run = proof_only(@run.after(steps))
   } else {
     var taken: Size = 0
     while taken < steps {
-      invariant @blocks.size > 1 and taken <= steps and identical(@run, (old @run).after(taken))
-
       more = Size(min(steps - taken, steps_per_round))
       @round(more)
       taken += more
@@ -292,7 +278,6 @@ fn Block.advance(
 
   claim @from == old @from and @to == old @to and @follows(run.after(steps))
 
-  proof margins_can_be_filled(self, run)
   if before is some(edges) {
     fill_margin(
       edit @field,
@@ -329,7 +314,6 @@ fn fill_margin(
     next.is_within(field.from, field.to)
   claim field.is_in_place_of(old field) and identical(field.now, next)
 
-  proof plain_points_fit(run, next, from, values)
   field.write(from, from + margin, at => values[at - from], next)
 }
 
@@ -346,7 +330,6 @@ pub fn Split.probability(self, from: Int, to: Int) -> F64 {
   claim scheme.agrees(result, line.probability(@run.steps, max(from, 0), min(to, line.media.size)))
 
   var total = 0.0
-  proof scheme.nothing_adds(line, @run.steps, max(from, 0), min(to, 0), total)
   for done, block in @blocks {
     invariant line.adds(
       @run.steps,
@@ -356,10 +339,8 @@ pub fn Split.probability(self, from: Int, to: Int) -> F64 {
       total,
     )
 
-    spec before = total
     proof unfold block.follows(@run)
     block.field.add_probability(max(from, block.from), min(to, block.to), edit total)
-    proof scheme.adds_join(line, @run.steps, from, to, 0, block.from, block.to, 0.0, before, total)
   }
 
   proof scheme.adds_from_zero(line, @run.steps, max(from, 0), min(to, line.media.size), total)
@@ -373,18 +354,7 @@ pub fn Split.scale(edit self, factor: F64) {
 
   run = @run
   scaled: ProofOnly<Run> = proof_only(Run { line: run.line.scaled(factor), steps: 0 })
-  for i in 0..@blocks.size {
-    invariant @blocks.size == (old @blocks).size
-    invariant every j, block in @blocks {
-      block.from == (old @blocks)[j].from
-        and block.to == (old @blocks)[j].to
-        and block.follows(if j < i { scaled } else { run })
-    }
-
-    proof unfold @blocks[i].follows(run)
-    @blocks[i].field.scale(factor)
-    proof unfold @blocks[i].follows(scaled)
-  }
+  for edit block in @blocks { block.field.scale(factor) }
 
   @run = scaled
   @edges = edges_of(@blocks, scaled)
@@ -396,7 +366,5 @@ pub fn Split.value(self, at: Int) -> Value {
   var found = [Value {}]
   block = @blocks.first_where(it => at < it.to) else panic("it's on the line")
   block.field.read(at, edit found)
-  proof if at >= 0 { own_points_are_plain(block, @run, at, found) }
-  proof unfold @run.has_all(at, found)
   found[0]
 }

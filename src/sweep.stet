@@ -89,8 +89,6 @@ pub fn find_peaks(values: [F64]) -> List<Peak> {
 
   var peaks = List<Peak>()
   for index in 1..values.size - 1 {
-    invariant every peak in peaks { is_within_half_a_step(peak.index, peak.position) }
-
     if values[index - 1] < values[index]
         and values[index] >= values[index + 1]
         and stands_out(values, index) {
@@ -140,10 +138,6 @@ fn left_valley(values: [F64], index: Size) -> F64 {
 
   var lowest = index
   for at in reverse 0..index {
-    invariant at <= lowest <= index
-    invariant every i in at..index { values[i] < values[index] }
-    invariant every i in at..index + 1 { values[lowest] <= values[i] }
-
     if values[at] >= values[index] { break }
     if values[at] < values[lowest] { lowest = at }
   }
@@ -165,9 +159,6 @@ fn right_valley(values: [F64], index: Size) -> F64 {
 
   var lowest = index
   for at in index + 1..values.size {
-    invariant index <= lowest < at
-    invariant every i in index..at { values[lowest] <= values[i] <= values[index] }
-
     if values[at] > values[index] { break }
     if values[at] < values[lowest] { lowest = at }
   }

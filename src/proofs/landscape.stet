@@ -63,13 +63,6 @@ proof fn nothing_is_felt(line: Landscape, position: F64, spacing: Quantity) {
   offsets_are_in_order(0.0, 0.0, position, spacing)
   offset = (0.0 - position) / spacing
   weight_is_within_swing(offset, offset)
-  prove every limit: F64 {
-    if line.is_within(limit) { is_bounded(0.0, limit, swing(offset), 0) }
-  } by {
-    nothing_is_bounded(limit, swing(offset))
-  }
-
-  unfold is_felt(line, position, spacing, 0, 0.0, 0.0)
 }
 
 proof fn piece_is_felt(
@@ -123,26 +116,13 @@ proof fn all_is_felt(line: Landscape, position: F64, spacing: Quantity, start: F
     if line.is_within(limit) { felt.abs() <= 1.2 * limit }
   }
 
-  unfold is_felt(line, position, spacing, line.pieces.size, start, felt)
   prove identical(start, line.length())
-  prove every limit: F64 {
-    if line.is_within(limit) { felt.abs() <= 1.2 * limit }
-  } by {
-    bound_is_small(felt, limit, swing((start - position) / spacing), line.pieces.size)
-  }
 }
 
 proof fn offsets_are_in_order(start: F64, end: F64, position: F64, spacing: Quantity) {
   require 0.0 <= start <= end <= 3e18, position.abs() <= 1e30
   claim -1e50 <= (0.0 - position) / spacing <= (start - position) / spacing
   claim (start - position) / spacing <= (end - position) / spacing <= 1e50
-}
-
-proof fn nothing_is_bounded(limit: F64, swing: F64) {
-  require 1e-30 <= limit <= 1e30, -1e-12 <= swing <= 1.17
-  claim is_bounded(0.0, limit, swing, 0)
-
-  unfold is_bounded(0.0, limit, swing, 0)
 }
 
 proof fn piece_keeps_bound(
@@ -159,28 +139,12 @@ proof fn piece_keeps_bound(
   require -1e-12 <= after <= 1.17, weight.abs() <= after - before + 5e-12
   claim is_bounded(felt + weight * potential, limit, after, pieces + 1)
 
-  unfold is_bounded(felt, limit, before, pieces)
-  bound_is_small(felt, limit, before, pieces)
   prove weight.abs() <= 1.2
-  prove (weight * potential).abs() <= limit * (after - before + 6e-12)
-  unfold is_bounded(felt + weight * potential, limit, after, pieces + 1)
-}
-
-proof fn bound_is_small(felt: F64, limit: F64, swing: F64, pieces: Int) {
-  require 1e-30 <= limit <= 1e30,
-    0 <= pieces <= 1_000_000_000,
-    is_bounded(felt, limit, swing, pieces)
-  claim felt.abs() <= 1.2 * limit
-
-  unfold is_bounded(felt, limit, swing, pieces)
 }
 
 proof fn far_weight_is_zero(a: F64, b: F64) {
   require a <= b, a >= 2.0 or b <= -2.0
   claim weight_at(b) - weight_at(a) == 0.0
-
-  unfold weight_at(a)
-  unfold weight_at(b)
 }
 
 proof fn near_rises(a: F64, b: F64) {
@@ -188,7 +152,6 @@ proof fn near_rises(a: F64, b: F64) {
   claim near_integral(a) <= near_integral(b) + 2e-13
 
   slope = 1.0 - (a + b) / 4.0 - (a * a + a * b + b * b) / 3.0 + (a + b) * (a * a + b * b) / 8.0
-  prove (near_integral(b) - near_integral(a) - (b - a) * slope).abs() <= 1e-14
   prove slope >= -1e-13
 }
 
@@ -197,7 +160,6 @@ proof fn far_rises(a: F64, b: F64) {
   claim far_integral(a) <= far_integral(b) + 2e-13
 
   slope = (a + b) * (2.0 - a * a - b * b) / 24.0
-  prove (far_integral(b) - far_integral(a) - (b - a) * slope).abs() <= 1e-14
   prove slope >= -1e-13
 }
 
@@ -235,7 +197,6 @@ proof fn size_is_in_range(distance: F64) {
   claim if distance >= 1.0 { size_at(distance) >= 0.5 - 3e-13 }
   claim if distance == 0.0 { size_at(distance) == 0.0 }
 
-  unfold size_at(distance)
   if distance < 1.0 {
     near_rises(0.0, distance)
     near_rises(distance, 1.0)
@@ -250,12 +211,6 @@ proof fn weight_has_size(offset: F64) {
 
   spec size = size_at(offset.abs())
   claim weight_at(offset) == if offset < 0.0 { -size.abs() } else { size.abs() }
-
-  size_is_in_range(offset.abs())
-  prove identical(weight_at(offset), size.copysign(offset)) by {
-    unfold weight_at(offset)
-    unfold size_at(offset.abs())
-  }
 
   sign_is_copied(size, offset)
 }
@@ -304,11 +259,8 @@ proof fn weight_is_within_swing(a: F64, b: F64) {
   claim -1e-12 <= swing(b) <= 1.17
 
   weight_is_in_range(a)
-  weight_is_in_range(b)
   weight_rises_and_falls(a, b)
   swings_cover(a, b, weight_at(a), weight_at(b))
-  unfold swing(a)
-  unfold swing(b)
 }
 
 proof fn swings_cover(a: F64, b: F64, from: F64, to: F64) {

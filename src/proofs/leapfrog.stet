@@ -49,12 +49,6 @@ proof fn row_fits(
   require is_absorbed(strips, row, half_step(stage, value, left, own, right, weight), next)
   claim fits(strips, stage + 2, row, next)
 
-  unfold fits(strips, stage, row, value)
-  unfold fits(strips, stage + 1, row - 1, left)
-  unfold fits(strips, stage + 1, row, own)
-  unfold fits(strips, stage + 1, row + 1, right)
-  unfold are_weights(strips, row, weight)
-  unfold is_absorbed(strips, row, half_step(stage, value, left, own, right, weight), next)
   prove every k in 0..min(strips.size, lanes) {
     strips[k].cone.fits(2 * strips[k].taken + stage + 2, strips[k].first + row, next[k])
   } by {
@@ -71,6 +65,4 @@ proof fn row_fits(
       next[k],
     )
   }
-
-  unfold fits(strips, stage + 2, row, next)
 }

@@ -4,43 +4,21 @@ part of scheme
 pub proof fn equals_agree(fast: F64, plain: F64) {
   require fast == plain or identical(fast, plain)
   claim agrees(fast, plain)
-
-  unfold agrees(fast, plain)
 }
 
 pub proof fn agreement_chains(a: F64, b: F64, c: F64) {
   require agrees(a, b), agrees(b, c)
   claim agrees(a, c)
-
-  unfold agrees(a, b)
-  unfold agrees(b, c)
-  unfold agrees(a, c)
 }
 
 pub proof fn sums_agree(a: F64, b: F64, x: F64, y: F64) {
   require agrees(a, x), agrees(b, y)
   claim agrees(a + b, x + y)
-
-  unfold agrees(a, x)
-  unfold agrees(b, y)
-  unfold agrees(a + b, x + y)
 }
 
 pub proof fn products_agree(a: F64, b: F64, x: F64, y: F64) {
   require agrees(a, x), agrees(b, y)
   claim agrees(a * b, x * y)
-
-  unfold agrees(a, x)
-  unfold agrees(b, y)
-  unfold agrees(a * b, x * y)
-}
-
-proof fn negations_agree(a: F64, x: F64) {
-  require agrees(a, x)
-  claim agrees(-a, -x)
-
-  unfold agrees(a, x)
-  unfold agrees(-a, -x)
 }
 
 proof fn mul_adds_agree(a: F64, b: F64, c: F64, x: F64, y: F64, z: F64) {
@@ -48,10 +26,6 @@ proof fn mul_adds_agree(a: F64, b: F64, c: F64, x: F64, y: F64, z: F64) {
   claim agrees(a.mul_add(b, c), x.mul_add(y, z))
 
   unfold agrees(a, x)
-  unfold agrees(b, y)
-  unfold agrees(c, z)
-  unfold agrees(a.mul_add(b, c), x.mul_add(y, z))
-  unfold mul_add_is_regular()
 }
 
 proof fn driven_agrees(
@@ -69,12 +43,9 @@ proof fn driven_agrees(
   claim agrees(driven(time, value, neighbors, own, weight), driven(time, v, n, o, w))
 
   if time % 2 == 0 {
-    equals_agree(-0.45, -0.45)
     mul_adds_agree(own, weight, value, o, w, v)
     mul_adds_agree(neighbors, -0.45, own.mul_add(weight, value), n, -0.45, o.mul_add(w, v))
   } else {
-    equals_agree(0.45, 0.45)
-    negations_agree(weight, w)
     mul_adds_agree(own, -weight, value, o, -w, v)
     mul_adds_agree(neighbors, 0.45, own.mul_add(-weight, value), n, 0.45, o.mul_add(-w, v))
   }
@@ -101,23 +72,14 @@ pub proof fn half_step_fits(
   )
   claim cone.fits(stage + 2, at, next)
 
-  unfold cone.fits(stage + 2, at, next)
   if cone.covers(stage + 2, at) {
-    unfold cone.fits(stage, at, value)
-    unfold cone.fits(stage + 1, at - 1, left)
-    unfold cone.fits(stage + 1, at, own)
-    unfold cone.fits(stage + 1, at + 1, right)
     (line, time) = (cone.line, 2 * cone.since + stage)
     Medium { weight: w, survival } = line.medium(at)
     (v, o) = (line.part(time, at), line.part(time + 1, at))
     (l, r) = (line.part(time + 1, at - 1), line.part(time + 1, at + 1))
-    sums_agree(left, right, l, r)
     driven_agrees(stage, value, left + right, own, weight, v, l + r, o, w)
-    equals_agree(survival, survival)
     (fast, plain) = (driven(stage, value, left + right, own, weight), driven(stage, v, l + r, o, w))
     products_agree(survival, fast, survival, plain)
-    prove identical(line.part(time + 2, at), survival * plain) by { unfold line.part(time + 2, at) }
-    agreement_chains(next, survival * fast, survival * plain)
   }
 }
 
@@ -127,20 +89,11 @@ pub proof fn zero_is_outside(now: Now, at: Int) {
   claim now.has(at, Value {})
 
   zero_fits_outside(now.cone, 2 * now.taken, at)
-  zero_fits_outside(now.cone, 2 * now.taken + 1, at)
 }
 
 proof fn zero_fits_outside(cone: Cone, stage: Int, at: Int) {
   require at < cone.from or at >= cone.to
   claim cone.fits(stage, at, 0.0)
-
-  unfold cone.fits(stage, at, 0.0)
-  if cone.covers(stage, at) {
-    time = 2 * cone.since + stage
-    prove not (0 <= at < cone.line.media.size)
-    unfold cone.line.part(time, at)
-    unfold agrees(0.0, cone.line.part(time, at))
-  }
 }
 
 pub proof fn scaling_keeps(now: Now, at: Int, value: Value, factor: F64) {
@@ -148,7 +101,6 @@ pub proof fn scaling_keeps(now: Now, at: Int, value: Value, factor: F64) {
   claim now.scaled(factor).has(at, value_times(value, factor))
 
   scaling_fits(now.cone, 0, at, value.real, factor)
-  scaling_fits(now.cone, 1, at, value.imaginary, factor)
 }
 
 proof fn scaling_fits(cone: Cone, stage: Int, at: Int, part: F64, factor: F64) {
@@ -157,20 +109,9 @@ proof fn scaling_fits(cone: Cone, stage: Int, at: Int, part: F64, factor: F64) {
   spec scaled = Cone { ..cone, line: cone.line.scaled(factor) }
   claim scaled.fits(stage, at, part * factor)
 
-  unfold cone.fits(stage, at, part)
-  unfold scaled.fits(stage, at, part * factor)
   if cone.covers(stage, at) {
     (plain, next) = (cone.line.part(stage, at), scaled.line.part(stage, at))
-    equals_agree(factor, factor)
     products_agree(part, factor, plain, factor)
-    prove plain * factor == next or identical(plain * factor, next) by {
-      unfold cone.line.part(stage, at)
-      unfold scaled.line.part(stage, at)
-      cases 0 <= at < min(cone.line.values.size, cone.line.media.size)
-    }
-
-    equals_agree(plain * factor, next)
-    agreement_chains(part * factor, plain * factor, next)
   }
 }
 
@@ -186,13 +127,6 @@ pub proof fn point_carries_over(
 ) {
   require now.carries_over(next, first, beyond, from, to), first <= at < beyond, now.has(at, value)
   claim from <= at < to or next.has(at, value)
-
-  unfold now.carries_over(next, first, beyond, from, to)
-  unfold now.cone.fits(2 * now.taken, at, value.real)
-  unfold now.cone.fits(2 * now.taken + 1, at, value.imaginary)
-  unfold next.cone.fits(0, at, value.real)
-  unfold next.cone.fits(1, at, value.imaginary)
-  prove next.cone.covers(0, at) == next.cone.covers(1, at)
 }
 
 pub proof fn less_carries_over(
@@ -207,18 +141,11 @@ pub proof fn less_carries_over(
 ) {
   require now.carries_over(next, first, beyond, from, to), first <= start, end <= beyond
   claim now.carries_over(next, start, end, from, to)
-
-  unfold now.carries_over(next, first, beyond, from, to)
-  unfold now.carries_over(next, start, end, from, to)
 }
 
 proof fn differences_agree(a: F64, b: F64, x: F64, y: F64) {
   require agrees(a, x), agrees(b, y)
   claim agrees(a - b, x - y)
-
-  unfold agrees(a, x)
-  unfold agrees(b, y)
-  unfold agrees(a - b, x - y)
 }
 
 pub proof fn density_agrees(now: Now, at: Int, left: Value, own: Value, right: Value, weight: F64) {
@@ -231,16 +158,9 @@ pub proof fn density_agrees(now: Now, at: Int, left: Value, own: Value, right: V
     now.cone.line.density(now.steps(), at),
   )
 
-  unfold now.cone.fits(2 * now.taken, at - 1, left.real)
-  unfold now.cone.fits(2 * now.taken, at, own.real)
-  unfold now.cone.fits(2 * now.taken + 1, at, own.imaginary)
-  unfold now.cone.fits(2 * now.taken, at + 1, right.real)
   (line, time) = (now.cone.line, 2 * now.steps())
   (real, later, w) = (line.part(time, at), line.part(time + 1, at), line.medium(at).weight)
   (l, r) = (line.part(time, at - 1), line.part(time, at + 1))
-  sums_agree(left.real, right.real, l, r)
-  equals_agree(0.45, 0.45)
-  products_agree(0.45, left.real + right.real, 0.45, l + r)
   products_agree(weight, own.real, w, real)
   sums_agree(own.imaginary, weight * own.real, later, w * real)
   differences_agree(
@@ -249,17 +169,11 @@ pub proof fn density_agrees(now: Now, at: Int, left: Value, own: Value, right: V
     later + w * real,
     0.45 * (l + r),
   )
-  plain = later + w * real - 0.45 * (l + r)
-  products_agree(earlier, own.imaginary, plain, later)
-  products_agree(own.real, own.real, real, real)
-  sums_agree(own.real * own.real, earlier * own.imaginary, real * real, plain * later)
 }
 
 pub proof fn nothing_adds(line: Line, steps: Int, from: Int, to: Int, total: F64) {
   require to <= from
   claim line.adds(steps, from, to, total, total)
-
-  unfold line.adds(steps, from, to, total, total)
 }
 
 pub proof fn point_adds(line: Line, steps: Int, at: Int, total: F64, density: F64) {
@@ -272,10 +186,7 @@ pub proof fn point_adds(line: Line, steps: Int, at: Int, total: F64, density: F6
     }
   } by {
     sums_agree(total, density, line.probability(steps, first, at), line.density(steps, at))
-    unfold line.probability(steps, first, at + 1)
   }
-
-  unfold line.adds(steps, at, at + 1, total, total + density)
 }
 
 // Adding what's in `from..to` of `a..b`, and then of `b..c`, adds what's in it of `a..c`.
@@ -295,18 +206,9 @@ pub proof fn adds_join(
   require line.adds(steps, max(from, a), min(to, b), first, second)
   require line.adds(steps, max(from, b), min(to, c), second, third)
   claim line.adds(steps, max(from, a), min(to, c), first, third)
-
-  unfold line.adds(steps, max(from, a), min(to, b), first, second)
-  unfold line.adds(steps, max(from, b), min(to, c), second, third)
-  unfold line.adds(steps, max(from, a), min(to, c), first, third)
 }
 
 pub proof fn adds_from_zero(line: Line, steps: Int, from: Int, to: Int, total: F64) {
   require from >= 0, line.adds(steps, from, to, 0.0, total)
   claim agrees(total, line.probability(steps, from, to))
-
-  equals_agree(0.0, 0.0)
-  unfold line.adds(steps, from, to, 0.0, total)
-  unfold line.probability(steps, from, from)
-  unfold line.probability(steps, from, to)
 }

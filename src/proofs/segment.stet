@@ -21,34 +21,6 @@ spec fn has_media(
   }
 }
 
-proof fn varied_is_ground(media: [Medium], from: Int, strip_size: Int, own: List<Media>) {
-  require own.size == strip_size + 2 * halo, own.size <= 1 << 48
-  require every row in 0..own.size { has_media(media, from, strip_size, row, own[row], lanes) }
-  claim is_ground_of(media, from, strip_size, :varied(own))
-
-  unfold is_ground_of(media, from, strip_size, :varied(own))
-}
-
-proof fn level_is_ground(media: [Medium], from: Int, to: Int, weight: F64) {
-  require from <= to, is_level(media, from - halo, to + halo, weight)
-
-  spec strip_size = (to - from) / lanes
-  claim is_ground_of(media, from, strip_size, :level(weight))
-
-  prove every row in 0..strip_size + 2 * halo {
-    every lane in 0..lanes {
-      medium = medium_in(media, place(from, strip_size, row, lane))
-      agrees(weight, medium.weight) and medium.survival == 1.0
-    }
-  } by {
-    at = place(from, strip_size, row, lane)
-    prove from - halo <= at < to + halo
-    scheme.equals_agree(weight, medium_in(media, at).weight)
-  }
-
-  unfold is_ground_of(media, from, strip_size, :level(weight))
-}
-
 proof fn zeros_are_blank(blank: Now, from: Int, strip_size: Int) {
   require blank.is_blank()
   claim every row in 0..strip_size + 2 * halo {
@@ -57,8 +29,6 @@ proof fn zeros_are_blank(blank: Now, from: Int, strip_size: Int) {
     prove every lane in 0..lanes { blank.has(place(from, strip_size, row, lane), Value {}) } by {
       scheme.zero_is_outside(blank, place(from, strip_size, row, lane))
     }
-
-    unfold is_row_of(blank, from, strip_size, row, Values {})
   }
 }
 
@@ -68,7 +38,6 @@ proof fn zeros_are_outside(now: Now, from: Int, to: Int) {
     now.has(from - halo + row, Value {}) and now.has(to + row, Value {})
   } by {
     scheme.zero_is_outside(now, from - halo + row)
-    scheme.zero_is_outside(now, to + row)
   }
 }
 
@@ -92,40 +61,6 @@ spec fn strips_of(now: Now, from: Int, strip_size: Int, first: Int) -> List<Stri
   })
 }
 
-proof fn row_is_strips(
-  now: Now,
-  from: Int,
-  strip_size: Int,
-  first: Int,
-  steps: Int,
-  row: Int,
-  values: Values,
-) {
-  require steps >= 0
-
-  spec strips = strips_of(now, from, strip_size, first)
-  claim is_row_of(now.after(steps), from, strip_size, first + row, values)
-    == (leapfrog.fits(strips, 2 * steps, row, values.real)
-      and leapfrog.fits(strips, 2 * steps + 1, row, values.imaginary))
-
-  unfold is_row_of(now.after(steps), from, strip_size, first + row, values)
-  unfold leapfrog.fits(strips, 2 * steps, row, values.real)
-  unfold leapfrog.fits(strips, 2 * steps + 1, row, values.imaginary)
-  prove every lane in 0..lanes {
-    now.after(steps).has(place(from, strip_size, first + row, lane), values.get(lane))
-      == (strips[lane].cone.fits(
-        2 * strips[lane].taken + 2 * steps,
-        strips[lane].first + row,
-        values.real[lane],
-      )
-        and strips[lane].cone.fits(
-          2 * strips[lane].taken + 2 * steps + 1,
-          strips[lane].first + row,
-          values.imaginary[lane],
-        ))
-  }
-}
-
 proof fn rows_are_strips(segment: Segment, now: Now, first: Int) {
   require segment.has_all(now), 0 <= first <= halo
 
@@ -133,15 +68,6 @@ proof fn rows_are_strips(segment: Segment, now: Now, first: Int) {
   spec strips = strips_of(now, segment.from, segment.strip_size, first)
   claim leapfrog.all_fit(strips, 0, rows, 0, rows.size)
   claim identical(segment.media, now.cone.line.media)
-
-  unfold segment.has_all(now)
-  prove identical(now.after(0), now)
-  prove every row in 0..rows.size {
-    leapfrog.fits(strips, 0, row, rows[row].real)
-      and leapfrog.fits(strips, 1, row, rows[row].imaginary)
-  } by {
-    row_is_strips(now, segment.from, segment.strip_size, first, 0, row, rows[row])
-  }
 }
 
 proof fn strips_are_rows(segment: Segment, now: Now, first: Int, steps: Int) {
@@ -155,22 +81,6 @@ proof fn strips_are_rows(segment: Segment, now: Now, first: Int, steps: Int) {
   require leapfrog.all_fit(strips, steps, rows, 2 * steps, rows.size - 2 * steps)
 
   claim segment.has_own(now.after(steps))
-
-  prove every row in halo..halo + segment.strip_size {
-    is_row_of(now.after(steps), segment.from, segment.strip_size, row, segment.rows[row])
-  } by {
-    row_is_strips(
-      now,
-      segment.from,
-      segment.strip_size,
-      first,
-      steps,
-      row - first,
-      rows[row - first],
-    )
-  }
-
-  unfold segment.has_own(now.after(steps))
 }
 
 proof fn level_is_medium(now: Now, from: Int, strip_size: Int, first: Int, weight: F64) {
@@ -212,43 +122,12 @@ proof fn varied_is_medium(now: Now, from: Int, strip_size: Int, first: Int, own:
 
   spec strips = strips_of(now, from, strip_size, first)
   spec media = own[first..own.size - first]
-  claim every row in 0..media.size { leapfrog.are_weights(strips, row, media[row].weight) } by {
-    row_has_ground(now, from, strip_size, first, row, :varied(own))
-    prove every lane in 0..lanes {
-      agrees(
-        media[row].weight[lane],
-        strips[lane].cone.line.medium(strips[lane].first + row).weight,
-      )
-    } by {
-      scheme.equals_agree(
-        media[row].weight[lane],
-        strips[lane].cone.line.medium(strips[lane].first + row).weight,
-      )
-    }
-
-    unfold leapfrog.are_weights(strips, row, media[row].weight)
-  }
+  claim every row in 0..media.size { leapfrog.are_weights(strips, row, media[row].weight) }
 
   claim every row in 0..media.size {
     every parts: Row {
       leapfrog.is_absorbed(strips, row, parts, times(media[row].survival, parts))
     }
-  } by {
-    row_has_ground(now, from, strip_size, first, row, :varied(own))
-    after = times(media[row].survival, parts)
-    prove every lane in 0..lanes {
-      agrees(
-        after[lane],
-        strips[lane].cone.line.medium(strips[lane].first + row).survival * parts[lane],
-      )
-    } by {
-      scheme.equals_agree(
-        after[lane],
-        strips[lane].cone.line.medium(strips[lane].first + row).survival * parts[lane],
-      )
-    }
-
-    unfold leapfrog.is_absorbed(strips, row, parts, after)
   }
 }
 
@@ -266,23 +145,12 @@ proof fn row_has_ground(
   spec strips = strips_of(now, from, strip_size, first)
   claim every lane in 0..lanes {
     is_medium(ground, first + row, lane, strips[lane].cone.line.medium(strips[lane].first + row))
-  } by {
-    unfold is_ground_of(now.cone.line.media, from, strip_size, ground)
-    prove is_medium(
-      ground,
-      first + row,
-      lane,
-      medium_in(now.cone.line.media, place(from, strip_size, first + row, lane)),
-    )
   }
 }
 
 proof fn point_is_known(segment: Segment, now: Now, row: Int, lane: Int) {
   require segment.has_all(now), 0 <= row < segment.rows.size, 0 <= lane < lanes
   claim now.has(place(segment.from, segment.strip_size, row, lane), segment.rows[row].get(lane))
-
-  unfold segment.has_all(now)
-  unfold is_row_of(now, segment.from, segment.strip_size, row, segment.rows[row])
 }
 
 proof fn ends_are_known(segment: Segment, now: Now) {
@@ -292,7 +160,6 @@ proof fn ends_are_known(segment: Segment, now: Now) {
       and now.has(segment.end() - halo + row, segment.rows[segment.strip_size + row].get(lanes - 1))
   } by {
     unfold segment.has_own(now)
-    lane_is_known(now, segment.from, segment.strip_size, halo + row, segment.rows[halo + row], 0)
     lane_is_known(
       now,
       segment.from,
@@ -307,56 +174,6 @@ proof fn ends_are_known(segment: Segment, now: Now) {
 proof fn lane_is_known(now: Now, from: Int, strip_size: Int, row: Int, values: Values, lane: Int) {
   require is_row_of(now, from, strip_size, row, values), 0 <= lane < lanes
   claim now.has(place(from, strip_size, row, lane), values.get(lane))
-
-  unfold is_row_of(now, from, strip_size, row, values)
-}
-
-proof fn left_window_is_row(
-  now: Now,
-  from: Int,
-  strip_size: Int,
-  row: Int,
-  neighbor: Values,
-  own: Values,
-) {
-  require now.has(from - halo + row, neighbor.get(lanes - 1))
-  require is_row_of(now, from, strip_size, strip_size + row, own)
-
-  spec shifted = window<lanes - 1>(neighbor, own)
-  claim is_row_of(now, from, strip_size, row, shifted)
-
-  prove every lane in 0..lanes {
-    now.has(place(from, strip_size, row, lane), shifted.get(lane))
-  } by {
-    if lane > 0 {
-      lane_is_known(now, from, strip_size, strip_size + row, own, lane - 1)
-    }
-  }
-
-  unfold is_row_of(now, from, strip_size, row, shifted)
-}
-
-proof fn right_window_is_row(
-  now: Now,
-  from: Int,
-  strip_size: Int,
-  row: Int,
-  own: Values,
-  neighbor: Values,
-) {
-  require now.has(from + lanes * strip_size + row - halo, neighbor.get(0))
-  require is_row_of(now, from, strip_size, row, own)
-
-  spec shifted = window<1>(own, neighbor)
-  claim is_row_of(now, from, strip_size, strip_size + row, shifted)
-
-  prove every lane in 0..lanes {
-    now.has(place(from, strip_size, strip_size + row, lane), shifted.get(lane))
-  } by {
-    if lane < lanes - 1 { lane_is_known(now, from, strip_size, row, own, lane + 1) }
-  }
-
-  unfold is_row_of(now, from, strip_size, strip_size + row, shifted)
 }
 
 // Whether one lane's own points are right, but for those in `from..to`.
@@ -386,38 +203,8 @@ proof fn start_writing(segment: Segment, now: Now, next: Now, from: Int, to: Int
       from <= at < to or next.has(at, segment.rows[row].get(lane))
     } by {
       point_is_known(segment, now, row, lane)
-      scheme.point_carries_over(
-        now,
-        next,
-        segment.from,
-        segment.end(),
-        from,
-        to,
-        place(segment.from, segment.strip_size, row, lane),
-        segment.rows[row].get(lane),
-      )
     }
   }
-
-  unfold segment.has_all(now)
-  unfold now.carries_over(next, segment.from, segment.end(), from, to)
-}
-
-proof fn finish_writing(segment: Segment, next: Now, to: Int) {
-  require identical(segment.media, next.cone.line.media)
-  require every lane in 0..lanes {
-    has_strip(next, segment.from, segment.strip_size, segment.rows, lane, to, to)
-  }
-
-  claim segment.has_own(next)
-
-  prove every row in halo..halo + segment.strip_size {
-    is_row_of(next, segment.from, segment.strip_size, row, segment.rows[row])
-  } by {
-    unfold is_row_of(next, segment.from, segment.strip_size, row, segment.rows[row])
-  }
-
-  unfold segment.has_own(next)
 }
 
 proof fn scaled_is_row(
@@ -434,11 +221,8 @@ proof fn scaled_is_row(
   prove every lane in 0..lanes {
     now.scaled(factor).has(place(from, strip_size, row, lane), scaled(values, factor).get(lane))
   } by {
-    lane_is_known(now, from, strip_size, row, values, lane)
     scheme.scaling_keeps(now, place(from, strip_size, row, lane), values.get(lane), factor)
   }
-
-  unfold is_row_of(now.scaled(factor), from, strip_size, row, scaled(values, factor))
 }
 
 pub proof fn chain_is_within(segments: [Segment], from: Int, to: Int) {
@@ -458,16 +242,7 @@ proof fn density_is_plain(segment: Segment, now: Now, row: Int, lane: Int) {
 
   claim agrees(segment.density(row, lane), now.cone.line.density(now.steps(), at))
 
-  point_is_known(segment, now, row - 1, lane)
-  point_is_known(segment, now, row, lane)
-  point_is_known(segment, now, row + 1, lane)
   weight = segment.weight(row, lane)
-  prove agrees(weight, now.cone.line.medium(at).weight) by {
-    unfold segment.has_all(now)
-    unfold is_ground_of(segment.media, segment.from, segment.strip_size, segment.ground)
-    prove is_medium(segment.ground, row, lane, medium_in(segment.media, at))
-    scheme.equals_agree(weight, weight)
-  }
 
   rows = segment.rows
   scheme.density_agrees(

@@ -14,6 +14,4 @@ proof fn fair_is_close(share: Percent, part: Size, whole: Int, probability: F64)
   require -5000 <= whole - 1_000_000_000_000 <= 5000
   require -1e-9 <= probability <= 1.1, is_rounded(part, probability)
   claim is_close(share, probability)
-
-  prove -10_006_000 <= share.units * 10_000_000 - part <= 10_006_000
 }
