@@ -67,6 +67,31 @@ test "any barriers conserve probability" (pieces: FewPieces, time: Hundredths) {
   expect outcome.trapped <= outcome.tally.remaining + 1e-12
 }
 
+// What remains could still go either way. On the coarsest grid, the error is about four times the
+// usual half a point.
+test "any barriers transmit what transfer matrices say" (pieces: FewPieces) {
+  set_time_limit(120s)
+  grid = random_grid(pieces)
+  Tally { transmitted, remaining, .. } = run(grid, 80.0).tally
+  exact = model.packet_transmission(grid.landscape, 1.0, 20.0)
+  expect transmitted - 0.02 <= exact <= transmitted + remaining + 0.02
+}
+
+// Neither a slow part of the packet nor an echo from an end may still be on its way.
+test "once a run is finished, more time changes neither answer by over 0.001%" {
+  pieces =
+    each("gap:1nm", "wall:1eV:1nm", "wall:2eV:2nm", "well:2eV:0.3nm gap:3nm wall:0.3eV:0.2nm")
+  var bench = Bench.new(coarse_grid(pieces, short_packet), none)
+  first = bench.finish()
+  expect first.is_finished
+
+  bench.advance_to(2.0 * first.time)
+  later = bench.measure()
+  expect later.is_finished
+  expect later.tally.reflected.is_near(first.tally.reflected, 1e-5)
+  expect later.tally.transmitted.is_near(first.tally.transmitted, 1e-5)
+}
+
 // Without a check on the way, `finish` would go on for hours, and `advance_to` would return.
 test "a run that has lost probability is stopped, however much time it has left" {
   grid = coarse_grid("wall:1eV:0.2nm", short_packet)
