@@ -13,7 +13,8 @@ List the pieces from left to right, as `wall:HEIGHTeV:WIDTHnm`, `well:DEPTHeV:WI
 
 - `run` prints snapshots of one packet, and where it ended up. `--snapshots N` says how many, and
   `--zoom` shows the collision close up.
-- `sweep` sends a packet at each of a range of energies, and lists the resonances.
+- `sweep` sends a packet at each of a range of energies, and lists the resonances. On barriers that
+  are longer than the packet, a peak whose run didn't finish is listed as unconfirmed.
 - `compare` sets one wall or well beside the textbook formula, at each `--energy` that you give, or
   at eight of its own.
 
@@ -64,19 +65,42 @@ tiny one can be off by several percent of itself. To check a number, run it agai
 
 ## What's proved, checked and tested
 Proved:
-- Each set of three percentages totals exactly 100.000, and none is negative. Each is less than
-  0.001 from its exact share, once the probabilities have been rounded to twelve places. That first
-  rounding, and printing the digits, are only tested.
-- A run is called finished exactly when the measured remainder is at most 0.001%. Measuring it is
-  only tested.
-- No grid is made with fewer than 20 points to the shortest wavelength that was found. Finding that
-  wavelength is only tested.
-- A sweep marks a peak only where less is reflected than at the energy before, and no more than at
-  the one after. That ripples are ignored, and that real resonances are found, is only tested.
+- **The percentages.** Each set of three totals exactly 100.000, and none is negative. Each is less
+  than 0.001001 from its probability. In a run's table and a sweep's rows, that's proved of the
+  digits in each cell. Laying the cells out, the captions and the lines on resonances are only
+  tested, and so is the tighter bound of two thirds of a last digit.
+- **The grid.** Every grid has twenty points to the wavelength, apart from rounding, in free space
+  and in each piece, for all of the packet that's within three standard deviations. A grid is called
+  too coarse only for a wavelength that's on the line. That the grid which is picked for you always
+  passes is only tested.
+- **Stability.** On every grid, each point's weight is inside the limit that keeps the leapfrog
+  stable. That this limit is enough is textbook analysis, and is only tested here.
+- **The detectors.** They're far enough apart for the whole packet and all of the barriers. No
+  barrier is felt at a detector or beyond it, and nothing is absorbed between them. The shape and
+  the place of the packet that's launched there are only tested.
+- **Finished.** A run is called finished exactly when at most 0.001% is between the detectors, and
+  an unfinished one has had all of its time. Skipping a measurement never changes when a run with
+  the right total ends. A sweep's "not finished" note, and `compare`'s, are only tested.
+- **The fast step.** With SIMD and on any number of cores, each point has the value that the plain
+  scheme in src/scheme.stet gives it, after any number of steps. So the segments and the blocks have
+  each point once, and a margin outlasts a round. *Remaining* is the plain scheme's too. This proof
+  stops in three places:
+  - It leaves out the sign of a zero, and a value that the plain scheme overflows into a NaN.
+  - It takes as given that a fused multiply-add treats zeros and NaNs as IEEE 754 says, which the
+    prover doesn't know. src/scheme.tests tries that.
+  - It doesn't cover the detectors' currents, which give *reflected* and *transmitted*.
+- **Resonances.** The peaks that a sweep finds are just those that rise above a ripple as NOTES.md
+  says, apart from one that's within 1e-12 of that limit. The run that's reported for a peak has
+  that peak's energy or one between its two neighbors', and lets in at least as much. That this is
+  near the true top is only tested. So are printing the list, and telling a resonance from an echo
+  between distant walls.
 
-Checked on every measurement: the three probabilities are measured separately and total one within
-1e-9. If they didn't, the program would stop with an error and not print them.
+The proofs are about calls that return. They don't rule out a panic.
 
-Only tested: that the results match transfer matrices and the textbook formula, that the ends don't
-echo, that a run gives the same bits as a plain loop (src/plain.tests) with SIMD and on several
-cores, and the pictures.
+Checked as the program runs: the three probabilities are measured separately and total one within
+1e-9, whenever they're printed and every 8,192 steps on the way. If they didn't, the program
+would stop with an error and not print them.
+
+Only tested: that the plain scheme is quantum mechanics, so that the results match transfer matrices
+and the textbook formula and the ends don't echo. Also that the currents, and so whole runs, have
+the same bits as a plain loop's (src/plain.tests), and the pictures.

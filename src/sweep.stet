@@ -36,7 +36,7 @@ pub fn Plan.has_gaps(self, spread: Spread) -> Bool {
 // A resonance lets the particle in. Behind thick walls, most of that is still trapped when the time
 // is up, so this counts all that wasn't reflected.
 pub fn admitted(trial: Trial) -> F64 {
-  claim is_probability(result)
+  claim result == 1.0 - trial.outcome.tally.reflected and is_probability(result)
 
   1.0 - trial.outcome.tally.reflected
 }
