@@ -35,9 +35,7 @@ pub fn Wave.launch(grid: Grid, cores: Cores = 1) -> Wave {
   }
 
   layout = grid.layout
-
-  // This gives the packet its energy on the grid, where short waves have less than k² says.
-  phase_per_point = 2.0 * (grid.packet.energy / hopping_energy(grid) / 4.0).sqrt().asin()
+  phase_per_point = launch_phase(grid)
   line = line_of(grid, phase_per_point)
   var split = Split.new(
     layout.size,
@@ -51,6 +49,11 @@ pub fn Wave.launch(grid: Grid, cores: Cores = 1) -> Wave {
   total = split.probability(layout.left_detector, layout.right_detector)
   split.scale(1.0 / total.sqrt())
   Wave { grid, split }
+}
+
+// This gives the packet its energy on the grid, where short waves have less than k² says.
+fn launch_phase(grid: Grid) -> F64 {
+  2.0 * (grid.packet.energy / hopping_energy(grid) / 4.0).sqrt().asin()
 }
 
 // The line that the plain run starts from. Only proofs read it, so its lists are never made.

@@ -1,3 +1,4 @@
+import ./model
 import ./packet { Packet }
 import ./samples { coarse_grid }
 
@@ -67,4 +68,55 @@ test "the ends absorb what reaches them, and nothing echoes back" {
   _ = wave.advance((1.2 * crossing / time_step(wave.grid)).to_int() else panic("it's finite"))
   expect wave.between_detectors() < 1e-8
   for at in 0..wave.grid.layout.size { expect wave.split.value(at).real.abs() < 1e-3 }
+}
+
+// What the launched packet would transmit if it had forever. For each of its wave numbers, this
+// carries a steady wave back through the points' weights, which is far quicker than a run.
+fn steady_transmission(grid: Grid) -> F64 {
+  weights = List.filled_by(
+    grid.layout.barriers_end - grid.layout.origin + 8,
+    i => medium(grid, grid.layout.barriers_end + 4 - i).weight,
+  )
+
+  var passed = 0.0, total = 0.0
+  for i in -400..=400 {
+    deviations = F64(i) / 100.0
+    phase = launch_phase(grid) + deviations * grid.spacing / (2.0 * grid.packet.width())
+    (cosine, sine) = (phase.cos(), phase.sin())
+    var here = (1.0, 0.0), right = (cosine, sine)  // each is a real and an imaginary part
+    for weight in weights {
+      factor = weight / coupling - 2.0 + 2.0 * cosine
+      (here, right) = ((factor * here.0 - right.0, factor * here.1 - right.1), here)
+    }
+
+    incoming = (right.0 - here.0 * cosine - here.1 * sine).hypot(
+      right.1 - here.1 * cosine + here.0 * sine
+    ) / (2.0 * sine)
+    share = (-deviations * deviations / 2.0).exp()
+    passed += share / (incoming * incoming)
+    total += share
+  }
+
+  passed / total
+}
+
+type Tenths = Int where 1 <= it <= 100
+type Drawn = wall(Tenths, Tenths) | well(Tenths, Tenths) | gap(Tenths)
+type Course = List<Drawn> where it.size <= 4
+
+// Pieces are up to 10 eV. Walls are up to 1 nm wide, and wells and gaps up to 10.
+test "on the usual grid, any barriers transmit within half a point of transfer matrices" (
+  course: Course,
+  energy: Tenths,
+) {
+  words = course.map(piece => match piece {
+    :wall(height, width) => "wall:{F64(height) / 10.0}eV:{F64(width) / 100.0}nm"
+    :well(depth, width) => "well:{F64(depth) / 10.0}eV:{F64(width) / 10.0}nm"
+    :gap(width) => "gap:{F64(width) / 10.0}nm"
+  })
+
+  line = samples.landscape_of(words.join(" "))
+  packet = Packet { energy: 0.25 + F64(energy) / 20.0, spread: 5.0 }
+  exact = model.packet_transmission(line, packet.energy, packet.spread)
+  expect steady_transmission(Grid.new(line, packet, none)).is_near(exact, 0.005)
 }
