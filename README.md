@@ -21,19 +21,19 @@ List the pieces from left to right, as `wall:HEIGHTeV:WIDTHnm`, `well:DEPTHeV:WI
 This is part of what `tmp/tunnel run --energy 1 --zoom wall:2eV:0.3nm` prints:
 
 ```text
-t = 39.75 fs: 90.166% to the left, 1.796% among the barriers, 8.038% to the right
-        ▂▅▁         ▄▇▂         ▆█▃ ░░░░░░
-       ▃███        ▃███        ▅███▂░░░░░░
-      ▃████▇      ▂████▇       █████░░░░░░
-▂     ██████▅     ██████▅     ███████░░░░░
-█▁   ▆███████▄   ████████▄   ▆███████▆░░░░
-██▃.▄█████████▃.▅█████████▃▁▆██████████▅▃▂▂▂▂▂▂▂▂▂▂▂▂▂▂▂▂▂▂▂▂▂▂▂▂▂▂▂▂▂▂▂▂▂▂▂▂▂
+t = 39.75 fs: 90.221% to the left, 1.793% among the barriers, 7.986% to the right
+        ▂▅          ▄▇▂         ▆█▂ ░░░░░░
+       ▄███        ▃███        ▅███▂░░░░░░
+      ▃████▆      ▂████▇       █████░░░░░░
+▁     ██████▅     ██████▅     ███████░░░░░
+█▁   ▇███████▄   ████████▄   ▆███████▆░░░░
+██▃.▅█████████▃.▅█████████▃▁▆██████████▅▃▂▂▂▂▂▂▂▂▂▂▂▂▂▂▂▂▂▂▂▂▂▂▂▂▂▂▂▂▂▂▂▂▂▂▂▂▂
 ────────────────────────────────────######────────────────────────────────────
 
                 share  probability
-reflected     83.042%      0.83042
-transmitted   16.957%      0.16957
-remaining      0.001%     5.29e-06
+reflected     83.078%      0.83078
+transmitted   16.921%      0.16921
+remaining      0.001%     5.71e-06
 total        100.000%     1 ± 1e-9
 
 Finished after 152.9 fs, with at most 0.001% left near the barriers.
@@ -60,8 +60,12 @@ Each pass over the line takes four steps in registers (src/leapfrog.stet), so it
 processor's arithmetic. A sweep's packets run side by side, and a single long line is split among the
 cores (src/split.stet). slow/hunt.sh has the three commands that the program was tuned on.
 
-On the usual grid, a transmission is typically within half a percentage point of the exact one. A
-tiny one can be off by several percent of itself. To check a number, run it again on a finer grid.
+A grid would get each wavelength slightly wrong, which adds up across a wide well. So the potentials
+are adjusted to give the packet its true wavelength everywhere, as in Numerov's method.
+
+On the usual grid, a transmission is typically within a tenth of a percentage point of the exact
+one. On the side of a sharp resonance, with a spread of 1% or 2%, it can be off by three points. A
+tiny one can be off by a tenth of itself. To check a number, run it again on a finer grid.
 
 ## What's proved, checked and tested
 Proved:

@@ -25,9 +25,9 @@ test "run reports where the particle went" with scenarios {
       grid      1,114 points, 0.023 nm apart
 
                       share  probability
-      reflected     82.583%      0.82583
-      transmitted   17.416%      0.17417
-      remaining      0.001%     9.04e-06
+      reflected     82.608%      0.82608
+      transmitted   17.391%      0.17391
+      remaining      0.001%     9.27e-06
       total        100.000%     1 ± 1e-9
 
       Finished after 54.75 fs, with at most 0.001% left near the barriers.
@@ -70,13 +70,13 @@ test "run draws the collision" with scenarios {
     expect output_of("run -e 1 --spread 20 --zoom --snapshots 1 wall:2eV:0.3nm").contains("""
       |ψ|² from -1.84 to 2.14 nm. Full height is 1.207 per nm. # is a wall, U a well.
 
-      t = 10.13 fs: 85.537% to the left, 6.363% among the barriers, 8.100% to the right
+      t = 10.13 fs: 85.576% to the left, 6.356% among the barriers, 8.068% to the right
                                       ▅█▄ ░░░░░░
                           ▁▄▁        ▃███▄░░░░░░
                          ▃███▂      ▁█████░░░░░░
               ▁▄▃       ▂█████▁     ██████▇░░░░░
-            ▁▆████▃     ███████▁   ▆███████▅░░░░
-      ▄▂▁.▂▅███████▅▁.▃█████████▃▁▅██████████▅▄▃▂▂▂▂▂▂▂▂▂▂▂▂▂▂▂▂▂▂▂▂▂▁▁▁▁▁▁▁▁▁▁▁▁▁▁▁
+            ▂▆████▃     ███████▁   ▆███████▅░░░░
+      ▄▂▁.▂▅███████▅▁.▃█████████▃▁▅██████████▅▄▃▂▂▂▂▂▂▂▂▂▂▂▂▂▂▂▂▂▂▂▂▁▁▁▁▁▁▁▁▁▁▁▁▁▁▁▁
       ────────────────────────────────────######────────────────────────────────────
       """)
   })
@@ -90,8 +90,8 @@ test "compare sets measurements beside the formula" with scenarios {
       packets   one for each energy, ± 20%
 
       energy  measured  textbook  off by  plane wave
-        1 eV   0.17417   0.17401  +0.09%     0.16897
-        3 eV   0.73475   0.73495  -0.03%     0.75021
+        1 eV   0.17391   0.17401  -0.05%     0.16897
+        3 eV   0.73502   0.73495  +0.01%     0.75021
 
       Each is the probability of transmission. "textbook" averages the formula over the
       packet's energies, and "plane wave" is the formula at the one energy.
@@ -119,16 +119,16 @@ test "sweep lists each energy, and then the resonances" with scenarios {
       packets   one for each energy, ± 15%
 
        energy  reflected  transmitted  remaining
-      0.60 eV    99.322%       0.677%     0.001%  │▏
-      0.75 eV    93.782%       6.217%     0.001%  │█▏
-      0.93 eV    69.123%      30.876%     0.001%  │██████▏ peak
-      1.16 eV    70.525%      29.474%     0.001%  │█████▉
-      1.44 eV    88.558%      11.441%     0.001%  │██▎
-      1.80 eV    91.239%       8.760%     0.001%  │█▊
+      0.60 eV    99.330%       0.669%     0.001%  │▏
+      0.75 eV    93.867%       6.132%     0.001%  │█▏
+      0.93 eV    69.277%      30.722%     0.001%  │██████▏ peak
+      1.16 eV    70.403%      29.596%     0.001%  │█████▉
+      1.44 eV    88.487%      11.512%     0.001%  │██▎
+      1.80 eV    91.214%       8.785%     0.001%  │█▊
 
       In each row, the probabilities total 1 ± 1e-9.
 
-      Resonance near 1.03 eV: 36.335% is transmitted.
+      Resonance near 1.03 eV: 36.326% is transmitted.
 
       """
   })

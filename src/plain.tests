@@ -62,17 +62,21 @@ fn hopping_energy(grid: Grid) -> F64 { units.kinetic_scale / (grid.spacing * gri
 
 fn time_step(grid: Grid) -> F64 { coupling * units.hbar / hopping_energy(grid) }
 
+fn numerov(grid: Grid, potential: F64) -> F64 {
+  potential * (1.0 + (potential - 2.0 * grid.packet.energy) / (12.0 * hopping_energy(grid)))
+}
+
 pub fn launch(grid: Grid) -> Line {
   (layout, packet) = (grid.layout, grid.packet)
   phase_per_ev = time_step(grid) / units.hbar
   var points = List.filled_by(layout.size, at => Point {
     real: 0.0,
     imaginary: 0.0,
-    weight: 2.0 * coupling + phase_per_ev * grid.potential(at),
+    weight: 2.0 * coupling + phase_per_ev * numerov(grid, grid.potential(at)),
     survival: (-phase_per_ev * (2.5 * packet.energy * grid.absorber_depth(at).powi(4))).exp(),
   })
 
-  phase_per_point = 2.0 * (packet.energy / hopping_energy(grid) / 4.0).sqrt().asin()
+  phase_per_point = packet.wave_number() * grid.spacing
   center = -packet.reach() - grid.spacing
   for at in layout.left_detector..layout.origin {
     amplitude = packet.envelope(grid.cell_start(at) + grid.spacing / 2.0 - center)

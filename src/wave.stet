@@ -51,10 +51,8 @@ pub fn Wave.launch(grid: Grid, cores: Cores = 1) -> Wave {
   Wave { grid, split }
 }
 
-// This gives the packet its energy on the grid, where short waves have less than k² says.
-fn launch_phase(grid: Grid) -> F64 {
-  2.0 * (grid.packet.energy / hopping_energy(grid) / 4.0).sqrt().asin()
-}
+// The packet has its true wavelength, which `matched_potential` relies on.
+fn launch_phase(grid: Grid) -> F64 { grid.packet.wave_number() * grid.spacing }
 
 // The line that the plain run starts from. Only proofs read it, so its lists are never made.
 fn line_of(grid: Grid, phase_per_point: F64) -> ProofOnly<Line> {
@@ -116,9 +114,17 @@ fn medium(grid: Grid, at: Int) -> Medium {
   depth = grid.absorber_depth(at)
   absorption = absorber_strength * grid.packet.energy * depth.powi(4)
   Medium {
-    weight: 2.0 * coupling + phase_per_ev * grid.potential(at),
+    weight: 2.0 * coupling + phase_per_ev * matched_potential(grid, grid.potential(at)),
     survival: if depth == 0.0 { 1.0 } else { (-phase_per_ev * absorption).exp() },
   }
+}
+
+// On a grid, a wave whose kinetic energy should be K has only K - K² / 12 hopping energies. That's
+// slight, but its phase would drift with every wavelength of a well, and move the resonances. So a
+// potential is changed by just enough to give the packet its true wavelength there too, as in
+// Numerov's method.
+fn matched_potential(grid: Grid, potential: F64) -> F64 {
+  potential * (1.0 + (potential - 2.0 * grid.packet.energy) / (12.0 * hopping_energy(grid)))
 }
 
 pub proof fn every_grid_is_sound(grid: Grid, at: Int) {
@@ -132,12 +138,22 @@ pub proof fn every_grid_is_sound(grid: Grid, at: Int) {
   // The leapfrog is stable if the Hamiltonian turns no wave's phase by 2 or more in a step. No
   // eigenvalue is further from some point's weight than the sum of its neighbors' (Gershgorin).
   claim medium(grid, at).weight.abs() + 2.0 * coupling < 2.0 by {
-    gentle_potential_is_stable(grid, grid.potential(at))
+    matched_potential_is_gentle(grid, grid.potential(at))
+    gentle_potential_is_stable(grid, matched_potential(grid, grid.potential(at)))
   }
 }
 
-proof fn gentle_potential_is_stable(grid: Grid, potential: F64) {
+proof fn matched_potential_is_gentle(grid: Grid, potential: F64) {
   require potential.abs() <= 0.0092 / (grid.spacing * grid.spacing)
+  claim matched_potential(grid, potential).abs() <= 0.01 / (grid.spacing * grid.spacing)
+
+  prove grid.packet.energy_at(-3.0) <= grid.packet.energy <= grid.packet.energy_at(3.0)
+  prove grid.packet.energy * (grid.spacing * grid.spacing) <= 0.004
+  prove ((potential - 2.0 * grid.packet.energy) / (12.0 * hopping_energy(grid))).abs() <= 0.05
+}
+
+proof fn gentle_potential_is_stable(grid: Grid, potential: F64) {
+  require potential.abs() <= 0.01 / (grid.spacing * grid.spacing)
   claim (2.0 * coupling + time_step(grid) / units.hbar * potential).abs() + 2.0 * coupling < 2.0
 }
 

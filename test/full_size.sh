@@ -15,10 +15,6 @@ tr -d '.%' < out | awk '$2 == "eV" { rows++; if ($3 + $4 + $5 != 100000) bad = 1
 "$PROGRAM" compare wall:2eV:1.5nm --energy 1 --grid 0.01 > out
 grep -Eq '9\.18e-07 +[-+]0\.[0-2].%' out
 
-# This well is eleven wavelengths wide, so a small error in each would add up.
-"$PROGRAM" compare well:6.8eV:5.3nm --energy 0.23 > out
-grep -Eq '0\.67605 +[-+]0\.[0-2].%' out
-
 # Cores that share a line at the same time give what one core gives alone.
 for cores in 1 3 4; do
   STET_CORES=$cores "$PROGRAM" run --energy 1 --spread 2 wall:2eV:0.3nm > "out$cores"

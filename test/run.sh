@@ -19,8 +19,12 @@ expect_text() {
 }
 
 expect_exit 0 "$PROGRAM" run --energy 1 wall:2eV:0.3nm
-expect_text out 'transmitted   16.957%'
+expect_text out 'transmitted   16.921%'
 expect_text out 'Finished'
+
+# This well is six wavelengths wide, so a small error in each would add up.
+expect_exit 0 "$PROGRAM" compare well:7.8eV:2.6nm --energy 0.37 --spread 20
+expect_text out '0.62042  +0.0'
 
 expect_exit 2 "$PROGRAM" run --energy 1 --grid 0.1 wall:2eV:0.3nm
 expect_text err 'too short for a grid'
