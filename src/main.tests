@@ -159,6 +159,25 @@ test "sweep doesn't call an echo between distant walls a resonance" with scenari
   })
 }
 
+// The transmission only rises here. But at 44 fs most of the reflection hasn't reached its
+// detector, and the part that has is least at 2.9 eV.
+test "sweep doesn't find a resonance in a reflection that's still on its way" with scenarios {
+  set_time_limit(120s)
+  with_tool(() => {
+    output = output_of(
+      "sweep --from 2.8 --to 3.03 --points 3 --time 44.3 well:0.32eV:5.1nm wall:2.3eV:0.07nm wall:0.52eV:0.1nm"
+    )
+    expect output.contains("peak, not finished") and not output.contains("Resonance")
+  })
+}
+
+test "sweep doesn't rule out a resonance before its packets are back" with scenarios {
+  with_tool(() => {
+    output = output_of("sweep --from 0.6 --to 1.8 --points 6 --spread 15 --time 20 {double_wall}")
+    expect output.contains("A longer --time would tell")
+  })
+}
+
 test "sweep says when it finds nothing, and when it could have missed something" with scenarios {
   set_time_limit(120s)
   with_tool(() => {
