@@ -178,6 +178,20 @@ test "sweep doesn't rule out a resonance before its packets are back" with scena
   })
 }
 
+test "whenever its time is up, a sweep counts the resonances rightly or asks for more"
+    with scenarios {
+  set_time_limit(120s)
+  (pieces, resonances) = each((double_wall, 1), ("gap:1nm wall:2eV:0.1nm", 0))
+  time = each(1, 10, 20, 30, 45, 70, 100, 150)
+  with_tool(() => {
+    output = output_of(
+      "sweep --from 0.6 --to 1.8 --points 4 --spread 20 --grid 0.03 --time {time} {pieces}"
+    )
+    named = output.count("Resonance near")
+    expect named == resonances or (named < resonances and output.contains("A longer --time"))
+  })
+}
+
 test "sweep says when it finds nothing, and when it could have missed something" with scenarios {
   set_time_limit(120s)
   with_tool(() => {
