@@ -13,8 +13,8 @@ List the pieces from left to right, as `wall:HEIGHTeV:WIDTHnm`, `well:DEPTHeV:WI
 
 - `run` prints snapshots of one packet, and where it ended up. `--snapshots N` says how many, and
   `--zoom` shows the collision close up.
-- `sweep` sends a packet at each of a range of energies, and lists the resonances. On barriers that
-  are longer than the packet, a peak whose run didn't finish is listed as unconfirmed.
+- `sweep` sends a packet at each of a range of energies, and lists the resonances. A peak whose run
+  didn't finish is listed as unconfirmed, if the barriers are long or `--time` is short.
 - `compare` sets one wall or well beside the textbook formula, at each `--energy` that you give, or
   at eight of its own.
 

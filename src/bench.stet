@@ -15,6 +15,9 @@ pub const finish_threshold = 1e-5
 // Unless the student sets a time limit, a trapped wave gets this many round trips to leak out.
 const round_trips_allowed = 10.0
 
+// By this many, even the slowest part of a packet has left, unless the barriers have held it up.
+const round_trips_needed = 2.0
+
 // A run is asked this often whether it's done.
 const steps_per_look = 256
 
@@ -26,6 +29,7 @@ pub type Outcome {
   pub readonly trapped: F64,  // the part of what remains that's among the barriers
   pub readonly time: F64,
   pub readonly is_finished: Bool,
+  pub readonly is_cut_short: Bool,  // so soon that what remains needn't ever have been trapped
 }
   claim @is_finished == (@tally.remaining <= 1e-5)
 
@@ -147,11 +151,13 @@ fn Bench.measure(self) -> Outcome {
   layout = @wave.grid.layout
   remaining = @wave.probability(layout.left_detector, layout.right_detector)
   tally = conserved(@gone.left, @gone.right, remaining)
+  is_finished = tally.remaining <= finish_threshold
   Outcome {
     tally,
     trapped: @trapped(),
     time: @time(),
-    is_finished: tally.remaining <= finish_threshold,
+    is_finished,
+    is_cut_short: not is_finished and @time() < round_trips_needed * round_trip(@wave.grid),
   }
 }
 

@@ -86,7 +86,7 @@ fn run_sweep(options: Options, line: Landscape, request: Sweep) {
   energies = peaks.map(peak => plan.top_energy(trials, peak))
   tops = bench.run_all(grids_for(options, line, energies), options.time, cores.count())
   found = List.filled_by(peaks.size, i => Resonance.new(trials, peaks[i], tops[i]))
-  Console.print(report.resonances(line, plan, options.spread, found))
+  Console.print(report.resonances(line, plan, options.spread, trials, found))
 }
 
 fn compare(options: Options, barrier: Piece, request: Compare) {

@@ -156,11 +156,23 @@ fn bar(share: Percent) -> Text {
   "█".repeat(eighths / 8) + ["", "▏", "▎", "▍", "▌", "▋", "▊", "▉"][eighths % 8]
 }
 
-pub fn resonances(line: Landscape, plan: Plan, spread: Spread, found: [Resonance]) -> Text {
-  var lines = found.map(it => resonance(plan, it.trial, is_doubtful: it.could_be_an_echo(line)))
+pub fn resonances(
+  line: Landscape,
+  plan: Plan,
+  spread: Spread,
+  trials: [Trial],
+  found: [Resonance],
+) -> Text {
+  var lines = found.map(it => resonance(plan, it.trial, is_doubtful: it.is_doubtful(line)))
   if lines.is_empty() { lines.push("No resonance stands out in this range.") }
   if found.any(it => it.could_be_an_echo(line)) {
     lines.push("On barriers this long, that could be just an echo. A longer --time would tell.")
+  }
+
+  if trials.any(it => it.outcome.is_cut_short) or found.any(it => it.trial.outcome.is_cut_short) {
+    lines.push(
+      "Packets still on their way can hide a peak or make one. A longer --time would tell."
+    )
   }
 
   if plan.has_gaps(spread) {

@@ -228,6 +228,11 @@ pub fn Resonance.new(trials: [Trial], peak: Peak, top: Trial) -> Resonance {
   }
 }
 
+// Whether the time limit alone could have made this peak.
+pub fn Resonance.is_doubtful(self, line: Landscape) -> Bool {
+  @trial.outcome.is_cut_short or @could_be_an_echo(line)
+}
+
 // A packet that's shorter than the barriers can bounce between two of them as a ball does. What's
 // still inside when the time is up then rises and falls with the energy, with no resonance. Their
 // length is compared with π widths, since beyond that their modes are too close to tell apart.
