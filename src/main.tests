@@ -159,6 +159,19 @@ test "sweep doesn't call an echo between distant walls a resonance" with scenari
   })
 }
 
+// These barriers are short, but the wave crawls across their raised floor. The peak slides from
+// 1.3 eV down to 1.03 eV as the time limit grows.
+test "sweep doesn't call a slow echo a resonance" with scenarios {
+  set_time_limit(120s)
+  with_tool(() => {
+    output = output_of(
+      "sweep --from 0.9 --to 1.9 --points 3 --spread 10 --grid 0.03 --time 250 wall:2eV:0.4nm wall:1eV:4nm wall:4eV:0.8nm"
+    )
+    expect output.contains("Unconfirmed peak near") and output.contains("could be just an echo")
+    expect not output.contains("Resonance")
+  })
+}
+
 // The transmission only rises here. But at 44 fs most of the reflection hasn't reached its
 // detector, and the part that has is least at 2.9 eV.
 test "sweep doesn't find a resonance in a reflection that's still on its way" with scenarios {
