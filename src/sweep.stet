@@ -2,7 +2,7 @@
 import math { pi }
 import ./bench { Trial }
 import ./landscape { Landscape }
-import ./packet { Spread }
+import ./packet { Packet, Spread }
 import ./tally
 import ./units { Quantity }
 
@@ -234,8 +234,10 @@ pub fn Resonance.is_doubtful(self, line: Landscape) -> Bool {
 }
 
 // A packet that's shorter than the barriers can bounce between two of them as a ball does. What's
-// still inside when the time is up then rises and falls with the energy, with no resonance. Their
-// length is compared with π widths, since beyond that their modes are too close to tell apart.
+// still inside when the time is up then rises and falls with the energy, with no resonance.
 pub fn Resonance.could_be_an_echo(self, line: Landscape) -> Bool {
-  not @trial.outcome.is_finished and line.length() > pi * @trial.packet.width()
+  not @trial.outcome.is_finished and blurs_the_modes(line, @trial.packet)
 }
+
+// Beyond a length of π widths, the barriers' modes are too close for the packet to tell apart.
+fn blurs_the_modes(line: Landscape, packet: Packet) -> Bool { line.length() > pi * packet.width() }

@@ -1,6 +1,5 @@
 import ./grid { Grid }
 import ./model
-import ./packet { Packet }
 import ./samples { landscape_of }
 
 fn peak_indexes(values: [F64]) -> List<Int> { find_peaks(values).map(peak => Int(peak.index)) }
@@ -44,6 +43,25 @@ test "the usual count leaves no gaps" (from: Quantity, to: Quantity, spread: Spr
   if from >= to { return }
   count = usual_count(from, to, spread) else return
   expect not Plan { from, to, count }.has_gaps(spread)
+}
+
+type Hundredths = Int where 1 <= it <= 2000
+
+// The nth level of a box that's L nm wide is 0.376 n² / L² eV above its floor.
+test "a packet can't tell apart a box's levels, if they're within 1.5 spreads of each other" (
+  floor: Hundredths,
+  width: Hundredths,
+  level: u8,
+  spread: Spread,
+) {
+  (height, length, n) = (F64(floor) / 100.0, F64(width) / 100.0, F64(level) + 1.0)
+  below = height + 0.376 * (n / length).powi(2)
+  above = height + 0.376 * ((n + 1.0) / length).powi(2)
+  packet = Packet { energy: (below + above) / 2.0, spread }
+  line = landscape_of(
+    "wall:{2.0 * above}eV:1e-3nm wall:{height}eV:{length}nm wall:{2.0 * above}eV:1e-3nm"
+  )
+  if above - below < 1.5 * packet.energy * spread / 100.0 { expect blurs_the_modes(line, packet) }
 }
 
 fn measured_peaks(pieces: Str, plan: Plan) -> List<F64> {
