@@ -34,7 +34,8 @@
   above its surroundings by 0.002 percentage points, plus 2% of the smaller of what's reflected
   there and what isn't. Neither end of a sweep is a peak.
 - A peak whose run isn't finished, on barriers longer than π times the packet's width, is called an
-  "Unconfirmed peak" and not a resonance, since it could be an echo between distant walls.
+  "Unconfirmed peak" and not a resonance, since it could be an echo between distant walls. A wall
+  that the packet passes over counts as longer, by as much as it slows the wave.
 - So is a peak whose run `--time` stopped within two round trips, while its packet may still have
   been on its way. If any run was stopped that soon, the sweep says that a peak could be hidden.
 - A command that's expected to take over a minute of processor time warns first, on standard error.

@@ -240,4 +240,15 @@ pub fn Resonance.could_be_an_echo(self, line: Landscape) -> Bool {
 }
 
 // Beyond a length of π widths, the barriers' modes are too close for the packet to tell apart.
-fn blurs_the_modes(line: Landscape, packet: Packet) -> Bool { line.length() > pi * packet.width() }
+// A wall that the packet passes over counts for more, by as much as it slows the wave.
+fn blurs_the_modes(line: Landscape, packet: Packet) -> Bool {
+  lowest_mode = pi / line.length()
+  length = line.pieces.sum(piece => {
+    if piece.potential() > packet.energy_at(1.0) { return F64(piece.width) }
+
+    inside = max(units.wave_number(max(packet.energy - piece.potential(), 0.0)), lowest_mode)
+    piece.width * max(packet.wave_number() / inside, 1.0)
+  })
+
+  length > pi * packet.width()
+}
