@@ -54,6 +54,12 @@ test "a grid that's too coarse is refused, and the one that's suggested works" w
   })
 }
 
+test "the grid that's suggested for a sweep suits its highest energy too" with scenarios {
+  with_tool(() => {
+    expect refusal_of("sweep --from 1 --to 9 --grid 0.1 wall:2eV:0.3nm").contains("--grid 0.019 or")
+  })
+}
+
 test "a mistake on the command line is named" with scenarios {
   with_tool(() => {
     expect refusal_of("run -e 1 wall:2:3").contains("has to be like wall:2eV:0.3nm")
