@@ -60,6 +60,25 @@ test "the grid that's suggested for a sweep suits its highest energy too" with s
   })
 }
 
+type Small = Int where 1 <= it <= 9
+
+test "any command accepts the grid that its refusal suggests" (
+  first: Small,
+  second: Small,
+  size: Small,
+) with scenarios {
+  command = each(
+    "run -e {first} --snapshots 0",
+    "sweep --from {first} --to {first + second} --points 3",
+    "compare -e {first} -e {second}",
+  )
+  arguments = "{command} --spread 20 --time 1e-9 {each("wall", "well")}:{size}eV:0.1nm"
+  with_tool(() => {
+    advice = refusal_of("{arguments} --grid 1").cut_text("Use --grid ").1 else panic("it has some")
+    _ = output_of("{arguments} --grid {advice.cut(' ').0}")
+  })
+}
+
 test "a mistake on the command line is named" with scenarios {
   with_tool(() => {
     expect refusal_of("run -e 1 wall:2:3").contains("has to be like wall:2eV:0.3nm")
