@@ -114,6 +114,11 @@ pub fn Grid.new(
   Grid { landscape, packet, spacing: chosen, shortest_wavelength, layout }
 }
 
+// The packet that has the shortest wavelength on this line.
+pub fn most_demanding(landscape: Landscape, packets: [Packet]) -> Packet? {
+  packets.max_by(packet => largest_kinetic_energy(landscape, packet))
+}
+
 // The wave is shortest where its kinetic energy is furthest from zero: for its fast side over a
 // well, or its slow side in a wall, where it dies away too steeply for a coarse grid to follow.
 fn largest_kinetic_energy(landscape: Landscape, packet: Packet) -> F64 {

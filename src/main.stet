@@ -109,7 +109,12 @@ fn grids_for(options: Options, line: Landscape, energies: [Quantity]) -> List<Gr
     result.size == energies.size and every i, grid in result { grid.packet.energy == energies[i] }
   }
 
-  energies.map(energy => Grid.new(line, Packet { energy, spread: options.spread }, options.grid))
+  packets = energies.map(energy => Packet { energy, spread: options.spread })
+
+  // A refusal suggests a grid, which suits every packet only if it suits this one.
+  if grid.most_demanding(line, packets) is some(packet) { _ = Grid.new(line, packet, options.grid) }
+
+  packets.map(packet => Grid.new(line, packet, options.grid))
 }
 
 // A core advances about four billion points in a second, or half as many without AVX-512.
