@@ -32,3 +32,11 @@ test "the average includes a packet's far edge, which may be all that passes" {
     1e-11,
   )
 }
+
+// Just above this wall's top, the formula has peaks that are only a few µeV wide. The answers are
+// from transfer matrices, at 100,000 energies to a standard deviation.
+test "the average over a wide wall doesn't miss or overweigh its narrow peaks" {
+  barrier = Piece { shape: :wall(2.0), width: 30.0 }
+  expect packet_transmission(barrier, Packet { energy: 1.6, spread: 20.0 }).is_near(0.055383, 1e-6)
+  expect packet_transmission(barrier, Packet { energy: 1.6, spread: 5.0 }).is_near(1.92e-7, 1e-9)
+}
