@@ -1,3 +1,4 @@
+import math
 import ./landscape { Landscape }
 import ./model
 
@@ -39,4 +40,29 @@ test "the average over a wide wall doesn't miss or overweigh its narrow peaks" {
   barrier = Piece { shape: :wall(2.0), width: 30.0 }
   expect packet_transmission(barrier, Packet { energy: 1.6, spread: 20.0 }).is_near(0.055383, 1e-6)
   expect packet_transmission(barrier, Packet { energy: 1.6, spread: 5.0 }).is_near(1.92e-7, 1e-9)
+}
+
+type Wide = Int where 50 <= it <= 500
+type Tenths = Int where 8 <= it <= 20
+
+// A packet covers many of a wide wall's ripples. They average to 2kq / (k² + q²), where k and q are
+// the wave numbers outside and inside, and that's smooth enough to sum in even steps of q.
+test "a wide wall's average is that of its ripples, whatever its width" (
+  width: Wide,
+  energy: Tenths,
+) {
+  packet = Packet { energy: F64(energy) / 10.0, spread: each(5.0, 20.0) }
+  middle = F64(packet.energy).sqrt()  // These wave numbers are in units of the wall's own.
+  deviation = middle * packet.spread / 200.0
+  step = deviation / 200.0
+  var expected = 0.0
+  for i in 0..20_000 {
+    q = (F64(i) + 0.5) * step
+    k = q.hypot(1.0)
+    density = (-((k - middle) / deviation).powi(2) / 2.0).exp() / (deviation * math.tau.sqrt())
+    expected += 2.0 * k * q / (k * k + q * q) * density * step * q / k
+  }
+
+  averaged = packet_transmission(Piece { shape: :wall(1.0), width: Quantity(F64(width)) }, packet)
+  expect (averaged / expected).is_near(1.0, 1e-5)
 }
