@@ -1,11 +1,16 @@
 // The textbook's transmission through one rectangular wall or well.
+import arrays
+import math { tau }
 import ./landscape { Piece }
 import ./packet { Packet }
 import ./units { Quantity }
 
 // What lies beyond is far below the tolerance, even if all of it passes over the wall.
 const deviations_covered = 8
-const samples_per_deviation = 500
+const slices_per_deviation = 100
+
+// Rounding errors can keep a slice from ever settling.
+const max_halvings = 20
 
 // For a wave of exactly this energy: T = 1 / (1 + V² sinh²(κa) / 4E(V - E)) below the top of a
 // wall, and the same with sin(ka) and E - V above it.
@@ -27,16 +32,43 @@ pub fn transmission(barrier: Piece, energy: F64) -> F64 {
 
 // A packet holds a range of energies, so a run should match the formula's average over them.
 pub fn packet_transmission(barrier: Piece, packet: Packet) -> F64 {
-  last = deviations_covered * samples_per_deviation
-  var passed = 0.0, total = 0.0
-  for i in -last..=last {
-    deviations = F64(i) / F64(samples_per_deviation)
-    weight = (-deviations * deviations / 2.0).exp()
-    passed += weight * transmission(barrier, packet.energy_at(deviations))
-    total += weight
+  last = deviations_covered * slices_per_deviation
+  var passed = 0.0
+  for i in -last..last {
+    from = F64(i) / F64(slices_per_deviation)
+    to = F64(i + 1) / F64(slices_per_deviation)
+    passed += passed_between(barrier, packet, from, to, max_halvings)
   }
 
-  passed / total
+  passed
+}
+
+// What passes of the packet's part between two deviations, by Simpson's rule. A wide wall has very
+// narrow peaks just above its top, so a slice is halved until that changes its answer no more.
+fn passed_between(barrier: Piece, packet: Packet, from: F64, to: F64, halvings: Int) -> F64 {
+  width = to - from
+  [a, b, c, d, e] = arrays.map([0.0, 0.25, 0.5, 0.75, 1.0], along => {
+    deviations = from + along * width
+    density = (-deviations * deviations / 2.0).exp() / tau.sqrt()
+    density * transmission(barrier, packet.energy_at(deviations))
+  })
+
+  whole = (a + 4.0 * c + e) / 6.0
+  halves = (a + 4.0 * b + 2.0 * c + 4.0 * d + e) / 12.0
+  is_steady = (halves - whole).abs() <= 1e-8 * halves + 1e-16
+
+  // Across several ripples, the samples could all fall on the same part of one.
+  turn = phase_across(barrier, packet.energy_at(to)) - phase_across(barrier, packet.energy_at(from))
+  if halvings == 0 or (is_steady and turn < 1.0) { return halves * width }
+
+  middle = from + width / 2.0
+  passed_between(barrier, packet, from, middle, halvings - 1)
+    + passed_between(barrier, packet, middle, to, halvings - 1)
+}
+
+// The formula has a ripple for every π of this, and none below the top of a wall.
+fn phase_across(barrier: Piece, energy: F64) -> F64 {
+  units.wave_number(max(energy - barrier.potential(), 0.0)) * barrier.width
 }
 
 // Energies that show tunneling, the top of the wall and the ripples above it. At the very ends of a

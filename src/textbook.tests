@@ -42,6 +42,14 @@ test "the average over a wide wall doesn't miss or overweigh its narrow peaks" {
   expect packet_transmission(barrier, Packet { energy: 1.6, spread: 5.0 }).is_near(1.92e-7, 1e-9)
 }
 
+// Here some evenly spaced samples are a whole ripple apart. A wall of 5 nm has the same average.
+test "the average over a wide wall isn't fooled by samples that agree" {
+  packet = Packet { energy: 1.2, spread: 20.0 }
+  narrow = packet_transmission(Piece { shape: :wall(1.0), width: 5.0 }, packet)
+  expect packet_transmission(Piece { shape: :wall(1.0), width: 500.0 }, packet)
+    .is_near(narrow, 1e-5)
+}
+
 type Wide = Int where 50 <= it <= 500
 type Tenths = Int where 8 <= it <= 20
 
