@@ -135,6 +135,11 @@ pub proof fn every_grid_is_sound(grid: Grid, at: Int) {
     medium(grid, at).survival == 1.0
   }
 
+  // At a detector and beyond it, the wave is as free as on an empty line.
+  claim if at <= grid.layout.left_detector or at >= grid.layout.right_detector - 1 {
+    medium(grid, at).weight == 2.0 * coupling
+  }
+
   // The leapfrog is stable if the Hamiltonian turns no wave's phase by 2 or more in a step. No
   // eigenvalue is further from some point's weight than the sum of its neighbors' (Gershgorin).
   claim medium(grid, at).weight.abs() + 2.0 * coupling < 2.0 by {
