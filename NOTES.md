@@ -8,6 +8,16 @@
   long barriers the time limit alone can make a peak in it, as in
   `sweep --from 0.3 --to 2.5 --spread 15 wall:2eV:0.4nm gap:30nm wall:7eV:2nm`. Such a peak is shown
   as unconfirmed. Should it be left out, at the risk of hiding a real one?
+- A resonance whose wave leaks back out to the left is only seen while it's still trapped. So
+  `sweep --from 0.6 --to 2.2 --spread 10 wall:2.7eV:0.44nm gap:0.79nm wall:2.9eV:1.2nm` finds one,
+  and with `--time 1500` it finds none. Should a sweep also look at how long the wave stays?
+- A finished run can reach its time limit while a tiny transmission is still growing.
+  `compare wall:2eV:30nm -e 1.6` is 29% low, at 1.37e-07, and doesn't say why. Should it?
+- SPEC.md sets no accuracy. On the side of a sharp resonance the usual grid can be three points off,
+  with no warning, as the second run in slow/wide_wells.sh is by two. Is that close enough for rule 5?
+  A grid that's twice as fine would take eight times as long.
+- The warning about slow commands assumes that nothing is trapped. A trapped wave with a huge
+  `--time` can run for hours without one. Should it warn whenever that's possible?
 
 ## Rules that must always hold
 1. My reflected, transmitted and remaining probabilities total one, within the stated 1e-9.
@@ -39,3 +49,4 @@
 - So is a peak whose run `--time` stopped within two round trips, while its packet may still have
   been on its way. If any run was stopped that soon, the sweep says that a peak could be hidden.
 - A command that's expected to take over a minute of processor time warns first, on standard error.
+- A grid that's suggested in a refusal is fine enough for all of the command's energies.

@@ -65,7 +65,8 @@ are adjusted to give the packet its true wavelength everywhere, as in Numerov's 
 
 On the usual grid, a transmission is typically within a tenth of a percentage point of the exact
 one. On the side of a sharp resonance, with a spread of 1% or 2%, it can be off by three points. A
-tiny one can be off by a tenth of itself. To check a number, run it again on a finer grid.
+tiny one can be off by a tenth of itself, or by more if it's still crawling over a wide wall when
+the time is up. To check a number, run it again with a finer `--grid` and a longer `--time`.
 
 ## What's proved, checked and tested
 Proved:
@@ -76,7 +77,7 @@ Proved:
 - **The grid.** Every grid has twenty points to the wavelength, apart from rounding, in free space
   and in each piece, for all of the packet that's within three standard deviations. A grid is called
   too coarse only for a wavelength that's on the line. That the grid which is picked for you always
-  passes is only tested.
+  passes is only tested, and so is how close twenty points come to the exact answer.
 - **Stability.** On every grid, each point's weight is inside the limit that keeps the leapfrog
   stable. That this limit is enough is textbook analysis, and is only tested here.
 - **The detectors.** They're far enough apart for the whole packet and all of the barriers. No
@@ -96,8 +97,8 @@ Proved:
 - **Resonances.** The peaks that a sweep finds are just those that rise above a ripple as NOTES.md
   says, apart from one that's within 1e-12 of that limit. The run that's reported for a peak has
   that peak's energy or one between its two neighbors', and lets in at least as much. That this is
-  near the true top is only tested. So are printing the list, and telling a resonance from an echo
-  between distant walls.
+  near the true top is only tested. So are printing the list, and telling a resonance from a peak
+  that the time limit made.
 
 The proofs are about calls that return. They don't rule out a panic.
 

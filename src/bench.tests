@@ -67,8 +67,7 @@ test "any barriers conserve probability" (pieces: FewPieces, time: Hundredths) {
   expect outcome.trapped <= outcome.tally.remaining + 1e-12
 }
 
-// What remains could still go either way. On the coarsest grid, the error is about four times the
-// usual half a point.
+// What remains could still go either way, and the coarsest grid has four times the usual error.
 test "any barriers transmit what transfer matrices say" (pieces: FewPieces) {
   set_time_limit(120s)
   grid = random_grid(pieces)
@@ -139,7 +138,7 @@ test "a run gives the same bits as the plain one, on any barriers" (
 test "a tiny transmission is waited for" {
   set_time_limit(120s)
   line = landscape_of("wall:2eV:2nm")
-  outcome = run(Grid.new(line, short_packet, 0.01), none)  // The usual grid would be 5% off here.
+  outcome = run(Grid.new(line, short_packet, 0.01), none)  // The usual grid would be 8% off here.
   expect outcome.is_finished
   expect (outcome.tally.transmitted / model.packet_transmission(line, 1.0, 20.0)).is_near(1.0, 0.02)
 }
