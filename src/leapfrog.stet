@@ -155,6 +155,7 @@ pub inline fn pass<steps>(
     }
 
     for i in 0..rows_at_once {
+      // The rows that have been through every stage grow by one.
       invariant all_fit(strips, steps, rows, 2 * steps, at + i - 2 * steps)
 
       rows[at + i - 2 * steps] = Values { real: real[i], imaginary: driving[i] }

@@ -138,8 +138,6 @@ proof fn piece_keeps_bound(
   require is_bounded(felt, limit, before, pieces)
   require -1e-12 <= after <= 1.17, weight.abs() <= after - before + 5e-12
   claim is_bounded(felt + weight * potential, limit, after, pieces + 1)
-
-  prove weight.abs() <= 1.2
 }
 
 proof fn far_weight_is_zero(a: F64, b: F64) {
@@ -159,6 +157,7 @@ proof fn far_rises(a: F64, b: F64) {
   require 0.0 <= a <= b <= 1.0
   claim far_integral(a) <= far_integral(b) + 2e-13
 
+  // Their difference is this times b - a.
   slope = (a + b) * (2.0 - a * a - b * b) / 24.0
   prove slope >= -1e-13
 }

@@ -160,20 +160,7 @@ proof fn ends_are_known(segment: Segment, now: Now) {
       and now.has(segment.end() - halo + row, segment.rows[segment.strip_size + row].get(lanes - 1))
   } by {
     unfold segment.has_own(now)
-    lane_is_known(
-      now,
-      segment.from,
-      segment.strip_size,
-      segment.strip_size + row,
-      segment.rows[segment.strip_size + row],
-      lanes - 1,
-    )
   }
-}
-
-proof fn lane_is_known(now: Now, from: Int, strip_size: Int, row: Int, values: Values, lane: Int) {
-  require is_row_of(now, from, strip_size, row, values), 0 <= lane < lanes
-  claim now.has(place(from, strip_size, row, lane), values.get(lane))
 }
 
 // Whether one lane's own points are right, but for those in `from..to`.
