@@ -1,5 +1,4 @@
 // The textbook's transmission through one rectangular wall or well.
-import arrays
 import math { tau }
 import ./landscape { Piece }
 import ./packet { Packet }
@@ -47,12 +46,14 @@ pub fn packet_transmission(barrier: Piece, packet: Packet) -> F64 {
 // narrow peaks just above its top, so a slice is halved until that changes its answer no more.
 fn passed_between(barrier: Piece, packet: Packet, from: F64, to: F64, halvings: Int) -> F64 {
   width = to - from
-  [a, b, c, d, e] = arrays.map([0.0, 0.25, 0.5, 0.75, 1.0], along => {
-    deviations = from + along * width
+  var samples = [0.0; 5]
+  for i in 0..5 {
+    deviations = from + F64(i) * width / 4.0
     density = (-deviations * deviations / 2.0).exp() / tau.sqrt()
-    density * transmission(barrier, packet.energy_at(deviations))
-  })
+    samples[i] = density * transmission(barrier, packet.energy_at(deviations))
+  }
 
+  [a, b, c, d, e] = samples
   whole = (a + 4.0 * c + e) / 6.0
   halves = (a + 4.0 * b + 2.0 * c + 4.0 * d + e) / 12.0
   is_steady = (halves - whole).abs() <= 1e-8 * halves + 1e-16
