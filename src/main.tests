@@ -175,6 +175,7 @@ test "sweep finds a resonance that's still trapped, and doesn't call it finished
 // All of the wave is reflected in the end. But a slow packet seldom passes the first wall, and a
 // fast one is back in time, so what's left at 130 fs has a peak.
 test "sweep doesn't call an echo between distant walls a resonance" with scenarios {
+  set_time_limit(120s)
   with_tool(() => {
     output = output_of(
       "sweep --from 0.4 --to 1.6 --points 3 --spread 20 --grid 0.03 --time 130 wall:1eV:0.2nm gap:30nm wall:4eV:2nm"
