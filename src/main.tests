@@ -44,6 +44,17 @@ test "a run that's cut short says so" with scenarios {
   })
 }
 
+// The packet's fast edge crawls over this wall for long after the rest has been reflected.
+test "run says when more time could add to a finished run's transmission" with scenarios {
+  with_tool(() => {
+    expect output_of("run -e 1 --spread 20 --time 60 wall:2eV:3nm").ends_with("""
+      Finished after 60 fs, with at most 0.001% left near the barriers.
+      The transmission is not settled, and a longer --time could add to it.
+
+      """)
+  })
+}
+
 test "a grid that's too coarse is refused, and the one that's suggested works" with scenarios {
   set_time_limit(120s)
   with_tool(() => {
@@ -125,6 +136,24 @@ test "compare sets measurements beside the formula" with scenarios {
     expect output_of("compare well:1eV:0.3nm --spread 20").count(" eV ") == 8
     expect output_of("compare wall:2eV:0.3nm -e 1 --time 1").contains("not finished")
     expect output_of("compare wall:2eV:5nm -e 0.5 --spread 20").contains("< 1e-9       -")
+  })
+}
+
+test "compare doesn't blame the formula for a transmission that's not settled" with scenarios {
+  with_tool(() => {
+    output = output_of("compare wall:2eV:3nm -e 1 --spread 20 --time 60")
+    expect output.contains("3.66e-06  5.09e-06  not settled")
+    expect output.ends_with(
+      "energy.\nWhere it's not settled, a longer --time could add to the transmission.\n"
+    )
+  })
+}
+
+test "a transmission that's too small to show yet isn't settled either" with scenarios {
+  set_time_limit(120s)
+  with_tool(() => {
+    output = output_of("compare wall:2eV:30nm -e 1 --spread 20 --grid 0.04 --time 60")
+    expect output.contains("1 eV    < 1e-9  5.09e-06  not settled")
   })
 }
 
