@@ -33,6 +33,11 @@ pub type Outcome {
 }
   claim @is_finished == (@tally.remaining <= 1e-5)
 
+// Whether a run is finished, and yet more time could add to its transmission.
+pub fn Outcome.is_unsettled(self) -> Bool {
+  @is_finished and @trapped >= tally.tolerance and @trapped > @tally.transmitted / 100.0
+}
+
 // Either answer can be smaller than the threshold. So a finished run goes on, if it has time, while
 // what's left could still add a thousandth to one. Only what's trapped can still be transmitted.
 fn is_settled(gone: Outflow, remaining: F64, trapped: F64) -> Bool {
@@ -102,6 +107,14 @@ pub fn Bench.finish(edit self) -> Outcome {
   claim result.is_finished == (@near_the_barriers() <= 1e-5)
   claim @is_plain(result.tally.remaining)
   claim result.is_finished or not (result.time < @time_limit)
+
+  // A transmission is unsettled only if the time is up, so a longer limit always gives it more.
+  claim result.is_unsettled() == (
+    result.is_finished
+      and not (result.time < @time_limit)
+      and @trapped() >= 1e-9
+      and @trapped() > result.tally.transmitted / 100.0
+  )
 
   while @time() < @time_limit and not @is_done() { @advance_toward(@time_limit) }
   @measure()

@@ -64,6 +64,8 @@ fn outcome_rows(counts: Tally) -> List<List<Text>> {
 
 fn verdict(measured: Outcome) -> Text {
   claim result.starts_with("Finished") == (measured.tally.remaining <= 1e-5)
+  claim result.ends_with("\nThe transmission is not settled, and a longer --time could add to it.")
+    == measured.is_unsettled()
 
   time = number(measured.time)
   if measured.is_finished {
@@ -91,6 +93,9 @@ pub fn refusal(reason: Refusal) -> Text {
 }
 
 pub fn comparison(barrier: Piece, trials: [Trial]) -> Text {
+  claim result.ends_with("\nWhere it's not settled, a longer --time could add to the transmission.")
+    == trials.any(trial => trial.outcome.is_unsettled())
+
   var rows: List<List<Text>> = [["energy", "measured", "textbook", "off by", "plane wave"]]
   for Trial { packet, outcome } in trials {
     expected = textbook.packet_transmission(barrier, packet)
@@ -109,6 +114,8 @@ pub fn comparison(barrier: Piece, trials: [Trial]) -> Text {
 }
 
 fn discrepancy(measured: Outcome, expected: F64) -> Text {
+  claim (result == "not settled") == measured.is_unsettled()
+
   if not measured.is_finished { return "not finished" }
   if min(measured.tally.transmitted, expected) < tally.tolerance { return "-" }
 

@@ -20,3 +20,25 @@ test "a resonance's printed energy is within a tenth of a step of its run's" (
   step = plan.energy_at(1.0) - from
   expect (printed - energy).abs() <= max(step / 10.0, 1e-11 * energy)
 }
+
+type WallWidth = Int where 1 <= it <= 6
+type EnergyTenths = Int where 8 <= it <= 12
+type TimeLimit = Int where 55 <= it <= 100
+
+// Nearly all that passes these walls is the packet's fast edge, and it takes its time.
+test "more time adds little to a transmission that's shown as final" (
+  width: WallWidth,
+  energy: EnergyTenths,
+  time: TimeLimit,
+) {
+  set_time_limit(120s)
+  packet = Packet { energy: Quantity(F64(energy) / 10.0), spread: 20.0 }
+  grid = samples.coarse_grid("wall:2eV:{width}nm", packet)
+  early = bench.run(grid, Quantity(F64(time)))
+  late = bench.run(grid, 200.0)
+
+  if late.tally.transmitted > 1.01 * early.tally.transmitted + 1e-9 {
+    expect outcome(early).contains("longer --time")
+    expect discrepancy(early, 1e-6) is "not finished" | "not settled"
+  }
+}
