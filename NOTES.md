@@ -11,8 +11,6 @@
 - A resonance whose wave leaks back out to the left is only seen while it's still trapped. So
   `sweep --from 0.6 --to 2.2 --spread 10 wall:2.7eV:0.44nm gap:0.79nm wall:2.9eV:1.2nm` finds one,
   and with `--time 1500` it finds none. Should a sweep also look at how long the wave stays?
-- A finished run can reach its time limit while a tiny transmission is still growing.
-  `compare wall:2eV:30nm -e 1.6` is 29% low, at 1.37e-07, and doesn't say why. Should it?
 - SPEC.md sets no accuracy. On the side of a sharp resonance the usual grid can be three points off,
   with no warning, as the second run in slow/wide_wells.sh is by two. Is that close enough for rule 5?
   A grid that's twice as fine would take eight times as long.
@@ -26,6 +24,8 @@
 4. A run is never called finished while more than 0.001% is near the barriers or on its way there.
 5. What I measure is what quantum mechanics predicts, and not an echo from the ends of the line.
 6. A resonance that I'm shown is a real one, and not a ripple in the arithmetic.
+7. If my finished run's transmission is not settled, `run` and `compare` say so. They never say so
+   of another run.
 
 ## Other rules that a student would notice
 - The shortest wavelength is taken over the whole line, for the part of the packet that's within

@@ -68,6 +68,11 @@ one. On the side of a sharp resonance, with a spread of 1% or 2%, it can be off 
 tiny one can be off by a tenth of itself, or by more if it's still crawling over a wide wall when
 the time is up. To check a number, run it again with a finer `--grid` and a longer `--time`.
 
+A transmission is *not settled* when a finished run has used all of its time, and what's still among
+the barriers is at least 1e-9 and more than a hundredth of what's been transmitted. `run` says so
+under its "Finished" line, and `compare` under "off by" and in its last line. A sweep doesn't, since
+its percentages are too coarse to show it.
+
 ## What's proved, checked and tested
 Proved:
 - **The percentages.** Each set of three totals exactly 100.000, and none is negative. Each is less
@@ -86,6 +91,9 @@ Proved:
 - **Finished.** A run is called finished exactly when at most 0.001% is between the detectors, and
   an unfinished one has had all of its time. Skipping a measurement never changes when a run with
   the right total ends. A sweep's "not finished" note, and `compare`'s, are only tested.
+- **Not settled.** `run`'s verdict, a `compare` row's "off by" cell and `compare`'s last line say
+  this exactly when the rule above holds. Putting the verdict and the cells in their places is only
+  tested, and so is that more time adds little to a transmission that's shown as final.
 - **The fast step.** With SIMD and on any number of cores, each point has the value that the plain
   scheme in src/scheme.stet gives it, after any number of steps. So the segments and the blocks have
   each point once, and a margin outlasts a round. *Remaining* is the plain scheme's too. This proof

@@ -40,7 +40,7 @@ pub fn Outcome.is_unsettled(self) -> Bool {
 
 // Either answer can be smaller than the threshold. So a finished run goes on, if it has time, while
 // what's left could still add a thousandth to one. Only what's trapped can still be transmitted.
-fn is_settled(gone: Outflow, remaining: F64, trapped: F64) -> Bool {
+fn can_stop(gone: Outflow, remaining: F64, trapped: F64) -> Bool {
   negligible = tally.tolerance / 10.0
   remaining <= finish_threshold
     and trapped <= max(gone.right / 1000.0, negligible)
@@ -109,12 +109,11 @@ pub fn Bench.finish(edit self) -> Outcome {
   claim result.is_finished or not (result.time < @time_limit)
 
   // A transmission is unsettled only if the time is up, so a longer limit always gives it more.
-  claim result.is_unsettled() == (
-    result.is_finished
+  claim result.is_unsettled()
+    == (result.is_finished
       and not (result.time < @time_limit)
       and @trapped() >= 1e-9
-      and @trapped() > result.tally.transmitted / 100.0
-  )
+      and @trapped() > result.tally.transmitted / 100.0)
 
   while @time() < @time_limit and not @is_done() { @advance_toward(@time_limit) }
   @measure()
@@ -124,7 +123,7 @@ pub fn Bench.finish(edit self) -> Outcome {
 // and that's nearly always enough to show that the run has to go on.
 fn Bench.is_done(self) -> Bool {
   // If the total is right, the shortcut changes no answer. If it's wrong, no run ends early.
-  spec is_measured_done = is_settled(@gone, @near_the_barriers(), @trapped())
+  spec is_measured_done = can_stop(@gone, @near_the_barriers(), @trapped())
   claim if @is_conserved() { result == is_measured_done }
   claim if result { @is_conserved() and is_measured_done }
 
@@ -133,8 +132,7 @@ fn Bench.is_done(self) -> Bool {
   if least_remaining > finish_threshold { return false }
 
   trapped = @trapped()
-  is_settled(@gone, least_remaining, trapped)
-    and is_settled(@gone, @measure().tally.remaining, trapped)
+  can_stop(@gone, least_remaining, trapped) and can_stop(@gone, @measure().tally.remaining, trapped)
 }
 
 fn Bench.trapped(self) -> F64 {

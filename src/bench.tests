@@ -104,9 +104,11 @@ test "a run that has lost probability is stopped, however much time it has left"
 }
 
 fn expect_plain_answer(grid: Grid, time_limit: Quantity, cores: Cores = 1) {
-  Outcome { tally, trapped, time, .. } = run(grid, time_limit, cores)
+  outcome = run(grid, time_limit, cores)
+  Outcome { tally, trapped, time, .. } = outcome
+  is_unsettled = outcome.is_unsettled()
   Tally { reflected, transmitted, remaining } = tally
-  expect plain.Result { reflected, transmitted, remaining, trapped, time }
+  expect plain.Result { reflected, transmitted, remaining, trapped, time, is_unsettled }
     == plain.run(grid, time_limit)
 }
 
@@ -117,6 +119,13 @@ test "a run gives the same bits as the plain one" {
   pieces =
     each("wall:1eV:0.2nm", "gap:1nm", "wall:2eV:2nm", "wall:2eV:0.4nm gap:0.3nm wall:2eV:0.4nm")
   expect_plain_answer(coarse_grid(pieces, short_packet), 120.0)
+}
+
+test "a run whose transmission isn't settled gives the same bits as the plain one" {
+  set_time_limit(120s)
+  grid = coarse_grid("wall:2eV:3nm", short_packet)
+  expect run(grid, 60.0).is_unsettled()
+  expect_plain_answer(grid, 60.0)
 }
 
 test "a run that's split among cores gives the same bits as the plain one" {

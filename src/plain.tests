@@ -102,7 +102,14 @@ pub fn launch(grid: Grid) -> Line {
   line
 }
 
-pub data Result { reflected: F64, transmitted: F64, remaining: F64, trapped: F64, time: F64 }
+pub data Result {
+  reflected: F64,
+  transmitted: F64,
+  remaining: F64,
+  trapped: F64,
+  time: F64,
+  is_unsettled: Bool,
+}
 
 // Measures every 256 steps, until little is left or the time is up.
 pub fn run(grid: Grid, time_limit: F64) -> Result {
@@ -112,11 +119,15 @@ pub fn run(grid: Grid, time_limit: F64) -> Result {
     time = F64(steps) * time_step(grid)
     remaining = line.probability(layout.left_detector, layout.right_detector)
     trapped = line.probability(layout.origin, layout.barriers_end)
-    is_settled = remaining <= 1e-5
+    can_stop = remaining <= 1e-5
       and trapped <= max(transmitted / 1000.0, 1e-9 / 10.0)
       and remaining <= max(reflected / 1000.0, 1e-9 / 10.0)
-    if is_settled or time >= time_limit {
-      return Result { reflected, transmitted, remaining, trapped, time }
+    if can_stop or time >= time_limit {
+      is_unsettled = remaining <= 1e-5
+        and time >= time_limit
+        and trapped >= 1e-9
+        and trapped > transmitted / 100.0
+      return Result { reflected, transmitted, remaining, trapped, time, is_unsettled }
     }
 
     more = ((time_limit - time) / time_step(grid)).ceil().to_int_clamped(1, 256 - steps % 256)

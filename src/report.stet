@@ -69,7 +69,9 @@ fn verdict(measured: Outcome) -> Text {
 
   time = number(measured.time)
   if measured.is_finished {
-    return "Finished after {time} fs, with at most 0.001% left near the barriers."
+    finished = "Finished after {time} fs, with at most 0.001% left near the barriers."
+    if not measured.is_unsettled() { return finished }
+    return finished + "\nThe transmission is not settled, and a longer --time could add to it."
   }
 
   trapped_percent = (100.0 * measured.trapped / measured.tally.remaining).abs().to_fixed(0)
@@ -108,15 +110,18 @@ pub fn comparison(barrier: Piece, trials: [Trial]) -> Text {
     ])
   }
 
-  unicode.format_table(rows, [unicode.Align.right; 5])
+  text = unicode.format_table(rows, [unicode.Align.right; 5])
     + "\nEach is the probability of transmission. \"textbook\" averages the formula over the\n"
     + "packet's energies, and \"plane wave\" is the formula at the one energy."
+  if not trials.any(trial => trial.outcome.is_unsettled()) { return text }
+  text + "\nWhere it's not settled, a longer --time could add to the transmission."
 }
 
 fn discrepancy(measured: Outcome, expected: F64) -> Text {
   claim (result == "not settled") == measured.is_unsettled()
 
   if not measured.is_finished { return "not finished" }
+  if measured.is_unsettled() { return "not settled" }
   if min(measured.tally.transmitted, expected) < tally.tolerance { return "-" }
 
   percent = 100.0 * (measured.tally.transmitted / expected - 1.0)

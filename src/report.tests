@@ -35,10 +35,10 @@ test "more time adds little to a transmission that's shown as final" (
   packet = Packet { energy: Quantity(F64(energy) / 10.0), spread: 20.0 }
   grid = samples.coarse_grid("wall:2eV:{width}nm", packet)
   early = bench.run(grid, Quantity(F64(time)))
-  late = bench.run(grid, 200.0)
+  is_final = not outcome(early).contains("longer --time")
+    or discrepancy(early, 1e-6) is not ("not finished" | "not settled")
 
-  if late.tally.transmitted > 1.01 * early.tally.transmitted + 1e-9 {
-    expect outcome(early).contains("longer --time")
-    expect discrepancy(early, 1e-6) is "not finished" | "not settled"
+  if is_final {
+    expect bench.run(grid, 200.0).tally.transmitted <= 1.01 * early.tally.transmitted + 1e-9
   }
 }
