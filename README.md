@@ -107,6 +107,8 @@ Proved:
   that peak's energy or one between its two neighbors', and lets in at least as much. That this is
   near the true top is only tested. So are printing the list, and telling a resonance from a peak
   that the time limit made.
+- **Warnings.** Each command considers whether to warn before its runs begin. Whether it then does,
+  and how good its estimate is, are only tested.
 
 The proofs are about calls that return. They don't rule out a panic.
 

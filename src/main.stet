@@ -117,6 +117,10 @@ fn grids_for(options: Options, line: Landscape, energies: [Quantity]) -> List<Gr
   packets.map(packet => Grid.new(line, packet, options.grid))
 }
 
+// No command advances a wave until it has had the chance to warn.
+claim before bench.run_all(_, _, _) { warn_if_slow returned _ }
+claim before View.watch(_, _, _) { warn_if_slow returned _ }
+
 // A core advances about four billion points in a second, or half as many without AVX-512.
 const slow_work = 2.5e11
 

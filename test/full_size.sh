@@ -27,8 +27,20 @@ cmp out1 out4
 grep -q '976,... points' out
 grep -q 'Not finished' out
 
-# A run that would take hours says so at once.
-code=0
-timeout 5 "$PROGRAM" run --energy 1 --spread 0.05 wall:2eV:0.3nm > out 2> err || code=$?
-test "$code" = 124
-grep -q 'may take minutes' err
+# Stops a long command after five seconds, by when it has to have given just this warning.
+expect_warning() {
+  expected=$1
+  shift
+  code=0
+  STET_CORES=1 timeout 5 "$PROGRAM" "$@" > out 2> err || code=$?
+  if [ "$code" != 124 ] || [ "$(cat err)" != "$expected" ]; then
+    echo "$*: expected '$expected', but got exit code $code and '$(cat err)'"
+    exit 1
+  fi
+}
+
+# A command that would take hours says so at once.
+slow='tunnel: this may take minutes or more. A larger --spread or --grid would be quicker'
+expect_warning "$slow" run --energy 1 --spread 0.05 wall:2eV:0.3nm
+expect_warning "$slow" sweep --from 1 --to 2 --spread 0.1 wall:2eV:0.3nm
+expect_warning "$slow" compare -e 1 --spread 0.05 wall:2eV:0.3nm
