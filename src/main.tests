@@ -276,3 +276,77 @@ test "a sweep that can't be done is refused before it starts" with scenarios {
     expect refusal_of("sweep --from 1 --to 2 --spread 1e-9 gap:1nm").contains("over 1,000,000")
   })
 }
+
+const trapped_warning = "tunnel: if the wave stays trapped, this may take minutes or more. "
+  + "A shorter --time would be quicker\n"
+
+// What a command prints, if it succeeds after warning that its wave could stay for long.
+fn warned_output_of(arguments: Str) -> Text {
+  result = run_command(arguments)
+  expect result.exit_code == 0 and result.stderr == trapped_warning
+  result.stdout
+}
+
+test "run warns of a long --time, and still stops when its wave has left" with scenarios {
+  set_time_limit(120s)
+  with_tool(() => {
+    expect warned_output_of("run -e 1 --snapshots 0 --time 1e9 wall:2eV:0.3nm") == """
+      barriers  wall:2eV:0.3nm
+      packet    1 eV ± 5%, wavelength 1.226 nm, width 3.904 nm
+      grid      2,171 points, 0.028 nm apart
+
+                      share  probability
+      reflected     83.078%      0.83078
+      transmitted   16.921%      0.16921
+      remaining      0.001%     5.71e-06
+      total        100.000%     1 ± 1e-9
+
+      Finished after 152.9 fs, with at most 0.001% left near the barriers.
+
+      """
+  })
+}
+
+test "compare warns of a long --time, and still stops when its wave has left" with scenarios {
+  set_time_limit(120s)
+  with_tool(() => {
+    expect warned_output_of("compare -e 1 --time 1e9 wall:2eV:0.3nm") == """
+      barriers  wall:2eV:0.3nm
+      packets   one for each energy, ± 5%
+
+      energy  measured  textbook  off by  plane wave
+        1 eV   0.16921   0.16929  -0.05%     0.16897
+
+      Each is the probability of transmission. "textbook" averages the formula over the
+      packet's energies, and "plane wave" is the formula at the one energy.
+
+      """
+  })
+}
+
+test "sweep warns of a long --time, and still stops when its wave has left" with scenarios {
+  set_time_limit(120s)
+  with_tool(() => {
+    expect warned_output_of("sweep --from 1 --to 1.1 --points 3 --time 1e9 wall:2eV:0.3nm") == """
+      barriers  wall:2eV:0.3nm
+      packets   one for each energy, ± 5%
+
+        energy  reflected  transmitted  remaining
+      1.000 eV    83.078%      16.921%     0.001%  │███▍
+      1.049 eV    81.902%      18.097%     0.001%  │███▌
+      1.100 eV    80.638%      19.362%     0.000%  │███▊
+
+      In each row, the probabilities total 1 ± 1e-9.
+
+      No resonance stands out in this range.
+
+      """
+  })
+}
+
+test "a --time that's soon used up gets no warning" with scenarios {
+  set_time_limit(120s)
+  with_tool(() => {
+    expect output_of("run -e 1 --time 1000 wall:2eV:0.3nm").contains("Finished")
+  })
+}

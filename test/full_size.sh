@@ -44,3 +44,8 @@ slow='tunnel: this may take minutes or more. A larger --spread or --grid would b
 expect_warning "$slow" run --energy 1 --spread 0.05 wall:2eV:0.3nm
 expect_warning "$slow" sweep --from 1 --to 2 --spread 0.1 wall:2eV:0.3nm
 expect_warning "$slow" compare -e 1 --spread 0.05 wall:2eV:0.3nm
+
+# So does one whose wave may stay for all of a long --time, unless it's slow even if none does.
+trapped='tunnel: if the wave stays trapped, this may take minutes or more. A shorter --time would be quicker'
+expect_warning "$trapped" run -e 0.229 --snapshots 0 --time 1e6 wall:2eV:0.8nm gap:1nm wall:2eV:0.8nm
+expect_warning "$slow" run --energy 1 --spread 0.05 --time 1e9 wall:2eV:0.3nm
