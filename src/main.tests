@@ -1,5 +1,7 @@
 // These tests run the real main on a simulated machine.
 import server/scenarios { CommandResult, run_command }
+import ./samples
+import ./wave
 
 fn with_tool(scene: fn()) { scenarios.run(main, autostart: false, scene) }
 
@@ -348,5 +350,34 @@ test "a --time that's soon used up gets no warning" with scenarios {
   set_time_limit(120s)
   with_tool(() => {
     expect output_of("run -e 1 --time 1000 wall:2eV:0.3nm").contains("Finished")
+  })
+}
+
+type Percent = Int where 1 <= it <= 300 and it != 100
+type FewRuns = Int where 3 <= it <= 5
+
+// These waves leave at once, but the command can't know that.
+test "any command warns just when all of its --time would take over a minute" (
+  percent_of_a_minute: Percent,
+  runs: FewRuns,
+) with scenarios {
+  set_time_limit(120s)
+  energies = Plan { from: 1.0, to: 1.2, count: runs }.energies()
+  (command, its_energies) = each(
+    ("run -e 1 --snapshots 0", energies[..1]),
+    ("sweep --from 1 --to 1.2 --points {runs}", energies[..]),
+    ("compare {energies.map(energy => "-e {energy}").join(" ")}", energies[..]),
+  )
+
+  // A minute is enough to advance a point 2.5e11 times.
+  advances_per_fs = its_energies.sum(energy => {
+    grid = Grid.new(samples.landscape_of("wall:1eV:0.1nm"), Packet { energy, spread: 20.0 }, 0.04)
+    F64(grid.layout.size) / wave.time_step(grid)
+  })
+
+  time = 2.5e11 / advances_per_fs * F64(percent_of_a_minute) / 100.0
+  arguments = "{command} --spread 20 --grid 0.04 --time {time} wall:1eV:0.1nm"
+  with_tool(() => {
+    _ = if percent_of_a_minute > 100 { warned_output_of(arguments) } else { output_of(arguments) }
   })
 }
