@@ -14,8 +14,6 @@
 - SPEC.md sets no accuracy. On the side of a sharp resonance the usual grid can be three points off,
   with no warning, as the second run in slow/wide_wells.sh is by two. Is that close enough for rule 5?
   A grid that's twice as fine would take eight times as long.
-- The warning about slow commands assumes that nothing is trapped. A trapped wave with a huge
-  `--time` can run for hours without one. Should it warn whenever that's possible?
 
 ## Rules that must always hold
 1. My reflected, transmitted and remaining probabilities total one, within the stated 1e-9.
@@ -48,5 +46,6 @@
   that the packet passes over counts as longer, by as much as it slows the wave.
 - So is a peak whose run `--time` stopped within two round trips, while its packet may still have
   been on its way. If any run was stopped that soon, the sweep says that a peak could be hidden.
-- A command that's expected to take over a minute of processor time warns first, on standard error.
+- Both warnings about time add up all of a command's energies. They leave out the one more run that a
+  sweep gives each peak, since the peaks aren't known yet.
 - A grid that's suggested in a refusal is fine enough for all of the command's energies.

@@ -50,6 +50,11 @@ spread of 1%, or with packets that stay trapped, takes about ten seconds. A wall
 packet's energy needs so fine a grid that a run takes six. `STET_CORES` sets how many cores are used,
 which never changes an answer.
 
+A command that's expected to take over a minute of processor time warns first, on standard error.
+That supposes that nothing is trapped. So if you give a `--time`, and using all of it in every run
+would take over a minute, you're warned that the wave may stay. You never get both warnings. Without
+`--time`, a trapped wave can take about ten times what was foreseen, with no warning.
+
 ## How it measures
 The real and imaginary parts advance each other from neighboring points (Visscher's leapfrog), with
 eight strips of the line side by side in SIMD lanes. Both ends absorb. One detector stands behind

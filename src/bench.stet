@@ -79,8 +79,11 @@ pub fn expected_work(grid: Grid, time_limit: Quantity?) -> F64 {
     round_trip(grid)
   }
 
-  F64(grid.layout.size) * time / wave.time_step(grid)
+  work_for(grid, time)
 }
+
+// How many times a point is advanced in a run that lasts this long.
+pub fn work_for(grid: Grid, time: F64) -> F64 { F64(grid.layout.size) * time / wave.time_step(grid) }
 
 pub fn Bench.time(self) -> F64 { F64(@steps) * wave.time_step(@wave.grid) }
 

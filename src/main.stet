@@ -127,6 +127,11 @@ const slow_work = 2.5e11
 fn warn_if_slow(options: Options, grids: [Grid]) {
   if grids.sum(grid => bench.expected_work(grid, options.time)) > slow_work {
     Log.line("tunnel: this may take minutes or more. A larger --spread or --grid would be quicker")
+  } else if options.time is some(limit)
+      and grids.sum(grid => bench.work_for(grid, limit)) > slow_work {
+    Log.line(
+      "tunnel: if the wave stays trapped, this may take minutes or more. A shorter --time would be quicker"
+    )
   }
 }
 
