@@ -1,19 +1,7 @@
 # Notes
 
 ## Open questions
-- SPEC.md names no particle and no units. The particle is an electron, in eV, nm and fs.
-- SPEC.md doesn't say how far "near the barriers" reaches. A packet that hasn't arrived yet leaves
-  little at the barriers themselves, so here it reaches back to behind the packet's starting place.
-- SPEC.md doesn't say what a resonance is when the run can't finish. What's trapped counts, but on
-  long barriers the time limit alone can make a peak in it, as in
-  `sweep --from 0.3 --to 2.5 --spread 15 wall:2eV:0.4nm gap:30nm wall:7eV:2nm`. Such a peak is shown
-  as unconfirmed. Should it be left out, at the risk of hiding a real one?
-- A resonance whose wave leaks back out to the left is only seen while it's still trapped. So
-  `sweep --from 0.6 --to 2.2 --spread 10 wall:2.7eV:0.44nm gap:0.79nm wall:2.9eV:1.2nm` finds one,
-  and with `--time 1500` it finds none. Should a sweep also look at how long the wave stays?
-- SPEC.md sets no accuracy. On the side of a sharp resonance the usual grid can be three points off,
-  with no warning, as the second run in slow/wide_wells.sh is by two. Is that close enough for rule 5?
-  A grid that's twice as fine would take eight times as long.
+None.
 
 ## Rules that must always hold
 1. My reflected, transmitted and remaining probabilities total one, within the stated 1e-9.
@@ -28,8 +16,7 @@
 ## Other rules that a student would notice
 - The shortest wavelength is taken over the whole line, for the part of the packet that's within
   three standard deviations of its energy. Inside a wall it's 2π times the decay length.
-- Every energy, length and time is from 1e-9 to 1e9, and a line has at most 1,000,000 points. The
-  line is longer when there are snapshots, to show the transmitted wave.
+- The line is longer when there are snapshots, to show the transmitted wave.
 - A refusal exits with 2. An unfinished run is still a result, and exits with 0.
 - A probability under 1e-9 is shown as `< 1e-9`, since its digits could be noise.
 - A finished run goes on, within its time limit, while what's left could still add a thousandth to
@@ -46,6 +33,6 @@
   that the packet passes over counts as longer, by as much as it slows the wave.
 - So is a peak whose run `--time` stopped within two round trips, while its packet may still have
   been on its way. If any run was stopped that soon, the sweep says that a peak could be hidden.
-- Both warnings about time add up all of a command's energies. They leave out the one more run that a
+- Both warnings about time add up all of a command's energies. They leave out the extra run that a
   sweep gives each peak, since the peaks aren't known yet.
 - A grid that's suggested in a refusal is fine enough for all of the command's energies.

@@ -68,15 +68,26 @@ cores (src/split.stet). slow/hunt.sh has the three commands that the program was
 A grid would get each wavelength slightly wrong, which adds up across a wide well. So the potentials
 are adjusted to give the packet its true wavelength everywhere, as in Numerov's method.
 
-On the usual grid, a transmission is typically within a tenth of a percentage point of the exact
-one. On the side of a sharp resonance, with a spread of 1% or 2%, it can be off by three points. A
-tiny one can be off by a tenth of itself, or by more if it's still crawling over a wide wall when
-the time is up. To check a number, run it again with a finer `--grid` and a longer `--time`.
+A run is *finished* when at most 0.001% is near the barriers. That includes the approach, back to
+behind the packet's starting place, so a packet that hasn't arrived yet isn't finished.
 
 A transmission is *not settled* when a finished run has used all of its time, and what's still among
 the barriers is at least 1e-9 and more than a hundredth of what's been transmitted. `run` says so
 under its "Finished" line, and `compare` under "off by" and in its last line. A sweep doesn't, since
 its percentages are too coarse to show it.
+
+## Limits
+- The particle is an electron, and the units are eV, nm and fs. Every energy, length and time is
+  from 1e-9 to 1e9, a spread is at most 20%, and a line has at most 1,000,000 points.
+- On the usual grid, a transmission is typically within a tenth of a percentage point of the exact
+  one. On the side of a sharp resonance, with a spread of 1% or 2%, it can be off by three points,
+  with no warning. A tiny one can be off by a tenth of itself, or by more if it's not settled. To
+  check a number, run it again with a finer `--grid` and a longer `--time`.
+- The time limit alone can make a peak in a sweep. One that it could have made is still shown, as an
+  "Unconfirmed peak", since it may be real.
+- A sweep judges by what isn't reflected, so it can miss a resonance whose wave has leaked back out
+  to the left. `sweep --from 0.6 --to 2.2 --spread 10 wall:2.7eV:0.44nm gap:0.79nm wall:2.9eV:1.2nm`
+  finds one while it's still trapped, and with `--time 1500` finds none.
 
 ## What's proved, checked and tested
 Proved:
