@@ -108,8 +108,9 @@ Proved:
   an unfinished one has had all of its time. Skipping a measurement never changes when a run with
   the right total ends. A sweep's "not finished" note, and `compare`'s, are only tested.
 - **Not settled.** `run`'s verdict, a `compare` row's "off by" cell and `compare`'s last line say
-  this exactly when the rule above holds. Putting the verdict and the cells in their places is only
-  tested, and so is that more time adds little to a transmission that's shown as final.
+  this exactly when the rule above holds. Measuring what's among the barriers, and putting the
+  verdict and the cells in their places, are only tested. So is that more time adds little to a
+  transmission that's shown as final.
 - **The fast step.** With SIMD and on any number of cores, each point has the value that the plain
   scheme in src/scheme.stet gives it, after any number of steps. So the segments and the blocks have
   each point once, and a margin outlasts a round. *Remaining* is the plain scheme's too. This proof

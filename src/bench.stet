@@ -83,7 +83,9 @@ pub fn expected_work(grid: Grid, time_limit: Quantity?) -> F64 {
 }
 
 // How many times a point is advanced in a run that lasts this long.
-pub fn work_for(grid: Grid, time: F64) -> F64 { F64(grid.layout.size) * time / wave.time_step(grid) }
+pub fn work_for(grid: Grid, time: F64) -> F64 {
+  F64(grid.layout.size) * time / wave.time_step(grid)
+}
 
 pub fn Bench.time(self) -> F64 { F64(@steps) * wave.time_step(@wave.grid) }
 
@@ -111,7 +113,7 @@ pub fn Bench.finish(edit self) -> Outcome {
   claim @is_plain(result.tally.remaining)
   claim result.is_finished or not (result.time < @time_limit)
 
-  // A transmission is unsettled only if the time is up, so a longer limit always gives it more.
+  // A transmission is unsettled only if the time is up, so a longer --time always runs it further.
   claim result.is_unsettled()
     == (result.is_finished
       and not (result.time < @time_limit)
