@@ -12,6 +12,8 @@ None.
 6. A resonance that I'm shown is a real one, and not a ripple in the arithmetic.
 7. If my finished run's transmission is not settled, `run` and `compare` say so. They never say so
    of another run.
+8. `resonances` lists every resonance in my range once, however narrow or faint it is, and lists
+   nothing else.
 
 ## Other rules that a student would notice
 - The shortest wavelength is taken over the whole line, for the part of the packet that's within
@@ -25,9 +27,9 @@ None.
   a block is dotted. A caption divides the probability at the barriers' edges, not at the detectors.
 - A sweep's energies rise by a constant ratio. Unless `--points` is given, there are at least 11,
   and they're at most 1.5 spreads apart. If they're over 2 spreads apart, the sweep says so.
-- A resonance is a peak in what isn't reflected, so one that's still trapped counts. It has to rise
-  above its surroundings by 0.002 percentage points, plus 2% of the smaller of what's reflected
-  there and what isn't. Neither end of a sweep is a peak.
+- In a sweep, a resonance is a peak in what isn't reflected, so one that's still trapped counts. It
+  has to rise above its surroundings by 0.002 percentage points, plus 2% of the smaller of what's
+  reflected there and what isn't. Neither end of a sweep is a peak.
 - A peak whose run isn't finished, on barriers longer than π times the packet's width, is called an
   "Unconfirmed peak" and not a resonance, since it could be an echo between distant walls. A wall
   that the packet passes over counts as longer, by as much as it slows the wave.
@@ -36,3 +38,17 @@ None.
 - Both warnings about time add up all of a command's energies. They leave out the extra run that a
   sweep gives each peak, since the peaks aren't known yet.
 - A grid that's suggested in a refusal is fine enough for all of the command's energies.
+- For `resonances`, a resonance is a peak from which a plane wave's transmission falls by a
+  hundredth of its height, on both sides and within the range, before it gets any higher. Of the
+  peaks with no such fall between them, the first that's within one part in 1e9 of the highest counts.
+- A resonance that's within one part in 1e10 of the row before it shares that row.
+- A width is `-` if another row or an end of the range comes before half of the peak's height. That
+  holds in a range of any size, so `too narrow` is only said of a width that was found.
+- An energy under 0.0001 eV, or with more whole digits than are shown, has an exponent.
+- `resonances` refuses a line of over 1,000 of its range's shortest wavelength. Gaps at its ends
+  count, and so does 2π times the decay length in a wall.
+- `compare` takes any line with a wall or a well in it. The limit of 1,000 wavelengths isn't for it.
+- A packet's exact transmission takes in all of the packet, even what's outside the range, and
+  resonances that are too narrow to show.
+- A sweep's last line points to `resonances` if that would list more rows than the sweep has
+  resonances and unconfirmed peaks, and never for a line that it would refuse.
