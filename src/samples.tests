@@ -15,3 +15,20 @@ pub fn coarse_grid(pieces: Str, packet: Packet) -> Grid {
   spacing = Quantity(Grid.new(line, packet, none).shortest_wavelength / 20.001)
   Grid.new(line, packet, spacing)
 }
+
+type Tenths = Int where 1 <= it <= 40
+type Sketch = wall(Tenths, Tenths) | well(Tenths, Tenths) | gap(Tenths)
+
+// A short line of the kind that students lay out, for a test to draw.
+pub type Drawn { sketches: List<Sketch> } where 1 <= sketches.size <= 6
+
+// Its walls are thin, so that plain floats can follow its resonances.
+pub fn Drawn.line(self) -> Landscape {
+  words = @sketches.map(sketch => match sketch {
+    :wall(height, width) => "wall:{F64(height) / 10.0}eV:{F64(width) / 100.0}nm"
+    :well(depth, width) => "well:{F64(depth) / 10.0}eV:{F64(width) / 20.0}nm"
+    :gap(width) => "gap:{F64(width) / 20.0}nm"
+  })
+
+  landscape_of(words.join(" "))
+}
