@@ -57,6 +57,13 @@ pub fn Landscape.length(self) -> F64 {
   @pieces.sum(piece => piece.width)
 }
 
+// The largest height or depth.
+pub fn Landscape.largest_size(self) -> F64 {
+  var largest = 0.0
+  for piece in @pieces { largest = max(largest, piece.potential().abs()) }
+  largest
+}
+
 pub fn Landscape.description(self) -> Text { @pieces.map(piece => "{piece}").join(" ") }
 
 // The potential that a grid's point feels. Each bit of a piece is shared among the four nearest

@@ -28,6 +28,16 @@ pub fn Sample.rise_to(self, other: Sample) -> F64 {
 // also means that the height between them is less than turn² / 4 above the higher one.
 pub fn Sample.turn_to(self, other: Sample) -> F64 { other.phase - @phase }
 
+// Whether there's room for a sample between two others. Any closer, and rounding would begin to
+// show. A piece's kinetic energy is rounded too, so a high wall or a deep well takes more room.
+pub fn has_room(line: Landscape, from: Sample, to: Sample) -> Bool {
+  to.energy.minus(from.energy).high > 1e-26 * (to.energy.high + line.largest_size())
+}
+
+pub fn sample_between(line: Landscape, from: Sample, to: Sample, fraction: F64 = 0.5) -> Sample {
+  sample(line, from.energy.toward(to.energy, fraction))
+}
+
 // A solution of the wave equation, at one place on the line.
 data Solution { value: Precise, slope: Precise }
 
