@@ -23,12 +23,14 @@ data Options {
 }
 
 type Command =
-  | run(piece: Pieces, Run)           // send one packet at the barriers
-  | sweep(piece: Pieces, Sweep)       // try a range of energies, and find the resonances
-  | compare(piece: Barrier, Compare)  // check one wall or well against the textbook formula
+  | run(piece: Pieces, Run)            // send one packet at the barriers
+  | sweep(piece: Pieces, Sweep)        // try a range of energies, and find the resonances
+  | compare(piece: Barriers, Compare)  // check runs against the line's exact answers
 
 type Pieces = List<Piece> where it.size > 0
-type Barrier = Piece where it.shape is not :gap, "has to be a wall or a well"
+
+type Barriers = List<Piece>
+  where it.any(piece => piece.shape is not :gap), "at least one has to be a wall or a well"
 
 data Run {
   energy: Quantity,    // the packet's energy
@@ -43,7 +45,8 @@ data Sweep {
 } where from < to, "--from has to be below --to"
 
 data Compare {
-  energies: List<Quantity>,  // an energy to try (default: from 1/4 to 3 times the barrier's size)
+  // an energy to try (default: from 1/4 to 3 times the largest height or depth)
+  energies: List<Quantity>,
 }
 
 Options is cli.Cli {
@@ -89,18 +92,18 @@ fn run_sweep(options: Options, line: Landscape, request: Sweep) {
   Console.print(report.resonances(line, plan, options.spread, trials, found))
 }
 
-fn compare(options: Options, barrier: Piece, request: Compare) {
+fn compare(options: Options, line: Landscape, request: Compare) {
   energies = if request.energies.is_empty() {
-    textbook.telling_energies(barrier)
+    textbook.telling_energies(line)
   } else {
     request.energies
   }
 
-  line = Landscape { pieces: [barrier] }
   grids = grids_for(options, line, energies)
   Console.print("{report.series_setup(line, options.spread)}\n")
   warn_if_slow(options, grids)
-  Console.print(report.comparison(barrier, bench.run_all(grids, options.time, cores.count())))
+  trials = bench.run_all(grids, options.time, cores.count())
+  Console.print(report.comparison(trials, textbook.answers(line, energies, options.spread)))
 }
 
 // These are all made first, so that a refusal comes before any work.
@@ -141,7 +144,7 @@ fn main() -> u8 {
     match options.command {
       :run(pieces, request) => run(options, Landscape { pieces }, request)
       :sweep(pieces, request) => run_sweep(options, Landscape { pieces }, request)
-      :compare(barrier, request) => compare(options, barrier, request)
+      :compare(pieces, request) => compare(options, Landscape { pieces }, request)
     }
   } catch refusal {
     return io.report(2, "tunnel: {system.unquoted_line(report.refusal(refusal))}")

@@ -159,10 +159,23 @@ test "a transmission that's too small to show yet isn't settled either" with sce
   })
 }
 
-test "compare takes only one wall or well, and refuses before it runs anything" with scenarios {
+test "compare takes a line of several pieces" with scenarios {
+  set_time_limit(120s)
+  with_tool(() => {
+    output = output_of("compare --spread 20 --time 1e-9 gap:1nm wall:1eV:0.1nm well:2eV:0.1nm")
+    expect output.count(" eV ") == 8 and output.count("not finished") == 8
+    expect output.contains("\n0.5 eV ") and output.contains("\n  6 eV ")
+
+    // All that passes these walls is in one peak, at 0.88716 eV, which is 4e-10 eV wide.
+    expect output_of("compare -e 0.89 --spread 1 --time 1e-9 wall:2eV:2nm gap:1nm wall:2eV:2nm")
+      .contains("0.89 eV    < 1e-9  2.90e-08  not finished      < 1e-9")
+  })
+}
+
+test "compare needs a wall or a well, and refuses before it runs anything" with scenarios {
   with_tool(() => {
     expect refusal_of("compare gap:1nm").contains("has to be a wall or a well")
-    expect refusal_of("compare wall:1eV:1nm wall:1eV:1nm").contains("too many arguments")
+    expect refusal_of("compare gap:1nm gap:2nm").contains("has to be a wall or a well")
     expect refusal_of("compare wall:1eV:1nm -e 1 -e 9 --grid 0.05").contains("too short for a grid")
   })
 }

@@ -3,11 +3,11 @@ import printf
 import unicode
 import ./bench { Outcome, Trial }
 import ./grid { Grid, Refusal }
-import ./landscape { Landscape, Piece }
+import ./landscape { Landscape }
 import ./packet { Spread }
 import ./sweep { Peak, Plan, Resonance }
 import ./tally { Percent, Tally }
-import ./textbook
+import ./textbook { Answer }
 
 // Up to four significant digits.
 pub fn number(value: F64) -> Text { printf.format_double(value, 'g', 4) }
@@ -94,19 +94,20 @@ pub fn refusal(reason: Refusal) -> Text {
   }
 }
 
-pub fn comparison(barrier: Piece, trials: [Trial]) -> Text {
+pub fn comparison(trials: [Trial], answers: [Answer]) -> Text {
+  require answers.size == trials.size
   claim result.ends_with("\nWhere it's not settled, a longer --time could add to the transmission.")
     == trials.any(trial => trial.outcome.is_unsettled())
 
   var rows: List<List<Text>> = [["energy", "measured", "textbook", "off by", "plane wave"]]
-  for Trial { packet, outcome } in trials {
-    expected = textbook.packet_transmission(barrier, packet)
+  for index, Trial { packet, outcome } in trials {
+    expected = answers[index].packet
     rows.push([
       "{number(packet.energy)} eV",
       probability(outcome.tally.transmitted),
       probability(expected),
       discrepancy(outcome, expected),
-      probability(textbook.transmission(barrier, packet.energy)),
+      probability(answers[index].plane_wave),
     ])
   }
 

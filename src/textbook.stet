@@ -1,8 +1,31 @@
-// The textbook's transmission through one rectangular wall or well.
+// The exact transmissions that runs are compared with, and the textbook's formula for one
+// rectangular wall or well.
 import math { tau }
-import ./landscape { Piece }
-import ./packet { Packet }
+import ./average
+import ./landscape { Landscape, Piece }
+import ./packet { Packet, Spread }
+import ./precise { Precise }
+import ./transfer
 import ./units { Quantity }
+
+// The transmission at one energy, and its average over a packet that's centered there.
+pub data Answer { plane_wave: F64, packet: F64 }
+
+// One piece has a formula, which is far quicker than its transfer matrix.
+pub fn answers(line: Landscape, energies: [Quantity], spread: Spread) -> List<Answer> {
+  if line.pieces is [barrier] {
+    return energies.map(energy => Answer {
+      plane_wave: transmission(barrier, energy),
+      packet: packet_transmission(barrier, Packet { energy, spread }),
+    })
+  }
+
+  averages = average.transmissions(line, energies, spread)
+  List.filled_by(energies.size, i => Answer {
+    plane_wave: transfer.sample(line, Precise(energies[i])).transmission(),
+    packet: averages[i],
+  })
+}
 
 // What lies beyond is far below the tolerance, even if all of it passes over the wall.
 const deviations_covered = 8
@@ -72,9 +95,9 @@ fn phase_across(barrier: Piece, energy: F64) -> F64 {
   units.wave_number(max(energy - barrier.potential(), 0.0)) * barrier.width
 }
 
-// Energies that show tunneling, the top of the wall and the ripples above it. At the very ends of a
-// Quantity's range, some of them don't exist.
-pub fn telling_energies(barrier: Piece) -> List<Quantity> {
+// Energies that show tunneling, the top of the highest wall and the ripples above it. At the very
+// ends of a Quantity's range, some of them don't exist.
+pub fn telling_energies(line: Landscape) -> List<Quantity> {
   multiples = [0.25, 0.5, 0.75, 1.0, 1.25, 1.5, 2.0, 3.0]
-  multiples.filter_map(multiple => Quantity.of(multiple * barrier.potential().abs()))
+  multiples.filter_map(multiple => Quantity.of(multiple * line.largest_size()))
 }

@@ -1,6 +1,6 @@
 import math
-import ./landscape { Landscape }
 import ./model
+import ./samples { landscape_of }
 
 // At half a wall's height, T = 1 / cosh²(κa), and here κ is 5.1232 per nm.
 expect transmission(Piece { shape: :wall(2.0), width: 0.3 }, 1.0).is_near(0.16897, 1e-5)
@@ -10,6 +10,9 @@ expect transmission(Piece { shape: :well(3.0), width: 0.306607 }, 1.0).is_near(1
 
 // Here sinh overflows.
 expect transmission(Piece { shape: :wall(1e9), width: 1e9 }, 1.0) == 0.0
+
+expect telling_energies(landscape_of("wall:1eV:1nm gap:9nm well:4eV:1nm wall:2eV:1nm"))
+  == [1.0, 2.0, 3.0, 4.0, 5.0, 6.0, 8.0, 12.0]
 
 test "the formula agrees with transfer matrices, below, at and above the top" {
   barrier = Piece { shape: each(:wall(1.0), :well(1.0), :gap), width: each(0.01, 0.4, 3.0) }
