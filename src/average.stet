@@ -66,7 +66,7 @@ fn integrate_strip(line: Landscape, index: Int, spread: Spread) -> List<Lump> {
 // A slice is halved until it's smooth. That's known beforehand, and not from samples that agree:
 // a peak in the slice turns its phase, and a peak beside it bends its height.
 fn Strip.integrate(edit self, line: Landscape, from: Sample, to: Sample) {
-  width = to.energy.minus(from.energy).high
+  width = from.distance_to(to)
   has_no_peak = from.turn_to(to) < 0.6
   most = if has_no_peak { max(from.transmission(), to.transmission()) } else { 1.0 }
   if most * width < negligible * @deviation or not transfer.has_room(line, from, to) { return }

@@ -48,3 +48,43 @@ pub fn packet_transmission(line: Landscape, energy: F64, spread: F64) -> F64 {
 
   passed / total
 }
+
+// The resonances in a range, from that many even steps. It's right only if the line has no peak
+// that's narrower than a few of them.
+pub fn resonances(line: Landscape, from: F64, to: F64, steps: Int) -> List<F64> {
+  at = List.filled_by(steps + 1, i => from + (to - from) * F64(i) / F64(steps))
+  passed = at.map(energy => exact_transmission(line, energy))
+
+  // Each is an energy and its transmission, at an end, a peak or a valley.
+  var turns: List<(F64, F64)> = [(from, passed[0])]
+  for i in 1..steps {
+    rise = passed[i] - passed[i - 1]
+    if rise * (passed[i + 1] - passed[i]) < 0.0 {
+      energy = best_between(line, at[i - 1], at[i + 1], rise.sign())
+      turns.push((energy, exact_transmission(line, energy)))
+    }
+  }
+
+  turns.push((to, passed[steps]))
+  var found = List<F64>()
+  for i, (energy, peak) in turns {
+    fallen = 0.99 * peak
+    left = turns[..i].last_where(it => it.1 <= fallen or it.1 >= peak * (1.0 - 1e-9)) else continue
+    right = turns[i..].first_where(it => it.1 <= fallen or it.1 > peak * (1.0 + 1e-9)) else continue
+    if left.1 <= fallen and right.1 <= fallen { found.push(energy) }
+  }
+
+  found
+}
+
+// Where the transmission times `sign` is highest.
+fn best_between(line: Landscape, from: F64, to: F64, sign: F64) -> F64 {
+  var low = from, high = to
+  for _ in 0..50 {
+    (a, b) = (low + (high - low) / 3.0, high - (high - low) / 3.0)
+    is_rising = sign * exact_transmission(line, a) < sign * exact_transmission(line, b)
+    if is_rising { low = a } else { high = b }
+  }
+
+  low
+}

@@ -23,6 +23,9 @@ pub fn Sample.rise_to(self, other: Sample) -> F64 {
   ).log1p()
 }
 
+// In eV.
+pub fn Sample.distance_to(self, other: Sample) -> F64 { other.energy.minus(@energy).high.abs() }
+
 // How far the transmitted wave's phase turns on the way to a higher energy. It never turns back,
 // and each resonance adds π, so even the narrowest can't hide between two samples. A small turn
 // also means that the height between them is less than turn² / 4 above the higher one.
@@ -31,7 +34,7 @@ pub fn Sample.turn_to(self, other: Sample) -> F64 { other.phase - @phase }
 // Whether there's room for a sample between two others. Any closer, and rounding would begin to
 // show. A piece's kinetic energy is rounded too, so a high wall or a deep well takes more room.
 pub fn has_room(line: Landscape, from: Sample, to: Sample) -> Bool {
-  to.energy.minus(from.energy).high > 1e-26 * (to.energy.high + line.largest_size())
+  from.distance_to(to) > 1e-26 * (to.energy.high + line.largest_size())
 }
 
 pub fn sample_between(line: Landscape, from: Sample, to: Sample, fraction: F64 = 0.5) -> Sample {
@@ -135,10 +138,17 @@ fn Matrix.doubled(self) -> Matrix {
 }
 
 fn Matrix.apply(self, start: Solution) -> Solution {
-  Solution {
-    value: @even.times(start.value).plus(@odd.times(start.slope)),
-    slope: @even.times(start.slope).minus(@kinetic.times(@odd).times(start.value)),
+  value = @even.times(start.value).plus(@odd.times(start.slope))
+  if @kinetic.high >= 0.0 {
+    slope = @even.times(start.slope).minus(@kinetic.times(@odd).times(start.value))
+    return Solution { value, slope }
   }
+
+  // At a resonance, the two terms of that value all but cancel in a wall, and so would the slope's.
+  // Rounded separately, they'd leak through the thickest wall. So the slope comes from the value,
+  // since the matrix has a determinant of 1.
+  slope = start.slope.shifted(-2 * @exponent).minus(@kinetic.times(@odd).times(value)).over(@even)
+  Solution { value, slope }
 }
 
 // The complex solution that leaves the line's left end as a plane wave. It carries a current, so

@@ -1,0 +1,126 @@
+// Finds every resonance of a plane wave in a range of energies. The samples are spaced by the
+// wave's phase and not by its energy, so each resonance gets dozens of them, whatever its width.
+import parallel
+import ./hills
+import ./landscape { Landscape }
+import ./precise { Precise }
+import ./transfer { Sample }
+import ./units { Quantity }
+
+// A peak that lay unseen between samples this close would fall by less than twice the square of
+// this, which is under a hundredth.
+const usual_turn = 0.07
+
+// The range is first cut into parts of a few resonances each, for the cores to share.
+const turn_per_part = 10.0
+
+// Peaks whose heights differ by no more than this are equal.
+const tie = 1e-9
+
+// Resonances whose energies differ by no more than this fraction share a row.
+const resolution = 1e-10
+
+// `samples` has the bottom of every valley, and `tops` has a resonance for each row. Both are in
+// order of energy.
+pub type Spectrum { line: Landscape, samples: List<Sample>, tops: List<Sample> }
+
+pub fn Spectrum.new(line: Landscape, from: Quantity, to: Quantity) -> Spectrum {
+  require from < to
+
+  ends = [transfer.sample(line, Precise(from)), transfer.sample(line, Precise(to))]
+  parts = subdivide(line, ends, (a, b) => a.turn_to(b) > turn_per_part)
+  var samples = subdivide(line, parts, (a, b) => a.turn_to(b) > usual_turn)
+
+  // A fall is measured from the very top to the very bottom.
+  samples.append(extremes(line, samples, :peak, 1e-12) + extremes(line, samples, :valley, 1e-12))
+  samples.sort_by(sample => sample.energy.sort_key())
+  samples.dedup_by(sample => sample.energy.sort_key())
+
+  found = hills.find(samples.map(sample => sample.height()))
+  tops = parallel.map(found, hill => summit(line, samples[hill.left..hill.right + 1]))
+  Spectrum { line, samples, tops: one_for_each_row(tops) }
+}
+
+pub fn Spectrum.row_count(self) -> Size { @tops.size }
+
+// Halves the steps between samples for as long as they're too long.
+fn subdivide(
+  line: Landscape,
+  samples: [Sample],
+  is_too_long: pure fn(Sample, Sample) -> Bool,
+) -> List<Sample> {
+  steps = parallel.filled_by(samples.size - 1, i => {
+    var done = List<Sample>(), last = samples[i], ahead: List<Sample> = [samples[i + 1]]
+    while ahead.pop() is some(next) {
+      if is_too_long(last, next) and transfer.has_room(line, last, next) {
+        ahead.extend([next, transfer.sample_between(line, last, next)])
+      } else {
+        done.push(next)
+        last = next
+      }
+    }
+
+    done
+  })
+
+  var all: List<Sample> = [samples[0]]
+  for step in steps { all.extend(step) }
+  all
+}
+
+table Extreme | sign: F64 {
+  peak        | 1.0
+  valley      | -1.0
+}
+
+fn Extreme.prefers(self, sample: Sample, other: Sample) -> Bool {
+  @sign * other.rise_to(sample) > 0.0
+}
+
+// The peak or the valley around each sample that outdoes its neighbors, with a height that's right
+// to within the tolerance. One at an end has a single neighbor to outdo.
+fn extremes(line: Landscape, samples: [Sample], kind: Extreme, tolerance: F64) -> List<Sample> {
+  var brackets = List<Bracket>()
+  for i, best in samples {
+    (left, right) = (samples.get(i - 1) else best, samples.get(i + 1) else best)
+    if (i == 0 or kind.prefers(best, left)) and not kind.prefers(right, best) {
+      brackets.push(Bracket { left, best, right })
+    }
+  }
+
+  parallel.map(brackets, bracket => bracket.close_in(line, kind, tolerance))
+}
+
+data Bracket { left: Sample, best: Sample, right: Sample }
+
+const golden_section = 0.381966
+
+fn Bracket.close_in(self, line: Landscape, kind: Extreme, tolerance: F64) -> Sample {
+  var best = @best, near = @left, far = @right
+  while max(best.rise_to(near).abs(), best.rise_to(far).abs()) > tolerance
+      and transfer.has_room(line, near, far) {
+    if best.distance_to(near) > best.distance_to(far) { swap(edit near, edit far) }
+    probe = transfer.sample_between(line, best, far, golden_section)
+    if kind.prefers(probe, best) { near = replace(edit best, probe) } else { far = copy probe }
+  }
+
+  best
+}
+
+// The peak that counts on one hill. A height is level at a peak, so it takes 26 of its digits to
+// place the peak to 13. Even a wide one's energy can be shown with 11, if it's listed with twins.
+fn summit(line: Landscape, hill: [Sample]) -> Sample {
+  peaks = extremes(line, hill, :peak, 1e-26)
+  highest = peaks.max_by(peak => peak.height()) else panic("a hill has a top")
+  peaks.first_where(peak => peak.rise_to(highest) <= tie) else panic("the highest equals itself")
+}
+
+fn one_for_each_row(tops: [Sample]) -> List<Sample> {
+  var rows = List<Sample>()
+  for top in tops {
+    is_shared = rows.last() is some(row) and row.distance_to(top) <= resolution * row.energy.high
+    if not is_shared { rows.push(top) }
+  }
+
+  rows
+}
