@@ -88,3 +88,15 @@ fn best_between(line: Landscape, from: F64, to: F64, sign: F64) -> F64 {
 
   low
 }
+
+// The nearest energy where the transmission is half of a peak's, to within 1% of its distance,
+// unless `end` comes first.
+pub fn half_height(line: Landscape, peak: F64, end: F64) -> F64? {
+  half = exact_transmission(line, peak) / 2.0
+  for step in reverse 0..2000 {
+    energy = peak + (end - peak) * (0.99).powi(step)
+    if exact_transmission(line, energy) <= half { return energy }
+  }
+
+  none
+}

@@ -1,8 +1,10 @@
 // Finds every resonance of a plane wave in a range of energies. The samples are spaced by the
 // wave's phase and not by its energy, so each resonance gets dozens of them, whatever its width.
 import parallel
+import ./average
 import ./hills
 import ./landscape { Landscape }
+import ./packet { Spread }
 import ./precise { Precise }
 import ./transfer { Sample }
 import ./units { Quantity }
@@ -17,7 +19,8 @@ const turn_per_part = 10.0
 // Peaks whose heights differ by no more than this are equal.
 const tie = 1e-9
 
-// Resonances whose energies differ by no more than this fraction share a row.
+// As a fraction of a resonance's energy, this is the least width that's shown. Another resonance
+// that's no further away shares its row.
 const resolution = 1e-10
 
 // `samples` has the bottom of every valley, and `tops` has a resonance for each row. Both are in
@@ -42,6 +45,53 @@ pub fn Spectrum.new(line: Landscape, from: Quantity, to: Quantity) -> Spectrum {
 }
 
 pub fn Spectrum.row_count(self) -> Size { @tops.size }
+
+pub data Row { energy: Quantity, measures: Measures? }  // It has none if it's too narrow.
+
+// There's no `width` if another resonance or an end of the range comes before half of the height.
+pub data Measures { plane_wave: F64, packet: F64, width: F64? }
+
+pub fn Spectrum.rows(self, spread: Spread) -> List<Row> {
+  energies = @tops.map(top => Quantity(top.energy.high))
+  widths = parallel.filled_by(@tops.size, index => @width(index))
+  packets = average.transmissions(@line, energies, spread)
+  List.filled_by(@tops.size, i => {
+    (energy, width) = (energies[i], widths[i])
+    if width is some(found) and found < resolution * energy {
+      return Row { energy, measures: none }
+    }
+
+    plane_wave = @tops[i].transmission()
+    Row { energy, measures: Measures { plane_wave, packet: packets[i], width } }
+  })
+}
+
+fn Spectrum.width(self, index: Int) -> F64? {
+  top = @tops[index]
+  from = if @tops.get(index - 1) is some(previous) { @place_of(previous) } else { 0 }
+  to = if @tops.get(index + 1) is some(next) { @place_of(next) } else { @samples.size }
+  left = try @samples[from..@place_of(top)].last_where(sample => is_halved(top, sample))
+  right = try @samples[@place_of(top)..to].first_where(sample => is_halved(top, sample))
+  half_way_down(@line, top, left).distance_to(half_way_down(@line, top, right))
+}
+
+// How many of the samples come before a top.
+fn Spectrum.place_of(self, top: Sample) -> Size {
+  @samples.partition_point(sample => sample.energy.sort_key() < top.energy.sort_key())
+}
+
+fn is_halved(top: Sample, sample: Sample) -> Bool { top.rise_to(sample) <= (0.5).ln() }
+
+// Where the transmission is half of the top's, on the way to a sample where it's no more than that.
+fn half_way_down(line: Landscape, top: Sample, beyond: Sample) -> Sample {
+  var above = top, below = beyond
+  while below.rise_to(above) > 1e-8 and transfer.has_room(line, above, below) {
+    middle = transfer.sample_between(line, above, below)
+    if is_halved(top, middle) { below = middle } else { above = middle }
+  }
+
+  below
+}
 
 // Halves the steps between samples for as long as they're too long.
 fn subdivide(

@@ -95,3 +95,60 @@ test "any line's resonances are those of a plain scan" (drawn: Drawn, start: Ten
   found = spectrum.tops.map(top => top.energy.high)
   expect are_near(found, model.resonances(drawn.line(), from, to, 5000), 1e-5)
 }
+
+fn rows_of(pieces: Str, from: Quantity, to: Quantity) -> List<Row> {
+  Spectrum(landscape_of(pieces), from, to).rows(5.0)
+}
+
+fn has_widths(rows: [Row]) -> List<Bool> { rows.map(row => row.measures?.width is not none) }
+
+test "there's no width if an end of the range comes before half of the height" {
+  expect has_widths(rows_of("wall:3eV:2nm", 3.07, 3.13)) == [true]
+  expect has_widths(rows_of("wall:3eV:2nm", 3.08, 3.13)) == [false]
+  expect has_widths(rows_of("wall:3eV:2nm", 3.07, 3.11)) == [false]
+}
+
+test "there's no width if another resonance comes before half of the height" {
+  (middle, is_apart) = each((0.58, false), (0.5, true))
+  pieces = "wall:2eV:0.3nm gap:1nm wall:2eV:{middle}nm gap:1nm wall:2eV:0.3nm"
+  expect has_widths(rows_of(pieces, 0.1, 0.5)) == [is_apart, is_apart]
+}
+
+// Between walls that pass a and b, a peak is 4ab / (a + b)² high and (a + b) / 2φ' wide, where φ is
+// the phase of one crossing of the gap and one reflection.
+test "a narrow peak is measured, however faint, until its width is 1e-10 of its energy" {
+  (left, right) = (each(1.2, 1.9, 2.06, 2.07, 3.0, 200.0), each(2.5, 200.0))
+  level = levels[1]
+  [a, b] = [left, right].map(width => {
+    model.exact_transmission(landscape_of("wall:2eV:{min(width, 20.0)}nm"), level)
+  }) else panic("there are two")
+
+  phase_rate =
+    (1.0 + 2.0 / units.wave_number(2.0 - level)) * units.wave_number(level) / (2.0 * level)
+  width = (a + b) / (2.0 * phase_rate)
+
+  [row] = rows_of("wall:2eV:{left}nm gap:1nm wall:2eV:{right}nm", 0.5, 1.0) else panic("one row")
+  expect (row.measures is none) == (width < 1e-10 * level)
+  if row.measures is some(measures) {
+    expect ((measures.width else 0.0) / width).is_near(1.0, 1e-3)
+    expect measures.plane_wave.is_near(
+      4.0 * a * b / (a + b).powi(2),
+      1e-3 * measures.plane_wave + 1e-30,
+    )
+  }
+}
+
+test "any line's widths are those of a plain scan" (drawn: Drawn, start: Tenths) {
+  (from, to) = (F64(start) / 10.0, F64(start) / 10.0 + 1.0)
+  rows = Spectrum(drawn.line(), Quantity(from), Quantity(to)).rows(1e-3)
+  for i, row in rows {
+    measures = row.measures else panic("these walls are thin")
+    left = model.half_height(drawn.line(), row.energy, rows.get(i - 1)?.energy else from)
+    right = model.half_height(drawn.line(), row.energy, rows.get(i + 1)?.energy else to)
+    if left is some(low) and right is some(high) {
+      expect ((measures.width else 0.0) / (high - low)).is_near(1.0, 0.02)
+    } else {
+      expect measures.width is none
+    }
+  }
+}
