@@ -9,12 +9,14 @@ import ./landscape { Landscape, Piece }
 import ./packet { Packet, Spread }
 import ./picture { View }
 import ./report
+import ./spectrum { Spectrum }
 import ./sweep { Count, Plan, Resonance }
 import ./textbook
 import ./units { Quantity }
 
 // Sends an electron's wave packet at barriers, and measures what passes, reflects or stays trapped.
 // List the pieces from left to right, as in: wall:2eV:0.3nm gap:1nm well:0.5eV:2nm
+// A packet holds a range of energies, so a sweep can merge, shift or miss the exact resonances.
 data Options {
   spread: Spread = 5.0,  // the standard deviation of a packet's energy, in percent, up to 20
   grid: Quantity?,       // the distance between points (default: 1/40 of the shortest wavelength)
@@ -25,11 +27,12 @@ data Options {
 type Command =
   | run(piece: Pieces, Run)            // send one packet at the barriers
   | sweep(piece: Pieces, Sweep)        // try a range of energies, and find the resonances
+  | resonances(piece: Pieces, Range)   // list a plane wave's exact resonances, and send no packet
   | compare(piece: Barriers, Compare)  // check runs against the line's exact answers
 
 type Pieces = List<Piece> where it.size > 0
 
-type Barriers = List<Piece>
+type Barriers = Pieces
   where it.any(piece => piece.shape is not :gap), "at least one has to be a wall or a well"
 
 data Run {
@@ -44,6 +47,11 @@ data Sweep {
   points: Count?,  // how many energies to try (default: enough that their packets overlap)
 } where from < to, "--from has to be below --to"
 
+data Range {
+  from: Quantity,  // the lowest energy
+  to: Quantity,    // the highest energy
+} where from < to, "--from has to be below --to"
+
 data Compare {
   // an energy to try (default: from 1/4 to 3 times the largest height or depth)
   energies: List<Quantity>,
@@ -55,6 +63,7 @@ Options is cli.Cli {
 
 Run is cli.Cli { energy as "-e --energy EV", snapshots as "--snapshots N" }
 Sweep is cli.Cli { from as "--from EV", to as "--to EV", points as "--points N" }
+Range is cli.Cli { from as "--from EV", to as "--to EV" }
 Compare is cli.Cli { energies as "-e --energy EV" }
 
 fn run(options: Options, line: Landscape, request: Run) {
@@ -90,6 +99,12 @@ fn run_sweep(options: Options, line: Landscape, request: Sweep) {
   tops = bench.run_all(grids_for(options, line, energies), options.time, cores.count())
   found = List.filled_by(peaks.size, i => Resonance.new(trials, peaks[i], tops[i]))
   Console.print(report.resonances(line, plan, options.spread, trials, found))
+}
+
+fn list_resonances(options: Options, line: Landscape, range: Range) {
+  exact = Spectrum.new(line, range.from, range.to)
+  Console.print("{report.series_setup(line, options.spread)}\n")
+  Console.print(report.exact_resonances(exact.rows(options.spread)))
 }
 
 fn compare(options: Options, line: Landscape, request: Compare) {
@@ -144,10 +159,16 @@ fn main() -> u8 {
     match options.command {
       :run(pieces, request) => run(options, Landscape { pieces }, request)
       :sweep(pieces, request) => run_sweep(options, Landscape { pieces }, request)
+      :resonances(pieces, range) => list_resonances(options, Landscape { pieces }, range)
       :compare(pieces, request) => compare(options, Landscape { pieces }, request)
     }
-  } catch refusal {
-    return io.report(2, "tunnel: {system.unquoted_line(report.refusal(refusal))}")
+  } catch e {
+    message = match e {
+      grid.Refusal(reason) => report.refusal(reason)
+      spectrum.TooLong(reason) => report.too_long(reason)
+    }
+
+    return io.report(2, "tunnel: {system.unquoted_line(message)}")
   }
 
   0

@@ -5,9 +5,11 @@ import ./bench { Outcome, Trial }
 import ./grid { Grid, Refusal }
 import ./landscape { Landscape }
 import ./packet { Spread }
+import ./spectrum { Row, TooLong }
 import ./sweep { Peak, Plan, Resonance }
 import ./tally { Percent, Tally }
 import ./textbook { Answer }
+import ./units
 
 // Up to four significant digits.
 pub fn number(value: F64) -> Text { printf.format_double(value, 'g', 4) }
@@ -92,6 +94,11 @@ pub fn refusal(reason: Refusal) -> Text {
         + "{grid.max_points.with_commas()} of them. Try a larger --spread or --grid, or smaller barriers"
     }
   }
+}
+
+pub fn too_long(reason: TooLong) -> Text {
+  "a line of {number(reason.length)} nm is over {spectrum.max_wavelengths.with_commas()} wavelengths "
+    + "long, since the shortest is {number(reason.wavelength)} nm. Try a lower --to, or smaller barriers"
 }
 
 pub fn comparison(trials: [Trial], answers: [Answer]) -> Text {
@@ -205,4 +212,43 @@ fn resonance(plan: Plan, trial: Trial, is_doubtful: Bool = false) -> Text {
 
   name = if is_doubtful { "Unconfirmed peak" } else { "Resonance" }
   "{name} near {sweep_energy(plan, trial)}: {shares.transmitted}% is transmitted{unfinished}."
+}
+
+pub fn exact_resonances(found: [Row]) -> Text {
+  if found.is_empty() { return "There is no resonance in this range." }
+
+  energies = told_apart(found.map(row => F64(row.energy)))
+  var rows: List<List<Text>> = [["energy", "plane wave", "packet", "width", "lifetime"]]
+  for i, row in found { rows.push(exact_row(energies[i], row)) }
+
+  unicode.format_table(rows, [unicode.Align.right; 5])
+    + "\n\"plane wave\" is the transmission at the one energy, and \"packet\" is its average\n"
+    + "over a packet's energies. A width is taken at half of the peak's height."
+}
+
+fn exact_row(energy: Str, row: Row) -> List<Text> {
+  measures = row.measures else return ["{energy} eV", "-", "-", "too narrow", "-"]
+  [
+    "{energy} eV",
+    probability(measures.plane_wave),
+    probability(measures.packet),
+    measures.width.map(width => "{number(width)} eV") else "-",
+    measures.width.map(width => "{number(units.hbar / width)} fs") else "-",
+  ]
+}
+
+// Gives rising energies six significant digits, or the fewest that let no two read alike.
+fn told_apart(energies: [F64]) -> List<Text> {
+  for digits in 6..=17 {
+    texts = energies.map(energy => with_digits(energy, digits))
+    if every i in 1..texts.size { texts[i - 1] != texts[i] } { return texts }
+  }
+
+  panic("no two rows have the same energy")
+}
+
+// Keeps trailing zeros.
+fn with_digits(value: F64, digits: Int) -> Text {
+  text = printf.format("%#.{digits}g", [:float(value)]) catch _ { panic("the format is valid") }
+  text.trim_suffix(".")
 }

@@ -2,6 +2,14 @@ import ./packet { Packet }
 import ./samples
 import ./units { Quantity }
 
+expect told_apart([0.25, 3.0, 123456.0, 1234567.0])
+  == ["0.250000", "3.00000", "123456", "1.23457e+06"]
+
+expect told_apart([1e-5, 1.0, 1.00000004]) == ["1.00000000e-05", "1.00000000", "1.00000004"]
+
+// With seven digits, these two would read alike.
+expect told_apart([1.0000049, 1.0000051]) == ["1.00000", "1.00001"]
+
 type Thousandths = Int where 0 <= it <= 1000
 
 test "a resonance's printed energy is within a tenth of a step of its run's" (

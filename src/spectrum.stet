@@ -27,8 +27,28 @@ const resolution = 1e-10
 // order of energy.
 pub type Spectrum { line: Landscape, samples: List<Sample>, tops: List<Sample> }
 
+pub const max_wavelengths = 1000
+
+pub data TooLong { length: F64, wavelength: F64 }
+
+// The wave is shortest where its kinetic energy is furthest from zero: at the top of the range
+// in a well or in free space, or at the bottom of it in a wall.
+fn shortest_wavelength(line: Landscape, from: Quantity, to: Quantity) -> F64 {
+  var largest = F64(to)
+  for piece in line.pieces {
+    largest = max(largest, max(to - piece.potential(), piece.potential() - from))
+  }
+
+  units.wavelength(largest)
+}
+
 pub fn Spectrum.new(line: Landscape, from: Quantity, to: Quantity) -> Spectrum {
   require from < to
+
+  wavelength = shortest_wavelength(line, from, to)
+  if line.length() > F64(max_wavelengths) * wavelength {
+    fail TooLong { length: line.length(), wavelength }
+  }
 
   ends = [transfer.sample(line, Precise(from)), transfer.sample(line, Precise(to))]
   parts = subdivide(line, ends, (a, b) => a.turn_to(b) > turn_per_part)
