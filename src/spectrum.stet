@@ -13,6 +13,9 @@ import ./units { Quantity }
 // this, which is under a hundredth.
 const usual_turn = 0.07
 
+// Twins that are closer than this have a dip of under 1e-12 between them.
+const finest_turn = 1e-3
+
 // The range is first cut into parts of a few resonances each, for the cores to share.
 const turn_per_part = 10.0
 
@@ -60,7 +63,10 @@ pub fn Spectrum.new(line: Landscape, from: Quantity, to: Quantity) -> Spectrum {
   samples.dedup_by(sample => sample.energy.sort_key())
 
   found = hills.find(samples.map(sample => sample.height()))
-  tops = parallel.map(found, hill => summit(line, samples[hill.left..hill.right + 1]))
+  tops = parallel.map(found, hill => {
+    summit(line, samples[hill.left..hill.right + 1], samples[hill.top].height())
+  })
+
   Spectrum { line, samples, tops: one_for_each_row(tops) }
 }
 
@@ -177,10 +183,17 @@ fn Bracket.close_in(self, line: Landscape, kind: Extreme, tolerance: F64) -> Sam
   best
 }
 
-// The peak that counts on one hill. A height is level at a peak, so it takes 26 of its digits to
-// place the peak to 13. Even a wide one's energy can be shown with 11, if it's listed with twins.
-fn summit(line: Landscape, hill: [Sample]) -> Sample {
-  peaks = extremes(line, hill, :peak, 1e-26)
+// The peak that counts on one hill, whose samples are up to `height` high.
+fn summit(line: Landscape, hill: [Sample], height: F64) -> Sample {
+  // Twins that have all but merged can lie between two samples, wherever there's room for the top.
+  samples = subdivide(line, hill, (a, b) => {
+    turn = a.turn_to(b)
+    turn > finest_turn and max(a.height(), b.height()) + turn * turn / 4.0 >= height - tie
+  })
+
+  // A peak is level, so it takes 26 digits of its height to place it to 13. Even a wide one's
+  // energy can be shown with 11, if it's listed with narrow twins.
+  peaks = extremes(line, samples, :peak, 1e-26)
   highest = peaks.max_by(peak => peak.height()) else panic("a hill has a top")
   peaks.first_where(peak => peak.rise_to(highest) <= tie) else panic("the highest equals itself")
 }

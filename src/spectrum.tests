@@ -80,6 +80,15 @@ test "of equal peaks with too little of a dip between them, only the first count
   expect are_near(twins(0.67), [0.22774271675], 1e-11)                  // They've merged.
 }
 
+// The dips here are 1e-4, 2e-5 and 5e-7 deep. Where the range starts decides where the samples
+// fall.
+test "the first of equal peaks counts even if they have all but merged" {
+  (middle, first) = each((0.662, 0.22759460362), (0.663, 0.22765166515), (0.6635, 0.22770393767))
+  pieces = "wall:2eV:0.3nm gap:1nm wall:2eV:{middle}nm gap:1nm wall:2eV:0.3nm"
+  from = Quantity(0.2 + F64(each(0..8)) / 1000.0)
+  expect are_near(energies_of(pieces, from, 0.3), [first], 1e-11)
+}
+
 // The second and third peaks here are both 1 high, with a dip of 0.6% between them.
 expect are_near(
   energies_of("well:0.1eV:1.9nm gap:0.1nm well:0.1eV:1.9nm", 0.1, 1.1),
