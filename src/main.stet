@@ -99,6 +99,9 @@ fn run_sweep(options: Options, line: Landscape, request: Sweep) {
   tops = bench.run_all(grids_for(options, line, energies), options.time, cores.count())
   found = List.filled_by(peaks.size, i => Resonance.new(trials, peaks[i], tops[i]))
   Console.print(report.resonances(line, plan, options.spread, trials, found))
+
+  exact = Spectrum.new(line, request.from, request.to) catch spectrum.TooLong(_) { return }
+  if exact.row_count() > found.size { Console.print(report.more_resonances) }
 }
 
 fn list_resonances(options: Options, line: Landscape, range: Range) {

@@ -522,3 +522,33 @@ test "the shortest wavelength can be in free space, in a well or in a wall" with
     expect refusal_of("resonances {line} gap:613.12nm").contains("wavelengths")
   })
 }
+
+const pointer = "\nA plane wave has more resonances here. The resonances command lists them.\n"
+
+test "a sweep points to resonances if it shows fewer" with scenarios {
+  set_time_limit(120s)
+  with_tool(() => {
+    output = output_of("sweep --from 0.82 --to 4.53 --points 3 --spread 20 wall:3eV:2nm")
+    expect output.contains("No resonance stands out") and output.ends_with("between them.{pointer}")
+  })
+}
+
+test "an unconfirmed peak counts as shown" with scenarios {
+  set_time_limit(120s)
+  line = "--from 0.6 --to 1.8 {double_wall}"
+  with_tool(() => {
+    output = output_of("sweep --points 4 --spread 20 --grid 0.03 --time 60 {line}")
+    expect output.count("Unconfirmed peak") == 1 and not output.contains(pointer)
+    expect output_of("resonances {line}").count("1.00000") == 1
+  })
+}
+
+test "a line that's too long for resonances is swept without pointing to it" with scenarios {
+  set_time_limit(120s)
+  (gap, is_listed) = each((612, true), (613, false))
+  with_tool(() => {
+    line = "wall:2eV:0.3nm gap:{gap}nm wall:2eV:0.3nm"
+    output = output_of("sweep --from 3.99 --to 4 --points 3 --spread 20 --time 1e-9 {line}")
+    expect output.ends_with(pointer) == is_listed
+  })
+}

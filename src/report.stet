@@ -214,6 +214,9 @@ fn resonance(plan: Plan, trial: Trial, is_doubtful: Bool = false) -> Text {
   "{name} near {sweep_energy(plan, trial)}: {shares.transmitted}% is transmitted{unfinished}."
 }
 
+pub const more_resonances =
+  "A plane wave has more resonances here. The resonances command lists them."
+
 pub fn exact_resonances(found: [Row]) -> Text {
   if found.is_empty() { return "There is no resonance in this range." }
 

@@ -21,3 +21,27 @@ packets   one for each energy, ± 5%
 Each is the probability of transmission. "textbook" averages the formula over the
 packet's energies, and "plane wave" is the formula at the one energy.
 END
+
+expect_output sweep --from 0.7 --to 1.1 \
+  wall:2eV:0.3nm gap:1nm wall:2eV:0.3nm gap:1nm wall:2eV:0.3nm <<'END'
+barriers  wall:2eV:0.3nm gap:1nm wall:2eV:0.3nm gap:1nm wall:2eV:0.3nm
+packets   one for each energy, ± 5%
+
+  energy  reflected  transmitted  remaining
+0.700 eV    99.863%       0.136%     0.001%  │
+0.732 eV    99.052%       0.947%     0.001%  │▏
+0.766 eV    94.443%       5.556%     0.001%  │█
+0.802 eV    82.811%      17.188%     0.001%  │███▍
+0.839 eV    71.971%      28.028%     0.001%  │█████▌
+0.877 eV    68.318%      31.681%     0.001%  │██████▎
+0.918 eV    66.889%      33.110%     0.001%  │██████▌ peak
+0.961 eV    73.762%      26.237%     0.001%  │█████▏
+1.005 eV    87.637%      12.362%     0.001%  │██▍
+1.051 eV    96.479%       3.520%     0.001%  │▋
+1.100 eV    99.174%       0.825%     0.001%  │▏
+
+In each row, the probabilities total 1 ± 1e-9.
+
+Resonance near 0.918 eV: 33.110% is transmitted.
+A plane wave has more resonances here. The resonances command lists them.
+END
