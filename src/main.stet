@@ -105,6 +105,8 @@ fn run_sweep(options: Options, line: Landscape, request: Sweep) {
 }
 
 fn list_resonances(options: Options, line: Landscape, range: Range) {
+  claim Bench.new never called
+
   exact = Spectrum.new(line, range.from, range.to)
   Console.print("{report.series_setup(line, options.spread)}\n")
   Console.print(report.exact_resonances(exact.rows(options.spread)))

@@ -242,6 +242,9 @@ fn exact_row(energy: Str, row: Row) -> List<Text> {
 
 // Gives rising energies six significant digits, or the fewest that let no two read alike.
 fn told_apart(energies: [F64]) -> List<Text> {
+  claim result.size == energies.size
+  claim every i in 1..result.size { result[i - 1] != result[i] }
+
   for digits in 6..=17 {
     texts = energies.map(energy => with_digits(energy, digits))
     if every i in 1..texts.size { texts[i - 1] != texts[i] } { return texts }

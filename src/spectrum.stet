@@ -47,6 +47,7 @@ fn shortest_wavelength(line: Landscape, from: Quantity, to: Quantity) -> F64 {
 
 pub fn Spectrum.new(line: Landscape, from: Quantity, to: Quantity) -> Spectrum {
   require from < to
+  claim fails == (line.length() > 1000.0 * shortest_wavelength(line, from, to))
 
   wavelength = shortest_wavelength(line, from, to)
   if line.length() > F64(max_wavelengths) * wavelength {
@@ -199,6 +200,17 @@ fn summit(line: Landscape, hill: [Sample], height: F64) -> Sample {
 }
 
 fn one_for_each_row(tops: [Sample]) -> List<Sample> {
+  // No resonance is left out, unless it's within one part in 1e10 of a row, and none is made up.
+  claim every top in tops {
+    any row in result {
+      identical(row, top) or row.distance_to(top) <= 1e-10 * row.energy.high
+    }
+  }
+
+  claim every row in result {
+    any top in tops { identical(row, top) }
+  }
+
   var rows = List<Sample>()
   for top in tops {
     is_shared = rows.last() is some(row) and row.distance_to(top) <= resolution * row.energy.high
