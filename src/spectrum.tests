@@ -1,4 +1,5 @@
 import math { pi }
+import ./landscape { Piece }
 import ./model
 import ./samples { Drawn, landscape_of }
 
@@ -160,4 +161,38 @@ test "any line's widths are those of a plain scan" (drawn: Drawn, start: Tenths)
       expect measures.width is none
     }
   }
+}
+
+type Scale = Int where -7 <= it <= 7
+
+// No plain scan can follow these. But a line passes as much from either side, and only the product
+// of a width and a wave number matters.
+test "a line with thick walls has the resonances of its mirror image, at any scale" (
+  drawn: Drawn,
+  scale: Scale,
+) {
+  factor = (10.0).powi(scale)
+  pieces = drawn.line().pieces.map(piece => {
+    Piece {
+      ..piece,
+      width: Quantity(piece.width * if piece.shape is :wall(_) { 15.0 } else { 1.0 }),
+    }
+  })
+
+  mirrored = pieces.reversed().map(piece => Piece {
+    shape: match piece.shape {
+      :wall(height) => :wall(Quantity(height * factor))
+      :well(depth) => :well(Quantity(depth * factor))
+      :gap => :gap
+    },
+    width: Quantity(piece.width / factor.sqrt()),
+  })
+
+  plain = Spectrum(Landscape { pieces }, 0.1, 1.0)
+  scaled = Spectrum(Landscape { pieces: mirrored }, Quantity(0.1 * factor), Quantity(factor))
+  expect are_near(
+    scaled.tops.map(top => top.energy.high / factor),
+    plain.tops.map(top => top.energy.high),
+    1e-10,
+  )
 }

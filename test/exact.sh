@@ -45,3 +45,13 @@ In each row, the probabilities total 1 ± 1e-9.
 Resonance near 0.918 eV: 33.110% is transmitted.
 A plane wave has more resonances here. The resonances command lists them.
 END
+
+# The longest line that's allowed. This well is transparent where 0.376030 n² / 613² - 3 eV is
+# positive, and n from 1,732 to 1,999 puts that under 1 eV. The last fall is within the range.
+timeout 60 "$PROGRAM" resonances --from 1e-9 --to 1 well:3eV:613nm > out
+test "$(grep -c ' eV  *1\.00000 ' out)" = 268
+
+# A dozen pieces, nearly as long. Each of the five boxes has 387 levels under 3.9 eV.
+boxes=$(for _ in 1 2 3 4 5; do echo gap:120nm wall:4eV:1nm; done)
+timeout 60 "$PROGRAM" resonances --from 1e-9 --to 3.9 --spread 20 gap:1nm wall:4eV:1nm $boxes > out
+test "$(grep -c '^ *[0-9].* eV' out)" = 1935
