@@ -6,7 +6,9 @@ trapped. Build it with `stet build -o tmp/tunnel`.
     tmp/tunnel run --energy 1 wall:2eV:0.3nm
     tmp/tunnel run --energy 1 --zoom wall:2eV:0.4nm gap:0.3nm wall:2eV:0.4nm
     tmp/tunnel sweep --from 0.5 --to 3 wall:2eV:0.2nm gap:1nm wall:2eV:0.2nm
+    tmp/tunnel resonances --from 0.1 --to 1.9 wall:2eV:0.6nm gap:1nm wall:2eV:0.6nm
     tmp/tunnel compare well:3eV:1nm
+    tmp/tunnel compare --energy 0.89 wall:2eV:0.3nm gap:1nm wall:2eV:0.3nm
 
 List the pieces from left to right, as `wall:HEIGHTeV:WIDTHnm`, `well:DEPTHeV:WIDTHnm` or
 `gap:WIDTHnm`. The packet comes from the left.
@@ -14,9 +16,11 @@ List the pieces from left to right, as `wall:HEIGHTeV:WIDTHnm`, `well:DEPTHeV:WI
 - `run` prints snapshots of one packet, and where it ended up. `--snapshots N` says how many, and
   `--zoom` shows the collision close up.
 - `sweep` sends a packet at each of a range of energies, and lists the resonances. A peak whose run
-  didn't finish is listed as unconfirmed, if the barriers are long or `--time` is short.
-- `compare` sets one wall or well beside the textbook formula, at each `--energy` that you give, or
-  at eight of its own.
+  didn't finish is listed as unconfirmed, if the barriers are long or `--time` is short. Its last
+  line points to `resonances` if that would list more.
+- `resonances` lists a plane wave's exact resonances, and sends no packet.
+- `compare` sets runs beside the exact answers, on any line that has a wall or a well. It tries each
+  `--energy` that you give, or eight from 1/4 to 3 times the largest height or depth.
 
 This is part of what `tmp/tunnel run --energy 1 --zoom wall:2eV:0.3nm` prints:
 
@@ -55,6 +59,41 @@ That supposes that nothing is trapped. So if you give a `--time`, and using all 
 would take over a minute, you're warned that the wave may stay. You never get both warnings. Without
 `--time`, a trapped wave can take about ten times what was foreseen, with no warning.
 
+## Exact resonances
+The `resonances` command above prints this table:
+
+```text
+     energy  plane wave   packet         width      lifetime
+0.228898 eV     1.00000  0.00358  6.552e-05 eV  1.005e+04 fs
+0.887069 eV     1.00000  0.02254   0.001617 eV        407 fs
+ 1.83622 eV     1.00000  0.21177     0.0353 eV      18.65 fs
+```
+
+Here a *resonance* is a peak from which the transmission falls by a hundredth of the peak's height,
+on both sides and within the range, before it gets any higher. Of equal peaks with no such fall
+between them, only the first counts. Two that are within one part in 1e10 share a row.
+
+- **energy** has six significant digits, or as many as it takes to tell the rows apart.
+- **plane wave** is the transmission at the peak.
+- **packet** is the exact transmission of a packet of `--spread` that's centered there, which is what
+  `run` should measure. Like `compare`'s "textbook", it takes in resonances that are too narrow to
+  show, since between thick walls they carry nearly all that passes.
+- **width** is taken at half of the peak's height, and **lifetime** is ħ divided by it. Both are `-`
+  if another resonance or an end of the range comes first. A width under 1e-10 of the energy is
+  `too narrow`, and that row has only its energy.
+
+`--grid` and `--time` change nothing here. A dozen pieces with 2,000 resonances take about two seconds
+on four cores.
+
+A sweep's peaks can differ from this list. A packet holds a range of energies, so it merges
+resonances that are within about a spread of each other, and shifts one that's on a slope. Little of
+it fits in a narrow resonance, which may then not stand out. A sweep also tries only some energies,
+and counts what's still trapped when its time is up.
+
+The exact answers come from transfer matrices, with about 31 digits (src/transfer.stet). The
+transmitted wave's phase turns by π at a resonance, however narrow it is. So the search and the
+average halve each step in energy until the phase turns little, and no peak can hide in a step.
+
 ## How it measures
 The real and imaginary parts advance each other from neighboring points (Visscher's leapfrog), with
 eight strips of the line side by side in SIMD lanes. Both ends absorb. One detector stands behind
@@ -79,6 +118,8 @@ its percentages are too coarse to show it.
 ## Limits
 - The particle is an electron, and the units are eV, nm and fs. Every energy, length and time is
   from 1e-9 to 1e9, a spread is at most 20%, and a line has at most 1,000,000 points.
+- `resonances` refuses a line that's over 1,000 of the shortest wavelength that its range has there.
+  A sweep of such a line doesn't point to it.
 - On the usual grid, a transmission is typically within a tenth of a percentage point of the exact
   one. On the side of a sharp resonance, with a spread of 1% or 2%, it can be off by three points,
   with no warning. A tiny one can be off by a tenth of itself, or by more if it's not settled. To
@@ -119,12 +160,19 @@ Proved:
   - It takes as given that a fused multiply-add treats zeros and NaNs as IEEE 754 says, which the
     prover doesn't know. src/scheme.tests tries that.
   - It doesn't cover the detectors' currents, which give *reflected* and *transmitted*.
-- **Resonances.** The peaks that a sweep finds are just those that rise above a ripple as NOTES.md
+- **A sweep's resonances.** The peaks that a sweep finds are just those that rise above a ripple as NOTES.md
   says, apart from one that's within 1e-12 of that limit. The run that's reported for a peak has
   that peak's energy or one between its two neighbors', and lets in at least as much. That this is
   near the true top is only tested. So are printing the list, and telling a resonance from a peak
   that the time limit made.
-- **Warnings.** Each command considers whether to warn before its runs begin. Whether it then does,
+- **Exact resonances.** Among the sampled transmissions, each top that falls by a hundredth on both
+  sides before any is higher is picked once, and nothing else is. Sharing a row drops only a
+  resonance that's within one part in 1e10 of it, and neighboring rows' energies never read alike.
+  `resonances` sends no packet. That the samples show every peak is mathematics that's only tested
+  here. So are the choice between equal peaks, the numbers in each row, and a sweep's last line.
+- **The longest line.** `resonances` refuses a line for its length exactly when that's over 1,000
+  of the shortest wavelength. Finding that wavelength is only tested.
+- **Warnings.** Each command that sends packets considers whether to warn before its runs begin. Whether it then does,
   and how good its estimate is, are only tested.
 
 The proofs are about calls that return. They don't rule out a panic.
@@ -135,4 +183,5 @@ would stop with an error and not print them.
 
 Only tested: that the plain scheme is quantum mechanics, so that the results match transfer matrices
 and the textbook formula and the ends don't echo. Also that the currents, and so whole runs, have
-the same bits as a plain loop's (src/plain.tests), and the pictures.
+the same bits as a plain loop's (src/plain.tests), and the pictures. The exact transmissions and
+their averages are tested against the textbook formula, plain scans and the known levels of a box.

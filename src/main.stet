@@ -16,7 +16,9 @@ import ./units { Quantity }
 
 // Sends an electron's wave packet at barriers, and measures what passes, reflects or stays trapped.
 // List the pieces from left to right, as in: wall:2eV:0.3nm gap:1nm well:0.5eV:2nm
-// A packet holds a range of energies, so a sweep can merge, shift or miss the exact resonances.
+// A packet blurs resonances, so a sweep's peaks can merge, shift or miss those of a plane wave.
+// The resonances command lists those exactly, with their widths and lifetimes, on a line of up to
+// 1,000 wavelengths. It takes no notice of --grid or --time. A sweep says if it would list more.
 data Options {
   spread: Spread = 5.0,  // the standard deviation of a packet's energy, in percent, up to 20
   grid: Quantity?,       // the distance between points (default: 1/40 of the shortest wavelength)
@@ -28,7 +30,7 @@ type Command =
   | run(piece: Pieces, Run)            // send one packet at the barriers
   | sweep(piece: Pieces, Sweep)        // try a range of energies, and find the resonances
   | resonances(piece: Pieces, Range)   // list a plane wave's exact resonances, and send no packet
-  | compare(piece: Barriers, Compare)  // check runs against the line's exact answers
+  | compare(piece: Barriers, Compare)  // check any line with a wall or well against theory
 
 type Pieces = List<Piece> where it.size > 0
 
