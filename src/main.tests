@@ -506,7 +506,7 @@ test "resonances refuses a line of over 1,000 wavelengths" with scenarios {
   with_tool(() => {
     expect refusal_of("resonances --from 1 --to 4 wall:2eV:0.3nm gap:700nm wall:2eV:0.3nm")
       == "tunnel: a line of 700.6 nm is over 1,000 wavelengths long, since the shortest is 0.6132 nm. "
-        + "Try a lower --to, or smaller barriers\n"
+        + "Try a narrower range, or smaller barriers\n"
   })
 }
 

@@ -98,7 +98,7 @@ pub fn refusal(reason: Refusal) -> Text {
 
 pub fn too_long(reason: TooLong) -> Text {
   "a line of {number(reason.length)} nm is over {spectrum.max_wavelengths.with_commas()} wavelengths "
-    + "long, since the shortest is {number(reason.wavelength)} nm. Try a lower --to, or smaller barriers"
+    + "long, since the shortest is {number(reason.wavelength)} nm. Try a narrower range, or smaller barriers"
 }
 
 pub fn comparison(trials: [Trial], answers: [Answer]) -> Text {
