@@ -14,8 +14,13 @@ None.
    of another run.
 8. `resonances` lists every resonance in my range once, however narrow or faint it is, and lists
    nothing else.
+9. With no `--mass`, or with `--mass 1`, I get just what an electron gives, with no line for its mass.
+10. With any other mass, all that I'm shown is that particle's, and is as good as an electron's.
 
 ## Other rules that a student would notice
+- A mass has no unit after it, and may have an exponent as an energy may, so `--mass 1e3` is 1000.
+- The usual grid, the usual time limit, the warnings and every refusal that counts wavelengths go by
+  the chosen particle's wavelength and speed.
 - The shortest wavelength is taken over the whole line, for the part of the packet that's within
   three standard deviations of its energy. Inside a wall it's 2π times the decay length.
 - The line is longer when there are snapshots, to show the transmitted wave.
