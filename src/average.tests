@@ -3,6 +3,7 @@ import ./landscape { Piece }
 import ./model
 import ./samples { Drawn, landscape_of }
 import ./textbook
+import ./units { electron }
 
 fn passed(line: Landscape, energy: Quantity, spread: Spread) -> F64 {
   transmissions(line, [energy], spread)[0]
@@ -11,7 +12,7 @@ fn passed(line: Landscape, energy: Quantity, spread: Spread) -> F64 {
 test "one piece's average is the textbook's" {
   barrier = Piece { shape: each(:wall(2.0), :well(2.0)), width: each(0.3, 2.0, 30.0) }
   packet = Packet { energy: each(0.8, 1.6, 2.0, 5.0), spread: each(0.1, 5.0, 20.0) }
-  expected = textbook.packet_transmission(barrier, packet)
+  expected = textbook.packet_transmission(barrier, electron, packet)
   expect passed(Landscape { pieces: [barrier] }, packet.energy, packet.spread)
     .is_near(expected, 1e-7 * expected + 1e-14)
 }
@@ -42,9 +43,9 @@ test "a peak counts for its area, even if it's narrower than a float's step" {
   line = Landscape { pieces: [wall, Piece { shape: :gap, width: 1.0 }, wall] }
   level = 0.88716028835  // the second level of a well that's 1 nm wide and 2 eV deep
   deviation = level * 1e-5
-  phase_rate =
-    (1.0 + 2.0 / units.wave_number(2.0 - level)) * units.wave_number(level) / (2.0 * level)
-  area = pi * textbook.transmission(wall, level) / (2.0 * phase_rate)
+  phase_rate = (1.0 + 2.0 / units.wave_number(2.0 - level, electron))
+    * units.wave_number(level, electron) / (2.0 * level)
+  area = pi * textbook.transmission(wall, electron, level) / (2.0 * phase_rate)
   expected = area / (deviation * tau.sqrt())
   expect passed(line, level, 1e-3).is_near(expected, 1e-3 * expected + 1e-16)
 }

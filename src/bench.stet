@@ -68,7 +68,8 @@ pub fn Bench.new(grid: Grid, time_limit: Quantity?, cores: Cores = 1) -> Bench {
 
 // How long a free packet takes from the left detector to the far side of the barriers and back.
 fn round_trip(grid: Grid) -> F64 {
-  2.0 * (2.0 * grid.packet.reach() + grid.landscape.length()) / grid.packet.speed()
+  2.0 * (2.0 * grid.packet.reach(grid.mass()) + grid.landscape.length())
+    / grid.packet.speed(grid.mass())
 }
 
 // About how many times a point will be advanced, if nothing is trapped.

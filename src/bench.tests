@@ -4,6 +4,7 @@ import ./model
 import ./packet { Packet }
 import ./plain
 import ./samples { coarse_grid, landscape_of }
+import ./units { Mass }
 
 const short_packet = Packet { energy: 1.0, spread: 20.0 }
 
@@ -74,6 +75,24 @@ test "any barriers transmit what transfer matrices say" (pieces: FewPieces) {
   Tally { transmitted, remaining, .. } = run(grid, 80.0).tally
   exact = model.packet_transmission(grid.landscape, 1.0, 20.0)
   expect transmitted - 0.02 <= exact <= transmitted + remaining + 0.02
+}
+
+// These runs are stopped on the way, so the wave's speed has to be right too.
+test "any particle runs as an electron does, on a line and a grid of as many wavelengths" (
+  pieces: FewPieces,
+  mass: Mass,
+  time: Hundredths,
+) {
+  set_time_limit(120s)
+  usual = random_grid(pieces)
+  line = samples.rescaled(usual.landscape, mass)
+  grid = Grid.new(line, short_packet, Quantity(usual.spacing / mass.sqrt()))
+  limit = Quantity(F64(time) / 4.0)
+  (found, expected) = (run(grid, limit), run(usual, limit))
+  expect found.tally.reflected.is_near(expected.tally.reflected, 1e-9)
+  expect found.tally.transmitted.is_near(expected.tally.transmitted, 1e-9)
+  expect found.time.is_near(expected.time, 1e-9)
+  expect Bench.new(grid, none).time_limit.is_near(Bench.new(usual, none).time_limit, 1e-9)
 }
 
 // Neither a slow part of the packet nor an echo from an end may still be on its way.

@@ -4,7 +4,7 @@
 //              ^ left detector                     ^ origin            ^ right detector
 import ./landscape { Landscape }
 import ./packet { Packet }
-import ./units { Quantity }
+import ./units { Mass, Quantity }
 
 part proofs/grid
 
@@ -32,21 +32,23 @@ pub type Grid {
 }
   claim @spacing * 20.0 <= @shortest_wavelength
   // No part of the packet has a wavelength under twenty points, in free space or in any piece.
-  claim carries(@spacing, @packet, 0.0)
-  claim every piece in @landscape.pieces { carries(@spacing, @packet, piece.potential()) }
+  claim carries(@spacing, @landscape.mass, @packet, 0.0)
+  claim every piece in @landscape.pieces {
+    carries(@spacing, @landscape.mass, @packet, piece.potential())
+  }
   claim encloses(@layout, @spacing, @landscape, @packet)
 
-// For an electron, a kinetic energy times the square of its wavelength is 1.50412 eV nm². The last
+// A kinetic energy times the mass and the square of the wavelength is 1.50412 eV nm². The last
 // digit here leaves room for rounding.
-spec fn has_twenty_points(spacing: F64, kinetic_energy: F64) -> Bool {
-  kinetic_energy * (spacing * spacing) <= 1.504121 / 400.0
+spec fn has_twenty_points(spacing: F64, mass: Mass, kinetic_energy: F64) -> Bool {
+  kinetic_energy * (mass * (spacing * spacing)) <= 1.504121 / 400.0
 }
 
 // This is about all of the packet that's within three standard deviations of its middle.
-pub spec fn carries(spacing: F64, packet: Packet, potential: F64) -> Bool {
+pub spec fn carries(spacing: F64, mass: Mass, packet: Packet, potential: F64) -> Bool {
   every energy: F64 {
     if packet.energy_at(-3.0) <= energy <= packet.energy_at(3.0) {
-      has_twenty_points(spacing, max(energy - potential, potential - energy))
+      has_twenty_points(spacing, mass, max(energy - potential, potential - energy))
     }
   }
 }
@@ -68,7 +70,7 @@ pub spec fn encloses(layout: Layout, spacing: F64, landscape: Landscape, packet:
   0 < left_detector
     and left_detector + 10 <= origin <= barriers_end
     and barriers_end + 10 <= right_detector <= runway_end < size <= 1_000_000
-    and spans(origin - left_detector, spacing, 2.0 * (packet.reach() + spacing))
+    and spans(origin - left_detector, spacing, 2.0 * (packet.reach(landscape.mass) + spacing))
     and spans(barriers_end - origin, spacing, landscape.length())
 }
 
@@ -91,12 +93,13 @@ pub fn Grid.new(
   // A grid is only called too coarse for a wavelength that's really on the line.
   claim if fails :too_coarse(refused, wavelength) {
     not (refused * 20.0 <= wavelength) and any energy: F64 {
-      is_reached(landscape, packet, energy) and identical(wavelength, units.wavelength(energy))
+      is_reached(landscape, packet, energy)
+        and identical(wavelength, units.wavelength(energy, landscape.mass))
     }
   }
 
   largest = largest_kinetic_energy(landscape, packet)
-  shortest_wavelength = units.wavelength(largest)
+  shortest_wavelength = units.wavelength(largest, landscape.mass)
   chosen = spacing else Quantity(round_down(shortest_wavelength / usual_points_per_wavelength))
 
   if not (chosen * min_points_per_wavelength <= shortest_wavelength) {
@@ -104,9 +107,11 @@ pub fn Grid.new(
   }
 
   proof {
-    carries_all_below(chosen, packet, largest, 0.0)
-    prove every piece in landscape.pieces { carries(chosen, packet, piece.potential()) } by {
-      carries_all_below(chosen, packet, largest, piece.potential())
+    carries_all_below(chosen, landscape.mass, packet, largest, 0.0)
+    prove every piece in landscape.pieces {
+      carries(chosen, landscape.mass, packet, piece.potential())
+    } by {
+      carries_all_below(chosen, landscape.mass, packet, largest, piece.potential())
     }
   }
 
@@ -150,13 +155,14 @@ pub spec fn is_reached(landscape: Landscape, packet: Packet, kinetic_energy: F64
 }
 
 fn lay_out(landscape: Landscape, packet: Packet, spacing: Quantity, runway: F64) -> Layout {
-  proved require carries(spacing, packet, 0.0)
+  proved require carries(spacing, landscape.mass, packet, 0.0)
   claim if succeeds { encloses(result, spacing, landscape, packet) }
 
-  absorber = absorber_wavelengths * packet.wavelength()
-  approach = 2.0 * (packet.reach() + spacing)
-  lengths = [absorber, approach, landscape.length(), packet.wavelength(), runway, absorber]
-  proof wavelength_is_long(packet, spacing)
+  wavelength = packet.wavelength(landscape.mass)
+  absorber = absorber_wavelengths * wavelength
+  approach = 2.0 * (packet.reach(landscape.mass) + spacing)
+  lengths = [absorber, approach, landscape.length(), wavelength, runway, absorber]
+  proof wavelength_is_long(packet, landscape.mass, spacing)
 
   too_many = Refusal.too_many_points(spacing: spacing, length: lengths.sum())
   left_detector = point_after(0, lengths[0], spacing) else fail too_many
@@ -189,6 +195,8 @@ pub fn round_down(length: F64) -> F64 {
   F64.from_decimal(digits, exponent)
 }
 
+pub fn Grid.mass(self) -> Mass { @landscape.mass }
+
 // Each point stands for a cell of the line, and this is where that cell begins, in nm.
 pub fn Grid.cell_start(self, index: Int) -> F64 { F64(index - @layout.origin) * @spacing }
 
@@ -205,7 +213,7 @@ pub fn Grid.potential(self, index: Int) -> F64 {
   }
 
   // That's under a quarter of the energy that couples neighboring points.
-  claim result.abs() <= 0.0092 / (@spacing * @spacing)
+  claim result.abs() <= 0.0092 / (@mass() * (@spacing * @spacing))
 
   proof pieces_are_gentle(self)
   proof if 0 <= index < @layout.size {

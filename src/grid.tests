@@ -11,6 +11,20 @@ test "a wavelength needs twenty points" {
   expect grid_for("wall:1eV:1nm", 1.1, 0.057) fails :too_coarse(_, _)
 }
 
+test "a heavier particle needs a finer grid, and a lighter one doesn't" {
+  (mass, enough, too_coarse) = each((100.0, 0.0057, 0.0058), (0.01, 0.57, 0.58))
+  line = Landscape { ..landscape_of("wall:1eV:1nm"), mass: Mass(mass) }
+  packet = Packet { energy: 1.0, spread: 5.0 }
+  expect Grid.new(line, packet, Quantity(enough)) succeeds
+  expect Grid.new(line, packet, Quantity(too_coarse)) fails :too_coarse(_, _)
+}
+
+test "the shortest and the longest waves that can be asked for get a grid" {
+  (energy, mass, pieces) = each((1e9, 10_000.0, "well:1e9eV:1e-9nm"), (1e-9, 0.001, "gap:1e9nm"))
+  line = Landscape { ..landscape_of(pieces), mass: Mass(mass) }
+  expect Grid.new(line, Packet { energy: Quantity(energy), spread: 20.0 }, none) succeeds
+}
+
 test "a deep well or a tall wall, anywhere on the line, needs a finer grid" {
   pieces = each("well:4eV:1nm", "wall:6eV:1nm", "gap:1nm wall:1eV:1nm well:4eV:1nm gap:1nm")
   expect grid_for(pieces, 1.0, 0.027) succeeds

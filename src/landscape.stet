@@ -1,6 +1,6 @@
 // The walls, wells and gaps that a student lays along the line, from left to right. The first
 // begins at 0 nm, and each of the others begins where the last one ended, so none can overlap.
-import ./units { Quantity }
+import ./units { Mass, Quantity }
 
 part proofs/landscape
 
@@ -46,8 +46,10 @@ fn read_quantity(text: Str, unit: Str) -> Quantity? {
   Quantity.of(try number.to_float())
 }
 
-// No command line has room for this many. The limit keeps the rounding of a sum over them small.
-pub data Landscape { pieces: List<Piece> } where pieces.size <= 1_000_000_000
+// `mass` is the particle's, which is the same all along the line. No command line has room for this
+// many pieces. The limit keeps the rounding of a sum over them small.
+pub data Landscape { pieces: List<Piece>, mass: Mass = units.electron }
+  where pieces.size <= 1_000_000_000
 
 pub fn Landscape.length(self) -> F64 {
   claim 0.0 <= result <= 2e18

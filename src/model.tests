@@ -7,7 +7,7 @@ const two_m_over_hbar_squared = 26.24684
 
 // Carries the solutions cos(kx) and sin(kx) through each piece in turn, by its transfer matrix.
 pub fn exact_transmission(line: Landscape, energy: F64) -> F64 {
-  k = (two_m_over_hbar_squared * energy).sqrt()
+  k = (two_m_over_hbar_squared * line.mass * energy).sqrt()
   var solutions = [(1.0, 0.0), (0.0, k)]  // each is a value and a slope
   for piece in line.pieces {
     potential: F64 = match piece.shape {
@@ -16,7 +16,7 @@ pub fn exact_transmission(line: Landscape, energy: F64) -> F64 {
       :gap => 0.0
     }
 
-    squared = two_m_over_hbar_squared * (energy - potential)
+    squared = two_m_over_hbar_squared * line.mass * (energy - potential)
     q = squared.abs().sqrt()
     (even, odd) = if squared > 0.0 {
       ((q * piece.width).cos(), (q * piece.width).sin() / q)

@@ -17,15 +17,17 @@ pub data View { left: F64, right: F64, first_time: F64, last_time: F64 }
 
 // The whole journey, or with `zoom`, a close look at the collision.
 pub fn View.new(line: Landscape, packet: Packet, zoom: Bool) -> View {
-  margin = if zoom { 1.5 * packet.wavelength() } else { packet.reach() + 3.0 * packet.width() }
+  (width, reach, speed) =
+    (packet.width(line.mass), packet.reach(line.mass), packet.speed(line.mass))
+  margin = if zoom { 1.5 * packet.wavelength(line.mass) } else { reach + 3.0 * width }
 
   // How far the packet's center is before the barriers at first, and past them at last.
-  lead = if zoom { 2.0 * packet.width() } else { packet.reach() }
+  lead = if zoom { 2.0 * width } else { reach }
   View {
     left: -margin,
     right: line.length() + margin,
-    first_time: (packet.reach() - lead) / packet.speed(),
-    last_time: (packet.reach() + line.length() + lead) / packet.speed(),
+    first_time: (reach - lead) / speed,
+    last_time: (reach + line.length() + lead) / speed,
   }
 }
 

@@ -58,7 +58,9 @@ pub fn Line.probability(self, from: Int, to: Int) -> F64 {
   total
 }
 
-fn hopping_energy(grid: Grid) -> F64 { units.kinetic_scale / (grid.spacing * grid.spacing) }
+fn hopping_energy(grid: Grid) -> F64 {
+  units.kinetic_scale(grid.mass()) / (grid.spacing * grid.spacing)
+}
 
 fn time_step(grid: Grid) -> F64 { coupling * units.hbar / hopping_energy(grid) }
 
@@ -76,10 +78,10 @@ pub fn launch(grid: Grid) -> Line {
     survival: (-phase_per_ev * (2.5 * packet.energy * grid.absorber_depth(at).powi(4))).exp(),
   })
 
-  phase_per_point = packet.wave_number() * grid.spacing
-  center = -packet.reach() - grid.spacing
+  phase_per_point = packet.wave_number(grid.mass()) * grid.spacing
+  center = -packet.reach(grid.mass()) - grid.spacing
   for at in layout.left_detector..layout.origin {
-    amplitude = packet.envelope(grid.cell_start(at) + grid.spacing / 2.0 - center)
+    amplitude = packet.envelope(grid.cell_start(at) + grid.spacing / 2.0 - center, grid.mass())
     phase = phase_per_point * F64(at - layout.origin)
     points[at].real = amplitude * phase.cos()
     points[at].imaginary = amplitude * phase.sin()

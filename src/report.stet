@@ -27,10 +27,11 @@ pub fn probability(value: F64) -> Text {
 
 pub fn setup(grid: Grid) -> Text {
   packet = grid.packet
+  (wavelength, width) = (packet.wavelength(grid.mass()), packet.width(grid.mass()))
   lines = [
     "barriers  {grid.landscape.description()}",
-    "packet    {packet.energy} eV ± {packet.spread}%, wavelength {number(packet.wavelength())} nm, "
-      + "width {number(packet.width())} nm",
+    "packet    {packet.energy} eV ± {packet.spread}%, wavelength {number(wavelength)} nm, "
+      + "width {number(width)} nm",
     "grid      {grid.layout.size.with_commas()} points, {grid.spacing} nm apart",
   ]
   lines.join("\n")

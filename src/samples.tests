@@ -2,11 +2,18 @@
 import ./grid { Grid }
 import ./landscape { Landscape, Piece }
 import ./packet { Packet }
-import ./units { Quantity }
+import ./units { Mass, Quantity }
 
 // Reads pieces as they're written on a command line.
 pub fn landscape_of(words: Str) -> Landscape {
   Landscape { pieces: words.words().map(word => Piece.read(word) else panic("not a piece")) }
+}
+
+// A line that is to this mass what `line` is to an electron: as many wavelengths wide in each
+// piece.
+pub fn rescaled(line: Landscape, mass: Mass) -> Landscape {
+  pieces = line.pieces.map(piece => Piece { ..piece, width: Quantity(piece.width / mass.sqrt()) })
+  Landscape { pieces, mass }
 }
 
 // The coarsest grid that's allowed, which keeps the tests quick.

@@ -42,7 +42,7 @@ fn shortest_wavelength(line: Landscape, from: Quantity, to: Quantity) -> F64 {
     largest = max(largest, max(to - piece.potential(), piece.potential() - from))
   }
 
-  units.wavelength(largest)
+  units.wavelength(largest, line.mass)
 }
 
 pub fn Spectrum.new(line: Landscape, from: Quantity, to: Quantity) -> Spectrum {

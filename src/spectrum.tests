@@ -2,6 +2,7 @@ import math { pi }
 import ./landscape { Piece }
 import ./model
 import ./samples { Drawn, landscape_of }
+import ./units { Mass, electron }
 
 fn energies_of(pieces: Str, from: Quantity, to: Quantity) -> List<F64> {
   Spectrum(landscape_of(pieces), from, to).tops.map(top => top.energy.high)
@@ -14,7 +15,7 @@ fn are_near(found: [F64], expected: [F64], tolerance: F64) -> Bool {
 
 // A piece is transparent when a whole number of half wavelengths fit across it.
 fn transparent_at(potential: F64, width: F64, half_waves: Int) -> F64 {
-  potential + units.kinetic_scale * (F64(half_waves) * pi / width).powi(2)
+  potential + units.kinetic_scale(electron) * (F64(half_waves) * pi / width).powi(2)
 }
 
 test "one wall's resonances are the textbook's, to twelve digits" {
@@ -133,8 +134,8 @@ test "a narrow peak is measured, however faint, until its width is 1e-10 of its 
     model.exact_transmission(landscape_of("wall:2eV:{min(width, 20.0)}nm"), level)
   }) else panic("there are two")
 
-  phase_rate =
-    (1.0 + 2.0 / units.wave_number(2.0 - level)) * units.wave_number(level) / (2.0 * level)
+  phase_rate = (1.0 + 2.0 / units.wave_number(2.0 - level, electron))
+    * units.wave_number(level, electron) / (2.0 * level)
   width = (a + b) / (2.0 * phase_rate)
 
   [row] = rows_of("wall:2eV:{left}nm gap:1nm wall:2eV:{right}nm", 0.5, 1.0) else panic("one row")
@@ -161,6 +162,15 @@ test "any line's widths are those of a plain scan" (drawn: Drawn, start: Tenths)
       expect measures.width is none
     }
   }
+}
+
+test "any particle has an electron's resonances, on a line of as many wavelengths" (
+  drawn: Drawn,
+  mass: Mass,
+) {
+  found = Spectrum(samples.rescaled(drawn.line(), mass), 0.1, 1.0).tops
+  expected = Spectrum(drawn.line(), 0.1, 1.0).tops
+  expect are_near(found.map(top => top.energy.high), expected.map(top => top.energy.high), 1e-10)
 }
 
 type Scale = Int where -7 <= it <= 7

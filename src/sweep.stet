@@ -246,9 +246,10 @@ fn blurs_the_modes(line: Landscape, packet: Packet) -> Bool {
   length = line.pieces.sum(piece => {
     if piece.potential() > packet.energy_at(1.0) { return F64(piece.width) }
 
-    inside = max(units.wave_number(max(packet.energy - piece.potential(), 0.0)), lowest_mode)
-    piece.width * max(packet.wave_number() / inside, 1.0)
+    kinetic_energy = max(packet.energy - piece.potential(), 0.0)
+    inside = max(units.wave_number(kinetic_energy, line.mass), lowest_mode)
+    piece.width * max(packet.wave_number(line.mass) / inside, 1.0)
   })
 
-  length > pi * packet.width()
+  length > pi * packet.width(line.mass)
 }

@@ -1,6 +1,7 @@
 import ./grid { Grid }
 import ./model
 import ./samples { landscape_of }
+import ./units { Mass }
 
 fn peak_indexes(values: [F64]) -> List<Int> { find_peaks(values).map(peak => Int(peak.index)) }
 
@@ -62,6 +63,18 @@ test "a packet can't tell apart a box's levels, if they're within 1.5 spreads of
     "wall:{2.0 * above}eV:1e-3nm wall:{height}eV:{length}nm wall:{2.0 * above}eV:1e-3nm"
   )
   if above - below < 1.5 * packet.energy * spread / 100.0 { expect blurs_the_modes(line, packet) }
+}
+
+// This packet is 1.95 nm wide for an electron. Over the raised floor, its wave is half as fast.
+test "barriers can echo from as many wavelengths on, whatever the mass" (mass: Mass) {
+  (pieces, can_echo) = each(
+    ("gap:6.1nm", false),
+    ("gap:6.2nm", true),
+    ("wall:0.75eV:3nm", false),
+    ("wall:0.75eV:3.1nm", true),
+  )
+  line = samples.rescaled(landscape_of(pieces), mass)
+  expect blurs_the_modes(line, Packet { energy: 1.0, spread: 10.0 }) == can_echo
 }
 
 fn measured_peaks(pieces: Str, plan: Plan) -> List<F64> {

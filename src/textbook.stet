@@ -6,7 +6,7 @@ import ./landscape { Landscape, Piece }
 import ./packet { Packet, Spread }
 import ./precise { Precise }
 import ./transfer
-import ./units { Quantity }
+import ./units { Mass, Quantity }
 
 // The transmission at one energy, and its average over a packet that's centered there.
 pub data Answer { plane_wave: F64, packet: F64 }
@@ -15,8 +15,8 @@ pub data Answer { plane_wave: F64, packet: F64 }
 pub fn answers(line: Landscape, energies: [Quantity], spread: Spread) -> List<Answer> {
   if line.pieces is [barrier] {
     return energies.map(energy => Answer {
-      plane_wave: transmission(barrier, energy),
-      packet: packet_transmission(barrier, Packet { energy, spread }),
+      plane_wave: transmission(barrier, line.mass, energy),
+      packet: packet_transmission(barrier, line.mass, Packet { energy, spread }),
     })
   }
 
@@ -36,9 +36,9 @@ const max_halvings = 20
 
 // For a wave of exactly this energy: T = 1 / (1 + V² sinh²(κa) / 4E(V - E)) below the top of a
 // wall, and the same with sin(ka) and E - V above it.
-pub fn transmission(barrier: Piece, energy: F64) -> F64 {
+pub fn transmission(barrier: Piece, mass: Mass, energy: F64) -> F64 {
   potential = barrier.potential()
-  phase = units.wave_number(energy - potential) * barrier.width
+  phase = units.wave_number(energy - potential, mass) * barrier.width
 
   // Dividing by the phase joins the two formulas at E = V, where each by itself is 0 / 0.
   ratio = if phase == 0.0 {
@@ -46,20 +46,22 @@ pub fn transmission(barrier: Piece, energy: F64) -> F64 {
   } else if energy < potential {
     phase.sinh() / phase
   } else {
-    phase.sin() / phase
+    phase.sin_full_range() / phase
   }
 
-  1.0 / (1.0 + (potential * barrier.width * ratio).powi(2) / (4.0 * energy * units.kinetic_scale))
+  1.0 / (
+    1.0 + (potential * barrier.width * ratio).powi(2) / (4.0 * energy * units.kinetic_scale(mass))
+  )
 }
 
 // A packet holds a range of energies, so a run should match the formula's average over them.
-pub fn packet_transmission(barrier: Piece, packet: Packet) -> F64 {
+pub fn packet_transmission(barrier: Piece, mass: Mass, packet: Packet) -> F64 {
   last = deviations_covered * slices_per_deviation
   var passed = 0.0
   for i in -last..last {
     from = F64(i) / F64(slices_per_deviation)
     to = F64(i + 1) / F64(slices_per_deviation)
-    passed += passed_between(barrier, packet, from, to, max_halvings)
+    passed += passed_between(barrier, mass, packet, from, to, max_halvings)
   }
 
   passed
@@ -67,13 +69,20 @@ pub fn packet_transmission(barrier: Piece, packet: Packet) -> F64 {
 
 // What passes of the packet's part between two deviations, by Simpson's rule. A wide wall has very
 // narrow peaks just above its top, so a slice is halved until that changes its answer no more.
-fn passed_between(barrier: Piece, packet: Packet, from: F64, to: F64, halvings: Int) -> F64 {
+fn passed_between(
+  barrier: Piece,
+  mass: Mass,
+  packet: Packet,
+  from: F64,
+  to: F64,
+  halvings: Int,
+) -> F64 {
   width = to - from
   var samples = [0.0; 5]
   for i in 0..5 {
     deviations = from + F64(i) * width / 4.0
     density = (-deviations * deviations / 2.0).exp() / tau.sqrt()
-    samples[i] = density * transmission(barrier, packet.energy_at(deviations))
+    samples[i] = density * transmission(barrier, mass, packet.energy_at(deviations))
   }
 
   [a, b, c, d, e] = samples
@@ -82,17 +91,18 @@ fn passed_between(barrier: Piece, packet: Packet, from: F64, to: F64, halvings: 
   is_steady = (halves - whole).abs() <= 1e-8 * halves + 1e-16
 
   // Across several ripples, the samples could all fall on the same part of one.
-  turn = phase_across(barrier, packet.energy_at(to)) - phase_across(barrier, packet.energy_at(from))
+  turn = phase_across(barrier, mass, packet.energy_at(to))
+    - phase_across(barrier, mass, packet.energy_at(from))
   if halvings == 0 or (is_steady and turn < 1.0) { return halves * width }
 
   middle = from + width / 2.0
-  passed_between(barrier, packet, from, middle, halvings - 1)
-    + passed_between(barrier, packet, middle, to, halvings - 1)
+  passed_between(barrier, mass, packet, from, middle, halvings - 1)
+    + passed_between(barrier, mass, packet, middle, to, halvings - 1)
 }
 
 // The formula has a ripple for every π of this, and none below the top of a wall.
-fn phase_across(barrier: Piece, energy: F64) -> F64 {
-  units.wave_number(max(energy - barrier.potential(), 0.0)) * barrier.width
+fn phase_across(barrier: Piece, mass: Mass, energy: F64) -> F64 {
+  units.wave_number(max(energy - barrier.potential(), 0.0), mass) * barrier.width
 }
 
 // Energies that show tunneling, the top of the highest wall and the ripples above it. At the very

@@ -1,15 +1,19 @@
 import math
 import ./model
 import ./samples { landscape_of }
+import ./units { electron }
 
 // At half a wall's height, T = 1 / cosh²(κa), and here κ is 5.1232 per nm.
-expect transmission(Piece { shape: :wall(2.0), width: 0.3 }, 1.0).is_near(0.16897, 1e-5)
+expect transmission(Piece { shape: :wall(2.0), width: 0.3 }, electron, 1.0).is_near(0.16897, 1e-5)
 
 // A well is transparent when half a wavelength fits across it.
-expect transmission(Piece { shape: :well(3.0), width: 0.306607 }, 1.0).is_near(1.0, 1e-9)
+expect transmission(Piece { shape: :well(3.0), width: 0.306607 }, electron, 1.0).is_near(1.0, 1e-9)
 
 // Here sinh overflows.
-expect transmission(Piece { shape: :wall(1e9), width: 1e9 }, 1.0) == 0.0
+expect transmission(Piece { shape: :wall(1e9), width: 1e9 }, electron, 1.0) == 0.0
+
+// A heavy particle's phase can be past the range of the usual sine.
+expect transmission(Piece { shape: :gap, width: 746480940.0 }, 10_000.0, 1e9) == 1.0
 
 expect telling_energies(landscape_of("wall:1eV:1nm gap:9nm well:4eV:1nm wall:2eV:1nm"))
   == [1.0, 2.0, 3.0, 4.0, 5.0, 6.0, 8.0, 12.0]
@@ -18,19 +22,31 @@ test "the formula agrees with transfer matrices, below, at and above the top" {
   barrier = Piece { shape: each(:wall(1.0), :well(1.0), :gap), width: each(0.01, 0.4, 3.0) }
   line = Landscape { pieces: [barrier] }
   energy = each(0.01, 0.5, 1.0 - 1e-12, 1.0, 1.0 + 1e-12, 1.7, 30.0)
-  expect (transmission(barrier, energy) / model.exact_transmission(line, energy)).is_near(1.0, 1e-5)
+  expect (transmission(barrier, electron, energy) / model.exact_transmission(line, energy)).is_near(
+    1.0,
+    1e-5,
+  )
 
-  averaged = packet_transmission(barrier, Packet { energy, spread: 5.0 })
+  averaged = packet_transmission(barrier, electron, Packet { energy, spread: 5.0 })
   expect (averaged / model.packet_transmission(line, energy, 5.0)).is_near(1.0, 1e-5)
 }
 
-test "the formula always gives a probability" (barrier: Piece, energy: Quantity) {
-  expect 0.0 <= transmission(barrier, energy) <= 1.0
+test "any particle's answers agree with transfer matrices, for one piece or several" (mass: Mass) {
+  pieces = each("wall:1eV:0.4nm", "well:1eV:3nm", "wall:1eV:0.2nm gap:1nm wall:2eV:0.1nm")
+  line = samples.rescaled(landscape_of(pieces), mass)
+  energy: Quantity = each(0.5, 1.7)
+  answer = answers(line, [energy], 5.0)[0]
+  expect (answer.plane_wave / model.exact_transmission(line, energy)).is_near(1.0, 1e-5)
+  expect (answer.packet / model.packet_transmission(line, energy, 5.0)).is_near(1.0, 1e-5)
+}
+
+test "the formula always gives a probability" (barrier: Piece, mass: Mass, energy: Quantity) {
+  expect 0.0 <= transmission(barrier, mass, energy) <= 1.0
 }
 
 test "the average includes a packet's far edge, which may be all that passes" {
   barrier = Piece { shape: :wall(2.0), width: 2.0 }
-  averaged = packet_transmission(barrier, Packet { energy: 0.8, spread: 20.0 })
+  averaged = packet_transmission(barrier, electron, Packet { energy: 0.8, spread: 20.0 })
   expect averaged.is_near(
     model.packet_transmission(Landscape { pieces: [barrier] }, 0.8, 20.0),
     1e-11,
@@ -41,15 +57,23 @@ test "the average includes a packet's far edge, which may be all that passes" {
 // from transfer matrices, at 100,000 energies to a standard deviation.
 test "the average over a wide wall doesn't miss or overweigh its narrow peaks" {
   barrier = Piece { shape: :wall(2.0), width: 30.0 }
-  expect packet_transmission(barrier, Packet { energy: 1.6, spread: 20.0 }).is_near(0.055383, 1e-6)
-  expect packet_transmission(barrier, Packet { energy: 1.6, spread: 5.0 }).is_near(1.92e-7, 1e-9)
+  expect packet_transmission(barrier, electron, Packet { energy: 1.6, spread: 20.0 })
+    .is_near(0.055383, 1e-6)
+  expect packet_transmission(barrier, electron, Packet { energy: 1.6, spread: 5.0 })
+    .is_near(1.92e-7, 1e-9)
+}
+
+test "a heavy particle's average over a wide wall doesn't miss its narrow peaks either" {
+  barrier = Piece { shape: :wall(2.0), width: 0.3 }
+  expect packet_transmission(barrier, 10_000.0, Packet { energy: 1.6, spread: 20.0 })
+    .is_near(0.055383, 1e-6)
 }
 
 // Here some evenly spaced samples are a whole ripple apart. A wall of 5 nm has the same average.
 test "the average over a wide wall isn't fooled by samples that agree" {
   packet = Packet { energy: 1.2, spread: 20.0 }
-  narrow = packet_transmission(Piece { shape: :wall(1.0), width: 5.0 }, packet)
-  expect packet_transmission(Piece { shape: :wall(1.0), width: 500.0 }, packet)
+  narrow = packet_transmission(Piece { shape: :wall(1.0), width: 5.0 }, electron, packet)
+  expect packet_transmission(Piece { shape: :wall(1.0), width: 500.0 }, electron, packet)
     .is_near(narrow, 1e-5)
 }
 
@@ -74,6 +98,7 @@ test "a wide wall's average is that of its ripples, whatever its width" (
     expected += 2.0 * k * q / (k * k + q * q) * density * step * q / k
   }
 
-  averaged = packet_transmission(Piece { shape: :wall(1.0), width: Quantity(F64(width)) }, packet)
+  averaged =
+    packet_transmission(Piece { shape: :wall(1.0), width: Quantity(F64(width)) }, electron, packet)
   expect (averaged / expected).is_near(1.0, 1e-5)
 }

@@ -59,9 +59,10 @@ pub fn sample(line: Landscape, energy: Precise) -> Sample {
   // At low energies the true phase can turn back, by up to half of this logarithm.
   var phase = 2.0 * energy.high.ln()
   outside = energy.high.sqrt()
+  unit = units.kinetic_scale(line.mass).sqrt()
   for piece in line.pieces {
     kinetic = energy.minus(Precise(piece.potential()))
-    width = piece.width / units.kinetic_scale.sqrt()
+    width = piece.width / unit
     next = here.across(kinetic, width)
     phase += turn_across(here.wave(outside), next.wave(outside), kinetic.high, width)
     here = next

@@ -3,7 +3,7 @@ import ./landscape { Piece }
 import ./model
 import ./samples { Drawn, landscape_of }
 import ./textbook
-import ./units { Quantity }
+import ./units { Mass, Quantity, electron }
 
 type Hundredths = Int where 1 <= it <= 600
 
@@ -14,18 +14,28 @@ test "any line's transmission is what plain transfer matrices give" (drawn: Draw
   expect exact.height().is_near(exact.transmission().ln(), 1e-12)
 }
 
+test "any particle's transmission is what plain transfer matrices give" (
+  drawn: Drawn,
+  mass: Mass,
+  at: Hundredths,
+) {
+  (line, energy) = (samples.rescaled(drawn.line(), mass), F64(at) / 100.0)
+  exact = sample(line, Precise(energy)).transmission()
+  expect (exact / model.exact_transmission(line, energy)).is_near(1.0, 1e-3)
+}
+
 test "one piece's transmission is the textbook's, below, at and above the top" {
   barrier = Piece { shape: each(:wall(1.0), :well(1.0), :gap), width: each(1e-9, 0.4, 3.0, 60.0) }
   energy = each(1e-9, 0.5, 1.0 - 1e-12, 1.0, 1.0 + 1e-12, 1.7, 30.0)
   exact = sample(Landscape { pieces: [barrier] }, Precise(energy)).transmission()
-  expect (exact / textbook.transmission(barrier, energy)).is_near(1.0, 1e-10)
+  expect (exact / textbook.transmission(barrier, electron, energy)).is_near(1.0, 1e-10)
 }
 
 // At half a wall's height, T = 1 / cosh²(κa).
 test "a transmission that's too small for a float still has a height" {
   exact = sample(landscape_of("wall:2eV:1000nm"), Precise(1.0))
   expect exact.transmission() == 0.0
-  expect exact.height().is_near((4.0).ln() - 2000.0 * units.wave_number(1.0), 1e-9)
+  expect exact.height().is_near((4.0).ln() - 2000.0 * units.wave_number(1.0, electron), 1e-9)
 }
 
 test "a rise is measured even where the heights are the same float" {

@@ -23,7 +23,9 @@ pub spec fn Wave.run(self) -> Run { @split.run }
 pub data Outflow { left: F64 = 0.0, right: F64 = 0.0 }
 
 // The energy that couples neighboring points, in eV.
-fn hopping_energy(grid: Grid) -> F64 { units.kinetic_scale / (grid.spacing * grid.spacing) }
+fn hopping_energy(grid: Grid) -> F64 {
+  units.kinetic_scale(grid.mass()) / (grid.spacing * grid.spacing)
+}
 
 pub fn time_step(grid: Grid) -> F64 { coupling * units.hbar / hopping_energy(grid) }
 
@@ -52,7 +54,7 @@ pub fn Wave.launch(grid: Grid, cores: Cores = 1) -> Wave {
 }
 
 // The packet has its true wavelength, which `matched_potential` relies on.
-fn launch_phase(grid: Grid) -> F64 { grid.packet.wave_number() * grid.spacing }
+fn launch_phase(grid: Grid) -> F64 { grid.packet.wave_number(grid.mass()) * grid.spacing }
 
 // The line that the plain run starts from. Only proofs read it, so its lists are never made.
 fn line_of(grid: Grid, phase_per_point: F64) -> ProofOnly<Line> {
@@ -99,8 +101,8 @@ fn first_value(grid: Grid, phase_per_point: F64, at: Int) -> Value {
 fn packet_at(grid: Grid, phase_per_point: F64, at: Int) -> Value {
   if not is_in_approach(grid, at) { return Value {} }
 
-  center = -grid.packet.reach() - grid.spacing
-  amplitude = grid.packet.envelope(grid.cell_start(at) + grid.spacing / 2.0 - center)
+  center = -grid.packet.reach(grid.mass()) - grid.spacing
+  amplitude = grid.packet.envelope(grid.cell_start(at) + grid.spacing / 2.0 - center, grid.mass())
   phase = phase_per_point * F64(at - grid.layout.origin)
   Value { real: amplitude * phase.cos(), imaginary: amplitude * phase.sin() }
 }
@@ -148,16 +150,17 @@ pub proof fn every_grid_is_sound(grid: Grid, at: Int) {
 }
 
 proof fn matched_potential_is_gentle(grid: Grid, potential: F64) {
-  require potential.abs() <= 0.0092 / (grid.spacing * grid.spacing)
-  claim matched_potential(grid, potential).abs() <= 0.01 / (grid.spacing * grid.spacing)
+  require potential.abs() <= 0.0092 / (grid.mass() * (grid.spacing * grid.spacing))
+  claim matched_potential(grid, potential).abs()
+    <= 0.01 / (grid.mass() * (grid.spacing * grid.spacing))
 
   prove grid.packet.energy_at(-3.0) <= grid.packet.energy <= grid.packet.energy_at(3.0)
-  prove grid.packet.energy * (grid.spacing * grid.spacing) <= 0.004
+  prove grid.packet.energy * (grid.mass() * (grid.spacing * grid.spacing)) <= 0.004
   prove ((potential - 2.0 * grid.packet.energy) / (12.0 * hopping_energy(grid))).abs() <= 0.05
 }
 
 proof fn gentle_potential_is_stable(grid: Grid, potential: F64) {
-  require potential.abs() <= 0.01 / (grid.spacing * grid.spacing)
+  require potential.abs() <= 0.01 / (grid.mass() * (grid.spacing * grid.spacing))
   claim (2.0 * coupling + time_step(grid) / units.hbar * potential).abs() + 2.0 * coupling < 2.0
 }
 

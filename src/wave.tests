@@ -1,6 +1,7 @@
 import ./model
 import ./packet { Packet }
 import ./samples { coarse_grid }
+import ./units { Mass, electron }
 
 fn Wave.between_detectors(self) -> F64 {
   @probability(@grid.layout.left_detector, @grid.layout.right_detector)
@@ -22,14 +23,14 @@ test "a free packet moves and spreads as the textbook says" {
   packet = Packet { energy: 1.0, spread: 20.0 }
   var wave = Wave.launch(Grid.new(samples.landscape_of("gap:20nm"), packet, none))
   (start, first_width) = wave.position()
-  expect first_width.is_near(packet.width(), 0.001)
+  expect first_width.is_near(packet.width(electron), 0.001)
 
   _ = wave.advance(5000)
   time = 5000.0 * time_step(wave.grid)
   (end, last_width) = wave.position()
-  expect ((end - start) / time / packet.speed()).is_near(1.0, 0.003)
-  growth = units.kinetic_scale * time / (units.hbar * packet.width())
-  expect (last_width / packet.width().hypot(growth)).is_near(1.0, 0.005)
+  expect ((end - start) / time / packet.speed(electron)).is_near(1.0, 0.003)
+  growth = units.kinetic_scale(electron) * time / (units.hbar * packet.width(electron))
+  expect (last_width / packet.width(electron).hypot(growth)).is_near(1.0, 0.005)
 }
 
 test "what leaves through the detectors is what's missing between them, at every moment" {
@@ -64,7 +65,7 @@ test "the coarsest grid is stable where the potential overshoots most" {
 test "the ends absorb what reaches them, and nothing echoes back" {
   pieces = each("gap:1nm", "wall:2eV:3nm")
   var wave = Wave.launch(coarse_grid(pieces, Packet { energy: 1.0, spread: 10.0 }))
-  crossing = (4.0 * wave.grid.packet.reach() + 5.0) / wave.grid.packet.speed()
+  crossing = (4.0 * wave.grid.packet.reach(electron) + 5.0) / wave.grid.packet.speed(electron)
   _ = wave.advance((1.2 * crossing / time_step(wave.grid)).to_int() else panic("it's finite"))
   expect wave.between_detectors() < 1e-8
   for at in 0..wave.grid.layout.size { expect wave.split.value(at).real.abs() < 1e-3 }
@@ -81,7 +82,7 @@ fn steady_transmission(grid: Grid) -> F64 {
   var passed = 0.0, total = 0.0
   for i in -400..=400 {
     deviations = F64(i) / 100.0
-    phase = launch_phase(grid) + deviations * grid.spacing / (2.0 * grid.packet.width())
+    phase = launch_phase(grid) + deviations * grid.spacing / (2.0 * grid.packet.width(grid.mass()))
     (cosine, sine) = (phase.cos(), phase.sin())
     var here = (1.0, 0.0), right = (cosine, sine)  // each is a real and an imaginary part
     for weight in weights {
@@ -104,10 +105,12 @@ type Tenths = Int where 1 <= it <= 100
 type Drawn = wall(Tenths, Tenths) | well(Tenths, Tenths) | gap(Tenths)
 type Course = List<Drawn> where it.size <= 4
 
-// Pieces are up to 10 eV. Walls are up to 1 nm wide, and wells and gaps up to 10.
+// Pieces are up to 10 eV. Walls are up to 1 nm wide, and wells and gaps up to 10, or as many
+// wavelengths for another particle.
 test "on the usual grid, any barriers transmit within half a point of transfer matrices" (
   course: Course,
   energy: Tenths,
+  other_mass: Mass,
 ) {
   words = course.map(piece => match piece {
     :wall(height, width) => "wall:{F64(height) / 10.0}eV:{F64(width) / 100.0}nm"
@@ -115,7 +118,7 @@ test "on the usual grid, any barriers transmit within half a point of transfer m
     :gap(width) => "gap:{F64(width) / 10.0}nm"
   })
 
-  line = samples.landscape_of(words.join(" "))
+  line = samples.rescaled(samples.landscape_of(words.join(" ")), each(electron, other_mass))
   packet = Packet { energy: 0.25 + F64(energy) / 20.0, spread: 5.0 }
   exact = model.packet_transmission(line, packet.energy, packet.spread)
   expect steady_transmission(Grid.new(line, packet, none)).is_near(exact, 0.005)
