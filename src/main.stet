@@ -12,14 +12,15 @@ import ./report
 import ./spectrum { Spectrum }
 import ./sweep { Count, Plan, Resonance }
 import ./textbook
-import ./units { Quantity }
+import ./units { Mass, Quantity }
 
-// Sends an electron's wave packet at barriers, and measures what passes, reflects or stays trapped.
+// Sends a particle's wave packet at barriers, and measures what passes, reflects or stays trapped.
 // List the pieces from left to right, as in: wall:2eV:0.3nm gap:1nm well:0.5eV:2nm
 // A packet blurs resonances, so a sweep's peaks can merge, shift or miss those of a plane wave.
 // The resonances command lists those exactly, with their widths and lifetimes, on a line of up to
 // 1,000 wavelengths. It takes no notice of --grid or --time. A sweep says if it would list more.
 data Options {
+  mass: Mass = 1.0,      // the particle's mass, in electron masses, from 0.001 to 10000
   spread: Spread = 5.0,  // the standard deviation of a packet's energy, in percent, up to 20
   grid: Quantity?,       // the distance between points (default: 1/40 of the shortest wavelength)
   time: Quantity?,       // when to stop an unfinished run (default: ten round trips of the line)
@@ -60,13 +61,19 @@ data Compare {
 }
 
 Options is cli.Cli {
-  spread as "--spread PERCENT", grid as "--grid NM", time as "--time FS", command as "COMMAND"
+  mass as "--mass M",
+  spread as "--spread PERCENT",
+  grid as "--grid NM",
+  time as "--time FS",
+  command as "COMMAND"
 }
 
 Run is cli.Cli { energy as "-e --energy EV", snapshots as "--snapshots N" }
 Sweep is cli.Cli { from as "--from EV", to as "--to EV", points as "--points N" }
 Range is cli.Cli { from as "--from EV", to as "--to EV" }
 Compare is cli.Cli { energies as "-e --energy EV" }
+
+fn Options.line(self, pieces: Pieces) -> Landscape { Landscape { pieces, mass: @mass } }
 
 fn run(options: Options, line: Landscape, request: Run) {
   packet = Packet { energy: request.energy, spread: options.spread }
@@ -164,10 +171,10 @@ fn main() -> u8 {
   options = cli.read<Options>("tunnel") catch e { return cli.report(e) }
   {
     match options.command {
-      :run(pieces, request) => run(options, Landscape { pieces }, request)
-      :sweep(pieces, request) => run_sweep(options, Landscape { pieces }, request)
-      :resonances(pieces, range) => list_resonances(options, Landscape { pieces }, range)
-      :compare(pieces, request) => compare(options, Landscape { pieces }, request)
+      :run(pieces, request) => run(options, options.line(pieces), request)
+      :sweep(pieces, request) => run_sweep(options, options.line(pieces), request)
+      :resonances(pieces, range) => list_resonances(options, options.line(pieces), range)
+      :compare(pieces, request) => compare(options, options.line(pieces), request)
     }
   } catch e {
     message = match e {

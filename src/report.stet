@@ -29,7 +29,7 @@ pub fn setup(grid: Grid) -> Text {
   packet = grid.packet
   (wavelength, width) = (packet.wavelength(grid.mass()), packet.width(grid.mass()))
   lines = [
-    "barriers  {grid.landscape.description()}",
+    line_setup(grid.landscape),
     "packet    {packet.energy} eV ± {packet.spread}%, wavelength {number(wavelength)} nm, "
       + "width {number(width)} nm",
     "grid      {grid.layout.size.with_commas()} points, {grid.spacing} nm apart",
@@ -38,7 +38,16 @@ pub fn setup(grid: Grid) -> Text {
 }
 
 pub fn series_setup(line: Landscape, spread: Spread) -> Text {
-  "barriers  {line.description()}\npackets   one for each energy, ± {spread}%"
+  "{line_setup(line)}\npackets   one for each energy, ± {spread}%"
+}
+
+fn line_setup(line: Landscape) -> Text {
+  barriers = "barriers  {line.description()}"
+  if line.mass == units.electron {
+    barriers
+  } else {
+    "{barriers}\nmass      {line.mass} electron masses"
+  }
 }
 
 pub fn outcome(measured: Outcome) -> Text {
