@@ -216,6 +216,7 @@ pub fn Grid.potential(self, index: Int) -> F64 {
   claim result.abs() <= 0.0092 / (@mass() * (@spacing * @spacing))
 
   proof pieces_are_gentle(self)
+  proof overshoot_is_gentle(@spacing, @mass())
   proof if 0 <= index < @layout.size {
     far_points_are_clear(
       @landscape.length(),

@@ -3,7 +3,7 @@
 //
 // The scheme conserves its own density and current exactly, apart from rounding. So what crosses
 // the detectors and what lies between them are measured separately, and still total one.
-import ./grid { Grid }
+import ./grid { Grid, middle_is_carried }
 import ./leapfrog { Medium, Value, coupling }
 import ./scheme { Line }
 import ./split { Cores, Run, Split }
@@ -154,8 +154,7 @@ proof fn matched_potential_is_gentle(grid: Grid, potential: F64) {
   claim matched_potential(grid, potential).abs()
     <= 0.01 / (grid.mass() * (grid.spacing * grid.spacing))
 
-  prove grid.packet.energy_at(-3.0) <= grid.packet.energy <= grid.packet.energy_at(3.0)
-  prove grid.packet.energy * (grid.mass() * (grid.spacing * grid.spacing)) <= 0.004
+  middle_is_carried(grid.spacing, grid.mass(), grid.packet)
   prove ((potential - 2.0 * grid.packet.energy) / (12.0 * hopping_energy(grid))).abs() <= 0.05
 }
 

@@ -44,9 +44,19 @@ proof fn wavelength_is_long(packet: Packet, mass: Mass, spacing: Quantity) {
   claim absorber_wavelengths * packet.wavelength(mass) / spacing >= 10.0
   claim 2.0 * (packet.reach(mass) + spacing) / spacing >= 10.0
 
-  prove packet.energy_at(-3.0) <= packet.energy <= packet.energy_at(3.0)
-  prove has_twenty_points(spacing, mass, packet.energy)
+  middle_is_carried(spacing, mass, packet)
+  prove packet.energy / units.kinetic_scale(mass) * (spacing * spacing) <= 0.1
   prove packet.wave_number(mass) * spacing <= 0.32
+}
+
+pub proof fn middle_is_carried(spacing: Quantity, mass: Mass, packet: Packet) {
+  require carries(spacing, mass, packet, 0.0)
+  claim packet.energy * (mass * (spacing * spacing)) <= 0.00377
+
+  energy: F64 = packet.energy
+  prove packet.energy_at(-3.0) <= energy <= packet.energy_at(3.0)
+  prove has_twenty_points(spacing, mass, max(energy - 0.0, 0.0 - energy))
+  prove max(energy - 0.0, 0.0 - energy) == energy
 }
 
 // A wall's top is at most one kinetic energy above the packet's own, which is one more.
@@ -58,6 +68,10 @@ proof fn pieces_are_gentle(grid: Grid) {
   } by {
     potential_is_gentle(grid.spacing, grid.mass(), grid.packet, piece.potential())
   }
+}
+
+proof fn overshoot_is_gentle(spacing: Quantity, mass: Mass) {
+  claim 1.2 * (0.0076 / (mass * (spacing * spacing))) <= 0.0092 / (mass * (spacing * spacing))
 }
 
 proof fn potential_is_gentle(spacing: Quantity, mass: Mass, packet: Packet, potential: F64) {
