@@ -1,7 +1,7 @@
 # Quantum tunneling bench
 
-Sends an electron's wave packet at walls and wells, and measures how much passes, reflects or stays
-trapped. Build it with `stet build -o tmp/tunnel`.
+Sends a particle's wave packet at walls and wells, and measures how much passes, reflects or stays
+trapped. It's an electron unless you give a `--mass`. Build it with `stet build -o tmp/tunnel`.
 
     tmp/tunnel run --energy 1 wall:2eV:0.3nm
     tmp/tunnel run --energy 1 --zoom wall:2eV:0.4nm gap:0.3nm wall:2eV:0.4nm
@@ -45,6 +45,7 @@ Finished after 152.9 fs, with at most 0.001% left near the barriers.
 
 | Option | Sets | Default |
 |-|-|-|
+| `--mass M` | The particle's mass in electron masses, from 0.001 to 10000. | 1 |
 | `--spread PERCENT` | The standard deviation of a packet's energy, up to 20. A narrow packet shows sharper resonances, but half the spread takes four times as long. | 5 |
 | `--grid NM` | The distance between points. Half of it gives about a quarter of the error, and takes eight times as long. | 1/40 of the shortest wavelength |
 | `--time FS` | When to stop a run that hasn't finished. | ten round trips of the line |
@@ -58,6 +59,24 @@ A command that's expected to take over a minute of processor time warns first, o
 That supposes that nothing is trapped. So if you give a `--time`, and using all of it in every run
 would take over a minute, you're warned that the wave may stay. You never get both warnings. Without
 `--time`, a trapped wave can take about ten times what was foreseen, with no warning.
+
+## Other particles
+Every command takes `--mass`, which is the same all along the line. Energies, lengths and times are
+still in eV, nm and fs, and the heading shows any mass that isn't 1.
+
+| Particle | `--mass` |
+|-|-|
+| muon | 206.768 |
+| proton | 1836.15 |
+| alpha particle | 7294.30 |
+
+A tunneling diode's electrons act as if they had 0.067 of their mass, so this lists its resonances:
+
+    tmp/tunnel resonances --mass 0.067 --from 0.01 --to 0.5 wall:0.3eV:3nm gap:5nm wall:0.3eV:3nm
+
+A particle with 100 times the mass has a tenth of the wavelength, and its grid is that much finer.
+So a proton needs barriers that are 43 times thinner to tunnel as an electron does. On an
+electron's barriers it takes longer to run, and reaches the limits on a line's length sooner.
 
 ## Exact resonances
 The `resonances` command above prints this table:
@@ -116,8 +135,9 @@ under its "Finished" line, and `compare` under "off by" and in its last line. A 
 its percentages are too coarse to show it.
 
 ## Limits
-- The particle is an electron, and the units are eV, nm and fs. Every energy, length and time is
-  from 1e-9 to 1e9, a spread is at most 20%, and a line has at most 1,000,000 points.
+- The units are eV, nm and fs. Every energy, length and time that you give is from 1e-9 to 1e9, a
+  mass is from 0.001 to 10000 electron masses, a spread is at most 20%, and a line has at most
+  1,000,000 points.
 - `resonances` refuses a line that's over 1,000 of the shortest wavelength that its range has there.
   A sweep of such a line doesn't point to it.
 - On the usual grid, a transmission is typically within a tenth of a percentage point of the exact
@@ -131,7 +151,7 @@ its percentages are too coarse to show it.
   finds one while it's still trapped, and with `--time 1500` finds none.
 
 ## What's proved, checked and tested
-Proved:
+Proved, for any mass:
 - **The percentages.** Each set of three totals exactly 100.000, and none is negative. Each is less
   than 0.001001 from its probability. In a run's table and a sweep's rows, that's proved of the
   digits in each cell. Laying the cells out, the captions and the lines on resonances are only
@@ -185,3 +205,5 @@ Only tested: that the plain scheme is quantum mechanics, so that the results mat
 and the textbook formula and the ends don't echo. Also that the currents, and so whole runs, have
 the same bits as a plain loop's (src/plain.tests), and the pictures. The exact transmissions and
 their averages are tested against the textbook formula, plain scans and the known levels of a box.
+That `--mass` reaches every answer and the heading is only tested too. Other masses are tested against
+transfer matrices, and against an electron on a line of as many wavelengths.
