@@ -151,59 +151,56 @@ its percentages are too coarse to show it.
   finds one while it's still trapped, and with `--time 1500` finds none.
 
 ## What's proved, checked and tested
-Proved, for any mass:
-- **The percentages.** Each set of three totals exactly 100.000, and none is negative. Each is less
-  than 0.001001 from its probability. In a run's table and a sweep's rows, that's proved of the
-  digits in each cell. Laying the cells out, the captions and the lines on resonances are only
-  tested, and so is the tighter bound of two thirds of a last digit.
-- **The grid.** Every grid has twenty points to the wavelength, apart from rounding, in free space
-  and in each piece, for all of the packet that's within three standard deviations. A grid is called
-  too coarse only for a wavelength that's on the line. That the grid which is picked for you always
-  passes is only tested, and so is how close twenty points come to the exact answer.
-- **Stability.** On every grid, each point's weight is inside the limit that keeps the leapfrog
-  stable. That this limit is enough is textbook analysis, and is only tested here.
+No proof says how close a measurement is to the true answer. That's only tested: see Limits above,
+and REVIEWS.md for larger errors that have been seen.
+
+These are proved, for any mass:
+- **The percentages.** Each set of three totals exactly 100.000, and none is negative. Rounding moves
+  each by less than 0.001001 of a percentage point. In a run's table and a sweep's rows, that's
+  proved of the digits that are shown. A tighter bound, of two thirds of a last digit, is only tested.
+- **The grid.** Every grid has at least twenty points to the wavelength, apart from rounding. That
+  holds in free space and in each piece, for all of the packet that's within three standard
+  deviations. A grid is called too coarse only for a wavelength that's on the line. That the grid
+  which is picked for you always passes is only tested.
+- **Stability.** Every grid's time step meets the textbook's condition for a wave not to blow up.
+  That this condition is enough is only tested here.
 - **The detectors.** They're far enough apart for the whole packet and all of the barriers. No
-  barrier is felt at a detector or beyond it, and nothing is absorbed between them. The shape and
-  the place of the packet that's launched there are only tested.
-- **Finished.** A run is called finished exactly when at most 0.001% is between the detectors, and
-  an unfinished one has had all of its time. Skipping a measurement never changes when a run with
-  the right total ends. A sweep's "not finished" note, and `compare`'s, are only tested.
-- **Not settled.** `run`'s verdict, a `compare` row's "off by" cell and `compare`'s last line say
-  this exactly when the rule above holds. Measuring what's among the barriers, and putting the
-  verdict and the cells in their places, are only tested. So is that more time adds little to a
-  transmission that's shown as final.
-- **The fast step.** With SIMD and on any number of cores, each point has the value that the plain
-  scheme in src/scheme.stet gives it, after any number of steps. So the segments and the blocks have
-  each point once, and a margin outlasts a round. *Remaining* is the plain scheme's too. This proof
-  stops in three places:
-  - It leaves out the sign of a zero, and a value that the plain scheme overflows into a NaN.
-  - It takes as given that a fused multiply-add treats zeros and NaNs as IEEE 754 says, which the
-    prover doesn't know. src/scheme.tests tries that.
-  - It doesn't cover the detectors' currents, which give *reflected* and *transmitted*.
-- **A sweep's resonances.** The peaks that a sweep finds are just those that rise above a ripple as NOTES.md
-  says, apart from one that's within 1e-12 of that limit. The run that's reported for a peak has
-  that peak's energy or one between its two neighbors', and lets in at least as much. That this is
-  near the true top is only tested. So are printing the list, and telling a resonance from a peak
-  that the time limit made.
-- **Exact resonances.** Among the sampled transmissions, each top that falls by a hundredth on both
-  sides before any is higher is picked once, and nothing else is. Sharing a row drops only a
-  resonance that's within one part in 1e10 of it, and neighboring rows' energies never read alike.
-  `resonances` sends no packet. That the samples show every peak is mathematics that's only tested
-  here. So are the choice between equal peaks, the numbers in each row, and a sweep's last line.
+  barrier is felt at a detector or beyond it, and nothing is absorbed between them. The packet's
+  shape and starting place are only tested.
+- **Finished.** `run` says "Finished" exactly when at most 0.001% is between the detectors, and an
+  unfinished run has had all of its time. The "not finished" notes of `sweep` and `compare` are only
+  tested.
+- **Not settled.** `run` and `compare` say this exactly when the rule under "How it measures" holds.
+  Measuring what's among the barriers is only tested, both here and for a snapshot's caption. So is
+  that more time adds little to a transmission that's shown as final.
+- **SIMD and cores.** On any number of cores, the fast code gives the same wave, and the same
+  *remaining*, as a plain loop that takes one point at a time (src/scheme.stet). That *reflected* and
+  *transmitted* are the same too is only tested. The proof leaves out the sign of a zero and any
+  value that overflows into a NaN. It assumes that a fused multiply-add follows IEEE 754, which
+  src/scheme.tests tries.
+- **A sweep's peaks.** Among the energies that it tried, a sweep finds just the peaks that stand out
+  by as much as NOTES.md says, give or take 1e-12. The run that's reported for a peak lies between the
+  two neighboring energies, and reflects no more than the peak's own run. That it's near the true top
+  is only tested, and so is telling a resonance from a peak that the time limit made.
+- **Exact resonances.** Among the energies that it samples, `resonances` picks each peak that falls
+  by a hundredth on both sides, once, and picks nothing else. A resonance shares another's row only
+  if they're within one part in 1e10. No packet is sent. That the samples show every peak is only
+  tested. So are the choice between equal peaks, the numbers in each row, and a sweep's last line.
 - **The longest line.** `resonances` refuses a line for its length exactly when that's over 1,000
   of the shortest wavelength. Finding that wavelength is only tested.
-- **Warnings.** Each command that sends packets considers whether to warn before its runs begin. Whether it then does,
-  and how good its estimate is, are only tested.
+- **Warnings.** A command decides whether to warn of a long wait before it sends any packet. That it
+  decides rightly is only tested.
 
-The proofs are about calls that return. They don't rule out a panic.
+The proofs don't rule out a panic. They also leave out both ends of a command. It's only tested that
+your pieces and options, such as `--mass` and `--time`, reach the proved code, and that its answers
+are printed in the right places.
 
-Checked as the program runs: the three probabilities are measured separately and total one within
-1e-9, whenever they're printed and every 8,192 steps on the way. If they didn't, the program
-would stop with an error and not print them.
+Two rules are checked as the program runs, and it stops with an error if either is broken:
+- The three probabilities are measured separately, and total one within 1e-9. That's checked
+  whenever they're printed, and every 8,192 steps on the way.
+- In the table of `resonances`, neighboring rows' energies never read alike.
 
-Only tested: that the plain scheme is quantum mechanics, so that the results match transfer matrices
-and the textbook formula and the ends don't echo. Also that the currents, and so whole runs, have
-the same bits as a plain loop's (src/plain.tests), and the pictures. The exact transmissions and
-their averages are tested against the textbook formula, plain scans and the known levels of a box.
-That `--mass` reaches every answer and the heading is only tested too. Other masses are tested against
-transfer matrices, and against an electron on a line of as many wavelengths.
+All the rest is only tested, including the pictures and that the ends of the line don't echo. Runs are
+tested against transfer matrices and the textbook formula. The exact transmissions and their averages
+are tested against that formula, plain scans and the known levels of a box. Other masses are tested
+against transfer matrices, and against an electron on a line of as many wavelengths.
