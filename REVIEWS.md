@@ -62,3 +62,85 @@ README.md or NOTES.md allows each of these, but a student could be misled by it.
 - **Should a trapped wave get a warning without `--time`?** This took 94 s of processor time with
   none: `run --snapshots 0 --spread 2 --energy 0.215 wall:4.5eV:0.5nm well:2.6eV:1.3nm
   wall:4.5eV:0.5nm well:2.6eV:1.3nm wall:4.5eV:0.5nm`.
+
+## 2027-01-07, at 653d3b5
+
+### What I tried
+I looked where the review above didn't. The code is the same, so its two bugs are still there.
+- **A `--grid` that's given, closely spaced sweeps, and runs of billions of steps.** These showed
+  bugs 3 to 5. I searched a separately written model of the grid for the first two, and checked the
+  program's answers against transfer matrices.
+- **`resonances` on rows of 2 to 30 equal walls,** thin and thick. In 251 commands, all 7,741 rows
+  matched Bloch's condition, worked to 60 digits, and none was missing. Longer rows showed bug 6.
+- **About 4,000 random `run` commands with snapshots,** some with `--zoom`, `--time` or `--grid`.
+  Every caption totaled 100, and snapshots never moved a transmission by more than 0.001 points.
+- **Malformed pieces and numbers, repeated options, a full disk, and lines of 500 nm.** I saw
+  nothing wrong.
+
+### Bug 3: the grid that a refusal suggests can be off by 48 points, with no warning
+
+    tunnel run --snapshots 0 --spread 1 --energy 0.1083 --grid 0.027 wall:4.5eV:0.25nm well:5eV:0.4nm wall:4.5eV:0.25nm
+
+With `--grid 0.1`, that command is refused, and the message says "Use --grid 0.027 or less".
+
+**Right answer:** 39.491% is transmitted, by my transfer matrices and by `compare`'s "textbook". Or
+else the grid is refused: rule 3 in NOTES.md says that I never get an answer from a grid that's too
+coarse for my wave. By README.md, twice the usual spacing has about four times the usual error,
+which would be twelve points at worst.
+
+**What it did:** it printed `transmitted 87.866%` and "Finished", in four seconds.
+
+At the default spread, `--energy 0.1116 --grid 0.027` gives 47.766% for an exact 30.407%. This is
+akin to bug 1, but a finer usual grid wouldn't mend it. On the usual grid these two runs give
+43.414% and 32.192%. The first of those warns of a long wait, and advises a larger `--grid`.
+
+### Bug 4: a sweep reports a resonance on a smooth slope
+
+    tunnel sweep --spread 1 --from 0.4079 --to 0.4082 wall:3eV:0.25nm well:2eV:0.2nm wall:3eV:0.25nm
+
+**Right answer:** "No resonance stands out in this range." The packet's exact transmission falls at
+every row, from 92.393% to 91.976%. The nearest resonance is at 0.399848 eV, well outside the range.
+Rule 6 in NOTES.md says that a resonance I'm shown is real, and not a ripple in the arithmetic.
+
+**What it did:** every run finished, and the transmission jumped from 92.619% at 0.408050 eV to
+92.788% in the next row. It marked that row "peak", and ended with
+`Resonance near 0.408080 eV: 92.788% is transmitted.`
+
+This seems rare. It takes energies that are far closer than the spread, and my search found no case
+with a spread of 2% or 5%.
+
+### Bug 5: a run that waits for a long-lived resonance panics, and its result is lost
+
+    tunnel run --snapshots 0 --spread 20 --energy 0.887 --time 1e9 wall:2eV:1.83nm gap:1nm wall:2eV:1.83nm
+
+Without `--time`, that run is "not settled", and says that a longer `--time` could add to it.
+`resonances` gives a lifetime of 2.419e+08 fs, so 1e9 is about four lifetimes.
+
+**Right answer:** a table whose probabilities total 1 ± 1e-9, as SPEC.md and rule 1 in NOTES.md say.
+The exact transmission is 6.65e-08. The time is within README.md's limits.
+
+**What it did:** it warned that it might take minutes or more. After 47 minutes it exited with 101
+and no table: `Panic at src/bench.stet:193 "probability wasn't conserved, so this run can't be
+trusted"`. With walls of 1.9 nm and `--grid 0.048`, it panicked in the same way after 32 minutes.
+Those are the only two such runs that I tried.
+
+### Bug 6: `resonances` can take over two minutes of processor time, with no warning
+
+    tunnel resonances --from 0.1 --to 1.9 $(yes wall:2eV:0.3nm gap:1nm | head -500)
+
+**Right answer:** a warning first. README.md says that a command that's expected to take over a
+minute of processor time gives one. This is a crystal of 500 cells, and is within the longest line.
+
+**What it did:** it took 143 s of processor time, or 37 s on four cores, with nothing on standard
+error. 200 cells take 23 s of processor time.
+
+### For the owner to decide
+- **Should a tiny reflection be called "not settled" too?** The rule covers only transmissions.
+  `run --energy 10 --snapshots 0 --time 8 wall:0.04eV:1nm` says "Finished", with a reflection of
+  `< 1e-9`. The exact one is 1.05e-06, and the same run without `--time` measures that.
+- **Should a caption show three decimals?** Captions lag the true wave, and README.md gives no limit
+  for them. `run --energy 1 --spread 2 --snapshots 1 gap:1e-9nm` catches a free packet halfway past,
+  and says that 50.994% is to the left. The worst that I saw for a free packet was nearly four
+  points off, with a `--grid` that was given.
+- **Should `compare` show an energy as it was typed?** `-e 0.88706 -e 0.88712` gives two rows that
+  both read `0.8871 eV`. `resonances` gives six digits or more, which a student may copy.
