@@ -194,3 +194,20 @@ test "the work of a run is foreseen roughly" {
   done = F64(grid.layout.size) * run(grid, time_limit).time / wave.time_step(grid)
   expect 0.5 < expected_work(grid, time_limit) / done < 2.0
 }
+
+// How far the total moves in a wait that starts once the packet has left. A real wait takes hours
+// to show a drift, so this one looks at every step, and each look finds 256 times less to count.
+fn drift_while_waiting(grid: Grid, looks: Int) -> F64 {
+  var bench = Bench.new(grid, 1e9)
+  bench.advance_to(150.0)
+  before = bench.measure().tally.total()
+  for _ in 0..looks { bench.advance_toward(0.0) }
+  (bench.measure().tally.total() - before).abs()
+}
+
+test "waiting for a long-lived resonance doesn't wear away the total" {
+  set_time_limit(120s)
+  line = landscape_of("wall:2eV:1.9nm gap:1nm wall:2eV:1.9nm")
+  grid = Grid.new(line, Packet { energy: 0.887, spread: 10.0 }, 0.048)
+  expect drift_while_waiting(grid, 40_000) <= 1e-15
+}
