@@ -211,3 +211,14 @@ test "waiting for a long-lived resonance doesn't wear away the total" {
   grid = Grid.new(line, Packet { energy: 0.887, spread: 10.0 }, 0.048)
   expect drift_while_waiting(grid, 40_000) <= 1e-15
 }
+
+// Thick walls let in little, and let it out slowly.
+test "on any barriers, waiting moves the total by no more than its own rounding" (
+  pieces: FewPieces,
+  thickness: Hundredths,
+) {
+  set_time_limit(120s)
+  wall = "wall:2eV:{1.0 + F64(thickness) / 200.0}nm"
+  grid = coarse_grid("{wall} {random_grid(pieces).landscape.description()} {wall}", short_packet)
+  expect drift_while_waiting(grid, 3000) <= 1e-15
+}
