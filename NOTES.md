@@ -4,7 +4,8 @@
 None.
 
 ## Rules that must always hold
-1. My reflected, transmitted and remaining probabilities total one, within the stated 1e-9.
+1. My reflected, transmitted and remaining probabilities total one, within the stated 1e-9, however
+   long I wait.
 2. The three percentages that I'm shown total exactly 100, and none is off by a whole last digit.
 3. I never get an answer from a grid that's too coarse for my wave. I'm refused instead.
 4. A run is never called finished while more than 0.001% is near the barriers or on its way there.

@@ -2,6 +2,7 @@
 import parallel
 import ./grid { Grid, Layout }
 import ./packet { Packet }
+import ./precise { Precise }
 import ./scheme
 import ./split { Cores }
 import ./tally { Tally }
@@ -51,9 +52,14 @@ pub type Bench {
   pub readonly wave: Wave,
   pub readonly time_limit: F64,
   steps: Size = 0,
-  gone: Outflow = Outflow {},
+
+  // In a long wait, what leaks between two looks is less than a float's last digit of these.
+  reflected: Precise = Precise(0.0),
+  transmitted: Precise = Precise(0.0),
 }
   claim @steps == @wave.run().steps
+
+fn Bench.gone(self) -> Outflow { Outflow { left: @reflected.high, right: @transmitted.high } }
 
 pub fn Bench.new(grid: Grid, time_limit: Quantity?, cores: Cores = 1) -> Bench {
   Bench {
@@ -99,8 +105,8 @@ fn Bench.advance_toward(edit self, time: F64) {
   needed = ((time - @time()) / wave.time_step(@wave.grid)).ceil()
   steps = needed.to_int_clamped(1, steps_per_look - @steps.floor_mod(steps_per_look))
   outflow = @wave.advance(steps)
-  @gone.left += outflow.left
-  @gone.right += outflow.right
+  @reflected = @reflected.plus(Precise(outflow.left))
+  @transmitted = @transmitted.plus(Precise(outflow.right))
   @steps += steps
   if @steps % steps_per_check == 0 { _ = @measure() }
 }
@@ -129,16 +135,17 @@ pub fn Bench.finish(edit self) -> Outcome {
 // and that's nearly always enough to show that the run has to go on.
 fn Bench.is_done(self) -> Bool {
   // If the total is right, the shortcut changes no answer. If it's wrong, no run ends early.
-  spec is_measured_done = can_stop(@gone, @near_the_barriers(), @trapped())
+  spec is_measured_done = can_stop(@gone(), @near_the_barriers(), @trapped())
   claim if @is_conserved() { result == is_measured_done }
   claim if result { @is_conserved() and is_measured_done }
 
-  least_remaining = 1.0 - @gone.left - @gone.right - 2.0 * tally.tolerance
+  least_remaining = 1.0 - @reflected.high - @transmitted.high - 2.0 * tally.tolerance
   prove if @is_conserved() { least_remaining <= @near_the_barriers() }
   if least_remaining > finish_threshold { return false }
 
   trapped = @trapped()
-  can_stop(@gone, least_remaining, trapped) and can_stop(@gone, @measure().tally.remaining, trapped)
+  can_stop(@gone(), least_remaining, trapped)
+    and can_stop(@gone(), @measure().tally.remaining, trapped)
 }
 
 fn Bench.trapped(self) -> F64 {
@@ -157,17 +164,17 @@ spec fn Bench.is_plain(self, remaining: F64) -> Bool {
 }
 
 spec fn Bench.is_conserved(self) -> Bool {
-  Tally.of(@gone.left, @gone.right, @near_the_barriers()) is not none
+  Tally.of(@reflected.high, @transmitted.high, @near_the_barriers()) is not none
 }
 
 fn Bench.measure(self) -> Outcome {
   claim @is_conserved() and @is_plain(result.tally.remaining)
   claim result.tally.remaining == @near_the_barriers()
-  claim result.tally.reflected == @gone.left and result.tally.transmitted == @gone.right
+  claim result.tally.reflected == @reflected.high and result.tally.transmitted == @transmitted.high
 
   layout = @wave.grid.layout
   remaining = @wave.probability(layout.left_detector, layout.right_detector)
-  tally = conserved(@gone.left, @gone.right, remaining)
+  tally = conserved(@reflected.high, @transmitted.high, remaining)
   is_finished = tally.remaining <= finish_threshold
   Outcome {
     tally,
@@ -182,8 +189,8 @@ fn Bench.measure(self) -> Outcome {
 pub fn Bench.places(self) -> Tally {
   layout = @wave.grid.layout
   conserved(
-    @gone.left + @wave.probability(layout.left_detector, layout.origin),
-    @gone.right + @wave.probability(layout.barriers_end, layout.right_detector),
+    @reflected.high + @wave.probability(layout.left_detector, layout.origin),
+    @transmitted.high + @wave.probability(layout.barriers_end, layout.right_detector),
     @trapped(),
   )
 }

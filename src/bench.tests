@@ -117,7 +117,7 @@ test "a run that has lost probability is stopped, however much time it has left"
   sim.allow_panics(1)
   expect tasks.isolated(() => {
     var bench = Bench.new(grid, 1e9)
-    bench.gone.left = -0.01
+    bench.reflected = Precise(-0.01)
     if is_finishing { _ = bench.finish() } else { bench.advance_to(8192.0 * wave.time_step(grid)) }
   }) fails tasks.StopReport { .. }
 }

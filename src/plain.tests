@@ -113,11 +113,21 @@ pub data Result {
   is_unsettled: Bool,
 }
 
+// A running sum that keeps what each addition rounds away (Neumaier's).
+data Sum { rounded: F64 = 0.0, lost: F64 = 0.0 }
+
+fn Sum.add(edit self, term: F64) {
+  (large, small) = if @rounded.abs() >= term.abs() { (@rounded, term) } else { (term, @rounded) }
+  @rounded = large + small
+  @lost += small - (@rounded - large)
+}
+
 // Measures every 256 steps, until little is left or the time is up.
 pub fn run(grid: Grid, time_limit: F64) -> Result {
   layout = grid.layout
-  var line = launch(grid), steps = 0, reflected = 0.0, transmitted = 0.0
+  var line = launch(grid), steps = 0, left = Sum {}, right = Sum {}
   loop {
+    (reflected, transmitted) = (left.rounded + left.lost, right.rounded + right.lost)
     time = F64(steps) * time_step(grid)
     remaining = line.probability(layout.left_detector, layout.right_detector)
     trapped = line.probability(layout.origin, layout.barriers_end)
@@ -134,8 +144,8 @@ pub fn run(grid: Grid, time_limit: F64) -> Result {
 
     more = ((time_limit - time) / time_step(grid)).ceil().to_int_clamped(1, 256 - steps % 256)
     flows = line.advance(more, [layout.left_detector, layout.right_detector])
-    reflected -= flows[0]
-    transmitted += flows[1]
+    left.add(-flows[0])
+    right.add(flows[1])
     steps += more
   }
 }
