@@ -120,6 +120,18 @@ test "run draws the collision" with scenarios {
   })
 }
 
+// The density there is 0.101 per nm, and finer grids agree on 0.30% for the widest.
+test "a caption puts little among thin barriers" with scenarios {
+  set_time_limit(120s)
+  (piece, share, tolerance) =
+    each(("wall:2eV:0.001nm", 0.01, 0.0), ("gap:1e-9nm", 0.0, 0.0), ("wall:2eV:0.03nm", 0.3, 0.02))
+  with_tool(() => {
+    output = output_of("run --energy 1 --zoom --snapshots 1 {piece}")
+    shown = output.cut_text("% among the barriers").0.cut_last(' ').1 else panic("it has a caption")
+    expect shown.to_float() is some(among) and (among - share).abs() <= tolerance
+  })
+}
+
 test "compare sets measurements beside the formula" with scenarios {
   set_time_limit(120s)
   with_tool(() => {
