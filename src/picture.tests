@@ -1,6 +1,6 @@
 import ./grid { Grid }
 import ./samples { landscape_of }
-import ./units { Quantity }
+import ./units { Quantity, electron }
 
 const short_packet = Packet { energy: 1.0, spread: 20.0 }
 const thin_wall = "wall:2eV:0.3nm"
@@ -38,6 +38,26 @@ test "watching doesn't change the answer" {
   _ = view.watch(edit watched, 9)
   unwatched = bench.run(Grid.new(landscape_of(thin_wall), short_packet, 0.04), none)
   expect watched.finish().tally.transmitted.is_near(unwatched.tally.transmitted, 1e-7)
+}
+
+type Picometers = Int where 1 <= it <= 200
+type TenThousandths = Int where 200 <= it <= 470
+
+// A free packet stays a Gaussian, and this one is caught as its center reaches the barriers.
+test "the share among the barriers is what lies between their edges, on any grid" (
+  width: Picometers,
+  spacing: TenThousandths,
+) {
+  set_time_limit(120s)
+  line = landscape_of("gap:{F64(width) / 1000.0}nm")
+  grid = Grid.new(line, short_packet, Quantity(F64(spacing) / 10_000.0))
+  var bench = Bench.new(grid, none)
+  bench.advance_to(short_packet.reach(electron) / short_packet.speed(electron))
+
+  first_width = short_packet.width(electron)
+  growth = units.kinetic_scale(electron) * bench.time() / (units.hbar * first_width)
+  exact = (line.length() / first_width.hypot(growth) / (2.0).sqrt()).erf() / 2.0
+  expect (bench.places().remaining / exact).is_near(1.0, 0.03)
 }
 
 test "a barrier that's thinner than a column is still drawn" {
