@@ -30,7 +30,9 @@ None.
 - A finished run goes on, within its time limit, while what's left could still add a thousandth to
   a tiny reflection or transmission.
 - Snapshots cover the packet's first pass, and share one vertical scale. A wave that's too faint for
-  a block is dotted. A caption divides the probability at the barriers' edges, not at the detectors.
+  a block is dotted. A caption divides the probability at the barriers' outer edges, however close
+  they are, and not at the detectors. Under the final table, "among the barriers" takes in all of the
+  last cell that they touch, as the rule for "not settled" does.
 - A sweep's energies rise by a constant ratio. Unless `--points` is given, there are at least 11,
   and they're at most 1.5 spreads apart. If they're over 2 spreads apart, the sweep says so.
 - In a sweep, a resonance is a peak in what isn't reflected, so one that's still trapped counts. It

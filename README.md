@@ -25,7 +25,7 @@ List the pieces from left to right, as `wall:HEIGHTeV:WIDTHnm`, `well:DEPTHeV:WI
 This is part of what `tmp/tunnel run --energy 1 --zoom wall:2eV:0.3nm` prints:
 
 ```text
-t = 39.75 fs: 90.221% to the left, 1.793% among the barriers, 7.986% to the right
+t = 39.75 fs: 90.221% to the left, 1.779% among the barriers, 8.000% to the right
         ▂▅          ▄▇▂         ▆█▂ ░░░░░░
        ▄███        ▃███        ▅███▂░░░░░░
       ▃████▆      ▂████▇       █████░░░░░░

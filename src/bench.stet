@@ -185,13 +185,18 @@ fn Bench.measure(self) -> Outcome {
   }
 }
 
-// Divides the probability at the barriers' two edges, and not at the detectors.
+// Divides the probability at the barriers' two edges, and not at the detectors. They begin where a
+// cell does, but they can end anywhere in one, and its probability is then shared.
 pub fn Bench.places(self) -> Tally {
-  layout = @wave.grid.layout
+  grid = @wave.grid
+  Layout { left_detector, origin, right_detector, .. } = grid.layout
+  end = grid.landscape.length()
+  last = grid.index_at(end)
+  overlap = (end - grid.cell_start(last)) / grid.spacing * @wave.probability(last, last + 1)
   conserved(
-    @reflected.high + @wave.probability(layout.left_detector, layout.origin),
-    @transmitted.high + @wave.probability(layout.barriers_end, layout.right_detector),
-    @trapped(),
+    @reflected.high + @wave.probability(left_detector, origin),
+    @transmitted.high + @wave.probability(last, right_detector) - overlap,
+    @wave.probability(origin, last) + overlap,
   )
 }
 

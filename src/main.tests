@@ -108,7 +108,7 @@ test "run draws the collision" with scenarios {
     expect output_of("run -e 1 --spread 20 --zoom --snapshots 1 wall:2eV:0.3nm").contains("""
       |ψ|² from -1.84 to 2.14 nm. Full height is 1.207 per nm. # is a wall, U a well.
 
-      t = 10.13 fs: 85.576% to the left, 6.356% among the barriers, 8.068% to the right
+      t = 10.13 fs: 85.577% to the left, 6.222% among the barriers, 8.201% to the right
                                       ▅█▄ ░░░░░░
                           ▁▄▁        ▃███▄░░░░░░
                          ▃███▂      ▁█████░░░░░░
