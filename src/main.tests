@@ -1,5 +1,6 @@
 // These tests run the real main on a simulated machine.
 import server/scenarios { CommandResult, run_command }
+import ./plain
 import ./samples
 import ./wave
 
@@ -89,6 +90,47 @@ test "any command accepts the grid that its refusal suggests" (
   with_tool(() => {
     advice = refusal_of("{arguments} --grid 1").cut_text("Use --grid ").1 else panic("it has some")
     _ = output_of("{arguments} --grid {advice.cut(' ').0}")
+  })
+}
+
+const sharp_line = "wall:4.5eV:0.25nm well:5eV:0.4nm wall:4.5eV:0.25nm"
+
+// Each of these grids has twenty points to the wavelength. The first would transmit 87.866%, for an
+// exact 39.491%.
+test "a grid that would be far off is refused" with scenarios {
+  command = each(
+    "run --snapshots 0 --spread 1 --energy 0.1083 --grid 0.027 {sharp_line}",
+    "run --energy 0.1116 --grid 0.027 {sharp_line}",
+    "sweep --from 0.09 --to 0.13 --points 6 --grid 0.026 {sharp_line}",
+    "compare --mass 0.1 -e 1.116 --grid 0.027 wall:45eV:0.25nm well:50eV:0.4nm wall:45eV:0.25nm",
+  )
+  with_tool(() => {
+    expect refusal_of("{command} --time 1e-9").contains("Use --grid ")
+  })
+}
+
+// The grid that `run` says it's using, which it has to say before it takes a step.
+fn grid_of_run(line: Landscape, packet: Packet, options: Str = "") -> Grid {
+  output = output_of("run -e {packet.energy} {options} {arguments_for(line, packet.spread)}")
+  (_, some(rest)) = output.cut_text(" points, ") else panic("it names its grid")
+  Grid.new(line, packet, Quantity(rest.cut(' ').0.to_float() else panic("it's a number")))
+}
+
+fn arguments_for(line: Landscape, spread: Spread) -> Text {
+  "--mass {line.mass} --spread {spread} --time 1e-9 {line.description()}"
+}
+
+// slow/accuracy.sh sees these runs to their ends.
+test "the usual grid is within three points on the side of a sharp resonance" with scenarios {
+  set_time_limit(120s)
+  (pieces, energy, spread) = each(
+    ("wall:3.2eV:0.38nm well:2.1eV:0.23nm wall:3.2eV:0.38nm", 0.0884, 1.0),
+    ("wall:3.7eV:0.27nm well:7.3eV:0.54nm wall:3.7eV:0.27nm", 0.0489, 5.0),
+  )
+  packet = Packet { energy: Quantity(energy), spread: Spread(spread) }
+  with_tool(() => {
+    grid = grid_of_run(samples.landscape_of(pieces), packet, "--snapshots 0")
+    expect plain.steady_error(grid).abs() <= 0.03
   })
 }
 

@@ -1,6 +1,7 @@
 // A whole run, a point and a step at a time, to check the fast code against. It rounds in the same
 // order, so their answers have to be equal to the last bit.
 import ./grid { Grid }
+import ./model
 import ./units
 
 const coupling = 0.45
@@ -68,13 +69,17 @@ fn numerov(grid: Grid, potential: F64) -> F64 {
   potential * (1.0 + (potential - 2.0 * grid.packet.energy) / (12.0 * hopping_energy(grid)))
 }
 
+pub fn weight_at(grid: Grid, at: Int) -> F64 {
+  2.0 * coupling + time_step(grid) / units.hbar * numerov(grid, grid.potential(at))
+}
+
 pub fn launch(grid: Grid) -> Line {
   (layout, packet) = (grid.layout, grid.packet)
   phase_per_ev = time_step(grid) / units.hbar
   var points = List.filled_by(layout.size, at => Point {
     real: 0.0,
     imaginary: 0.0,
-    weight: 2.0 * coupling + phase_per_ev * numerov(grid, grid.potential(at)),
+    weight: weight_at(grid, at),
     survival: (-phase_per_ev * (2.5 * packet.energy * grid.absorber_depth(at).powi(4))).exp(),
   })
 
@@ -148,4 +153,41 @@ pub fn run(grid: Grid, time_limit: F64) -> Result {
     right.add(flows[1])
     steps += more
   }
+}
+
+// What the launched packet would transmit if it had forever. For each of its wave numbers, this
+// carries a steady wave back through the points' weights, which is far quicker than a run.
+pub fn steady_transmission(grid: Grid, weight_of: fn(Int) -> F64) -> F64 {
+  weights = List.filled_by(
+    grid.layout.barriers_end - grid.layout.origin + 8,
+    i => weight_of(grid.layout.barriers_end + 4 - i),
+  )
+
+  (middle, width) = (grid.packet.wave_number(grid.mass()), grid.packet.width(grid.mass()))
+  var passed = 0.0, total = 0.0
+  for i in -400..=400 {
+    deviations = F64(i) / 100.0
+    phase = (middle + deviations / (2.0 * width)) * grid.spacing
+    (cosine, sine) = (phase.cos(), phase.sin())
+    var here = (1.0, 0.0), right = (cosine, sine)  // each is a real and an imaginary part
+    for weight in weights {
+      factor = weight / coupling - 2.0 + 2.0 * cosine
+      (here, right) = ((factor * here.0 - right.0, factor * here.1 - right.1), here)
+    }
+
+    incoming = (right.0 - here.0 * cosine - here.1 * sine).hypot(
+      right.1 - here.1 * cosine + here.0 * sine
+    ) / (2.0 * sine)
+    share = (-deviations * deviations / 2.0).exp()
+    passed += share / (incoming * incoming)
+    total += share
+  }
+
+  passed / total
+}
+
+// How much more than the exact answer that is.
+pub fn steady_error(grid: Grid) -> F64 {
+  steady_transmission(grid, at => weight_at(grid, at))
+    - model.packet_transmission(grid.landscape, grid.packet.energy, grid.packet.spread)
 }

@@ -1,5 +1,6 @@
 import ./model
 import ./packet { Packet }
+import ./plain
 import ./samples { coarse_grid }
 import ./units { Mass, electron }
 
@@ -71,36 +72,6 @@ test "the ends absorb what reaches them, and nothing echoes back" {
   for at in 0..wave.grid.layout.size { expect wave.split.value(at).real.abs() < 1e-3 }
 }
 
-// What the launched packet would transmit if it had forever. For each of its wave numbers, this
-// carries a steady wave back through the points' weights, which is far quicker than a run.
-fn steady_transmission(grid: Grid) -> F64 {
-  weights = List.filled_by(
-    grid.layout.barriers_end - grid.layout.origin + 8,
-    i => medium(grid, grid.layout.barriers_end + 4 - i).weight,
-  )
-
-  var passed = 0.0, total = 0.0
-  for i in -400..=400 {
-    deviations = F64(i) / 100.0
-    phase = launch_phase(grid) + deviations * grid.spacing / (2.0 * grid.packet.width(grid.mass()))
-    (cosine, sine) = (phase.cos(), phase.sin())
-    var here = (1.0, 0.0), right = (cosine, sine)  // each is a real and an imaginary part
-    for weight in weights {
-      factor = weight / coupling - 2.0 + 2.0 * cosine
-      (here, right) = ((factor * here.0 - right.0, factor * here.1 - right.1), here)
-    }
-
-    incoming = (right.0 - here.0 * cosine - here.1 * sine).hypot(
-      right.1 - here.1 * cosine + here.0 * sine
-    ) / (2.0 * sine)
-    share = (-deviations * deviations / 2.0).exp()
-    passed += share / (incoming * incoming)
-    total += share
-  }
-
-  passed / total
-}
-
 type Tenths = Int where 1 <= it <= 100
 type Drawn = wall(Tenths, Tenths) | well(Tenths, Tenths) | gap(Tenths)
 type Course = List<Drawn> where it.size <= 4
@@ -121,5 +92,6 @@ test "on the usual grid, any barriers transmit within half a point of transfer m
   line = samples.rescaled(samples.landscape_of(words.join(" ")), each(electron, other_mass))
   packet = Packet { energy: 0.25 + F64(energy) / 20.0, spread: 5.0 }
   exact = model.packet_transmission(line, packet.energy, packet.spread)
-  expect steady_transmission(Grid.new(line, packet, none)).is_near(exact, 0.005)
+  grid = Grid.new(line, packet, none)
+  expect plain.steady_transmission(grid, at => medium(grid, at).weight).is_near(exact, 0.005)
 }
