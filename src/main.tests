@@ -1,7 +1,7 @@
 // These tests run the real main on a simulated machine.
 import server/scenarios { CommandResult, run_command }
 import ./plain
-import ./samples
+import ./samples { Sharp }
 import ./wave
 
 fn with_tool(scene: fn()) { scenarios.run(main, autostart: false, scene) }
@@ -109,9 +109,9 @@ test "a grid that would be far off is refused" with scenarios {
   })
 }
 
-// The grid that `run` says it's using, which it has to say before it takes a step.
-fn grid_of_run(line: Landscape, packet: Packet, options: Str = "") -> Grid {
-  output = output_of("run -e {packet.energy} {options} {arguments_for(line, packet.spread)}")
+// The grid that `run` names in its heading.
+fn grid_of_run(line: Landscape, packet: Packet) -> Grid {
+  output = output_of("run -e {packet.energy} --snapshots 0 {arguments_for(line, packet.spread)}")
   (_, some(rest)) = output.cut_text(" points, ") else panic("it names its grid")
   Grid.new(line, packet, Quantity(rest.cut(' ').0.to_float() else panic("it's a number")))
 }
@@ -129,9 +129,61 @@ test "the usual grid is within three points on the side of a sharp resonance" wi
   )
   packet = Packet { energy: Quantity(energy), spread: Spread(spread) }
   with_tool(() => {
-    grid = grid_of_run(samples.landscape_of(pieces), packet, "--snapshots 0")
+    grid = grid_of_run(samples.landscape_of(pieces), packet)
     expect plain.steady_error(grid).abs() <= 0.03
   })
+}
+
+test "any usual grid is within three points, and stays as it is if it's within one" (
+  sharp: Sharp,
+  other_mass: Mass,
+) with scenarios {
+  set_time_limit(120s)
+  (line, packet) = (sharp.line(each(units.electron, other_mass)), sharp.packet())
+  first = Grid.new(line, packet, none)
+  with_tool(() => {
+    grid = grid_of_run(line, packet)
+    expect plain.steady_error(grid).abs() <= 0.03
+    expect grid.spacing == first.spacing or plain.steady_error(first).abs() > 0.01
+  })
+}
+
+type PointsPerWavelength = Int where 15 <= it <= 60
+
+test "any --grid is within three points at every energy, or is refused for one that is" (
+  sharp: Sharp,
+  mass: Mass,
+  points: PointsPerWavelength,
+) with scenarios {
+  set_time_limit(120s)
+  (line, packet) = (sharp.line(mass), sharp.packet())
+  plan = Plan { from: Quantity(packet.energy / 1.5), to: Quantity(packet.energy * 1.5), count: 3 }
+  energies = plan.energies()
+  (command, its_energies) = each(
+    ("run -e {energies[1]} --snapshots 0", energies[1..2]),
+    ("sweep --from {plan.from} --to {plan.to} --points 3", energies[..]),
+    ("compare {energies.map(energy => "-e {energy}").join(" ")}", energies[..]),
+  )
+  arguments = "{command} {arguments_for(line, packet.spread)}"
+  given = Quantity(Grid.new(line, packet, none).shortest_wavelength / (F64(points) + 0.5))
+  with_tool(() => {
+    result = run_command("{arguments} --grid {given}")
+    var spacing = given
+    if result.exit_code != 0 {
+      expect result.exit_code == 2 and result.stdout == ""
+      expect points < 21 or worst_error(line, its_energies, packet.spread, given) > 0.01
+      advice = result.stderr.cut_text("Use --grid ").1 else panic("it has some")
+      spacing = Quantity(advice.cut(' ').0.to_float() else panic("it's a number"))
+      _ = output_of("{arguments} --grid {spacing}")
+    }
+
+    expect worst_error(line, its_energies, packet.spread, spacing) <= 0.03
+  })
+}
+
+fn worst_error(line: Landscape, energies: [Quantity], spread: Spread, spacing: Quantity) -> F64 {
+  grids = energies.map(energy => Grid.new(line, Packet { energy, spread }, spacing))
+  grids.map(grid => plain.steady_error(grid).abs()).max() else panic("there's an energy")
 }
 
 test "a mistake on the command line is named" with scenarios {

@@ -1,7 +1,9 @@
 // Helpers for the other tests.
+import math { pi }
 import ./grid { Grid }
 import ./landscape { Landscape, Piece }
-import ./packet { Packet }
+import ./model
+import ./packet { Packet, Spread }
 import ./units { Mass, Quantity }
 
 // Reads pieces as they're written on a command line.
@@ -38,4 +40,31 @@ pub fn Drawn.line(self) -> Landscape {
   })
 
   landscape_of(words.join(" "))
+}
+
+type Digit = Int where 0 <= it <= 9
+
+// A well between two walls, and a slow packet that's beside its resonance. A grid is furthest off
+// there, since it moves the resonance by a share of the well's depth.
+pub type Sharp { height: Digit, depth: Digit, thickness: Digit, spread: Digit, side: Digit }
+
+pub fn Sharp.line(self, mass: Mass) -> Landscape {
+  (height, depth) = (3.0 + F64(@height) / 3.0, 2.0 + F64(@depth) / 2.0)
+  decay = units.wave_number(height - 0.1, units.electron)
+  inside = units.wave_number(depth + 0.1, units.electron)
+  wall = "wall:{height}eV:{(2.2 + F64(@thickness) / 10.0) / decay}nm"
+
+  // Between thick walls, a well of this width would have its second level at 0.1 eV.
+  width = 2.0 * (pi - (inside / decay).atan()) / inside
+  rescaled(landscape_of("{wall} well:{depth}eV:{width}nm {wall}"), mass)
+}
+
+pub fn Sharp.packet(self) -> Packet {
+  line = @line(units.electron)
+  resonance = List
+      .filled_by(1000, i => 0.02 + F64(i) / 4000.0)
+      .max_by(energy => model.exact_transmission(line, energy))
+    else panic("it's not empty")
+  spread = Spread(1.0 + F64(@spread))
+  Packet { energy: Quantity(resonance * (1.0 + (F64(@side) - 4.5) * spread / 300.0)), spread }
 }
