@@ -124,7 +124,7 @@ fn medium(grid: Grid, at: Int) -> Medium {
 // A grid takes K² / (12 × hopping energy) off a wave's kinetic energy K. That's slight, but its
 // phase would drift with every wavelength of a well, and move the resonances. So a potential is
 // changed by just enough to give the packet its true wavelength there too, as in Numerov's method.
-fn matched_potential(grid: Grid, potential: F64) -> F64 {
+pub fn matched_potential(grid: Grid, potential: F64) -> F64 {
   potential * (1.0 + (potential - 2.0 * grid.packet.energy) / (12.0 * hopping_energy(grid)))
 }
 
