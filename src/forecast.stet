@@ -5,6 +5,7 @@
 // no spacing. Every run waits for this, so it's worked in plain floats and to a fifth of a
 // percentage point, where src/average.stet can take as long as the run.
 import math { pi, tau }
+import parallel
 import ./grid { Grid }
 import ./packet { Packet }
 import ./transfer { Wave }
@@ -62,12 +63,8 @@ fn Course.transmission(self) -> F64 {
 
   // Each resonance turns the phase by π.
   resonances = (ends[slices].phase - ends[0].phase).abs() / pi
-  var passed = 0.0
-  for i in 0..slices {
-    passed += @passed(ends[i], ends[i + 1], overlooked / (1.0 + resonances))
-  }
-
-  passed
+  negligible = overlooked / (1.0 + resonances)
+  parallel.filled_by(slices, i => @passed(ends[i], ends[i + 1], negligible)).sum()
 }
 
 // A geometric mean is right even on the long tail of a peak, where a plain one is far too high.
@@ -86,49 +83,58 @@ fn Course.passed(self, from: Sample, to: Sample, negligible: F64) -> F64 {
 fn Course.sample(self, deviations: F64) -> Sample {
   wave_number = units.wave_number(@packet.energy_at(deviations), @mass)
   half_cell = wave_number * @spacing / 2.0
-  free = (wave_number * ratio(half_cell.sin(), half_cell)).powi(2)
-  outside = @equivalent(free, @spacing).0.sqrt()
+  free = wave_number * ratio(half_cell.sin(), half_cell)
+  outside = free / half_cell.cos()
+  per_ev = 1.0 / units.kinetic_scale(@mass)
 
-  var here = Wave { value: (1.0, 0.0), slope: (0.0, outside) }, scale = 1.0, phase = 0.0
+  var here = Wave { value: (1.0, 0.0), slope: (0.0, outside) }, scale = 1.0, half_turns = 0
   for stretch in @stretches {
-    (kinetic, width) =
-      @equivalent(free - stretch.potential / units.kinetic_scale(@mass), stretch.width)
-    (next, factor) = across(here, kinetic, width)
-    phase += transfer.turn_across(here, next, kinetic, width)
-    here = next
-    scale *= factor
+    matrix = @matrix(free * free - stretch.potential * per_ev, stretch.width)
+    shrink = 1.0 / (here.value.0.abs() + here.value.1.abs())
+    here = Wave {
+      value: blend(shrink * matrix.even, here.value, shrink * matrix.odd, here.slope),
+      slope: blend(shrink * matrix.even, here.slope, shrink * matrix.bend, here.value),
+    }
+
+    scale *= shrink * matrix.scale
+
+    // The phase only rises along the line, so the imaginary part changes sign at each half turn.
+    half_turns += matrix.half_turns
+    if (half_turns % 2 == 1) != (here.value.1 < 0.0) { half_turns += 1 }
   }
 
   Wave { value, slope } = here
   forward = (value.0 + slope.1 / outside).hypot(value.1 - slope.0 / outside) / 2.0
-  Sample { deviations, transmission: (scale / forward).powi(2), phase: phase + here.lead(outside) }
+  phase = F64(half_turns) * pi + value.1.atan2(value.0).floor_mod(pi) + here.lead(outside)
+  Sample { deviations, transmission: (scale / forward).powi(2), phase }
 }
 
-// The kinetic energy and the width of the smooth piece that acts as a row of cells does. A kinetic
-// energy here is the square of a wave number.
-fn Course.equivalent(self, kinetic: F64, width: F64) -> (F64, F64) {
-  sine = kinetic.abs().sqrt() * @spacing / 2.0
-  half_cell = if kinetic > 0.0 { sine.asin() } else { sine.asinh() }
-  cosine_squared = 1.0 - kinetic * @spacing * @spacing / 4.0
-  (kinetic / cosine_squared, width * ratio(half_cell, sine) * cosine_squared.sqrt())
-}
+// A transfer matrix, times `scale`. A wave takes `half_turns` on its way across, or one more.
+data Matrix { even: F64, odd: F64, bend: F64, scale: F64 = 1.0, half_turns: Int = 0 }
 
-// The wave at the far side of a piece, and the factor that it's been scaled by.
-fn across(start: Wave, kinetic: F64, width: F64) -> (Wave, F64) {
-  angle = kinetic.abs().sqrt() * width
-  (even, odd, factor) = if kinetic > 0.0 {
-    (angle.cos(), width * ratio(angle.sin(), angle), 1.0)
+// A kinetic energy here is the square of a wave number.
+fn Course.matrix(self, kinetic: F64, width: F64) -> Matrix {
+  squeeze = 1.0 - kinetic * @spacing * @spacing / 4.0
+
+  // Most rows are a single cell, since each edge of a piece is felt in four.
+  if width == @spacing {
+    return Matrix { even: 2.0 * squeeze - 1.0, odd: width * squeeze, bend: -kinetic * width }
+  }
+
+  root = kinetic.abs().sqrt()
+  sine = root * @spacing / 2.0
+  angle = root * width * ratio(if kinetic > 0.0 { sine.asin() } else { sine.asinh() }, sine)
+  impedance = root / squeeze.sqrt()
+  if kinetic > 0.0 {
+    half_turns = (angle / pi).floor().to_int() else panic("a grid has few enough wavelengths")
+    swing = angle.sin()
+    Matrix { even: angle.cos(), odd: swing / impedance, bend: -swing * impedance, half_turns }
+  } else if kinetic < 0.0 {
+    swing = angle.tanh()
+    Matrix { even: 1.0, odd: swing / impedance, bend: swing * impedance, scale: 1.0 / angle.cosh() }
   } else {
-    (1.0, width * ratio(angle.tanh(), angle), 1.0 / angle.cosh())
+    Matrix { even: 1.0, odd: width, bend: 0.0 }
   }
-
-  shrink = 1.0 / (start.value.0.abs() + start.value.1.abs())
-  next = Wave {
-    value: blend(shrink * even, start.value, shrink * odd, start.slope),
-    slope: blend(shrink * even, start.slope, -shrink * kinetic * odd, start.value),
-  }
-
-  (next, shrink * factor)
 }
 
 fn blend(a: F64, x: (F64, F64), b: F64, y: (F64, F64)) -> (F64, F64) {

@@ -164,7 +164,7 @@ fn Solutions.wave(self, outside: F64) -> Wave {
 }
 
 // Counts the whole turns too. No angle here is near a jump of `atan2`, so rounding can't lose one.
-pub fn turn_across(before: Wave, after: Wave, kinetic: F64, width: F64) -> F64 {
+fn turn_across(before: Wave, after: Wave, kinetic: F64, width: F64) -> F64 {
   // Inside a wall, it's less than half a turn.
   if kinetic <= 0.0 {
     return cross(before.value, after.value).abs().atan2(dot(before.value, after.value))
