@@ -7,7 +7,8 @@ None.
 1. My reflected, transmitted and remaining probabilities total one, within the stated 1e-9, however
    long I wait.
 2. The three percentages that I'm shown total exactly 100, and none is off by a whole last digit.
-3. I never get an answer from a grid that's too coarse for my wave. I'm refused instead.
+3. I never get an answer from a grid that's too coarse for my wave. I'm refused instead. So a
+   finished run's transmission is within three percentage points of my packet's exact one.
 4. A run is never called finished while more than 0.001% is near the barriers or on its way there.
 5. What I measure is what quantum mechanics predicts, and not an echo from the ends of the line.
 6. A resonance that I'm shown is a real one, and not a ripple in the arithmetic.
@@ -45,7 +46,14 @@ None.
   been on its way. If any run was stopped that soon, the sweep says that a peak could be hidden.
 - Both warnings about time add up all of a command's energies. They leave out the extra run that a
   sweep gives each peak, since the peaks aren't known yet.
-- A grid that's suggested in a refusal is fine enough for all of the command's energies.
+- A grid is too far off if a finished run on it is foreseen to miss by over two points. That
+  doesn't depend on `--time`, so it holds even for a run that won't finish.
+- Without `--grid`, each energy's grid is made about a tenth finer until it isn't too far off.
+- A grid that's suggested in a refusal is fine enough for all of the command's energies, and so are
+  such steps down to half of it. A finer one that's too far off by chance is still refused. If a
+  grid that's fine enough would have too many points, the refusal says so and suggests none.
+- The extra run for a sweep's peak is never refused. If a `--grid` is too far off there, it's made
+  finer for that run, and if that takes too many points, the peak's own row is reported.
 - For `resonances`, a resonance is a peak from which a plane wave's transmission falls by a
   hundredth of its height, on both sides and within the range, before it gets any higher. Of the
   peaks with no such fall between them, the first that's within one part in 1e9 of the highest counts.

@@ -21,6 +21,7 @@ const absorber_wavelengths = 5.0
 pub type Refusal =
   | too_coarse(spacing: F64, wavelength: F64)
   | too_many_points(spacing: F64, length: F64)
+  | far_off(spacing: F64, energy: F64)
 
 // A Grid keeps the landscape and the packet that it was tested for, so it can't be used for others.
 pub type Grid {

@@ -3,6 +3,7 @@ import cli
 import cores
 import io
 import system
+import ./accuracy
 import ./bench { Bench }
 import ./grid { Grid }
 import ./landscape { Landscape, Piece }
@@ -22,7 +23,7 @@ import ./units { Mass, Quantity }
 data Options {
   mass: Mass = 1.0,      // the particle's mass, in electron masses, from 0.001 to 10000
   spread: Spread = 5.0,  // the standard deviation of a packet's energy, in percent, up to 20
-  grid: Quantity?,       // the distance between points (default: 1/40 of the shortest wavelength)
+  grid: Quantity?,       // the distance between points (default: 1/40 of a wavelength, or less)
   time: Quantity?,       // when to stop an unfinished run (default: ten round trips of the line)
   command: Command,
 }
@@ -78,8 +79,8 @@ fn Options.line(self, pieces: Pieces) -> Landscape { Landscape { pieces, mass: @
 fn run(options: Options, line: Landscape, request: Run) {
   packet = Packet { energy: request.energy, spread: options.spread }
   view = View.new(line, packet, request.zoom)
-  grid =
-    Grid.new(line, packet, options.grid, if request.snapshots > 0 { view.runway() } else { 0.0 })
+  runway = if request.snapshots > 0 { view.runway() } else { 0.0 }
+  grid = grids_for(options, line, [request.energy], runway)[0]
   Console.print("{report.setup(grid)}\n")
   warn_if_slow(options, [grid])
 
@@ -89,11 +90,13 @@ fn run(options: Options, line: Landscape, request: Run) {
 }
 
 fn run_sweep(options: Options, line: Landscape, request: Sweep) {
-  // A spread that's too narrow to count the energies for is refused here, for its packet's length.
-  _ = grids_for(options, line, [request.from, request.to])
-  count = request.points
-    else sweep.usual_count(request.from, request.to, options.spread)
-    else panic("a packet that fits on a grid has a spread that can be swept")
+  count = request.points else sweep.usual_count(request.from, request.to, options.spread) else {
+    // A spread that's too narrow to count the energies for is refused here, for its packet's
+    // length.
+    _ = grids_for(options, line, [request.from, request.to])
+    panic("a packet that fits on a grid has a spread that can be swept")
+  }
+
   plan = Plan { from: request.from, to: request.to, count }
   grids = grids_for(options, line, plan.energies())
   Console.print("{report.series_setup(line, options.spread)}\n")
@@ -104,8 +107,13 @@ fn run_sweep(options: Options, line: Landscape, request: Sweep) {
   Console.print("{report.sweep_table(plan, trials, peaks)}\n")
 
   // Each peak gets one more run, where its top is estimated to be, and the better run is reported.
-  energies = peaks.map(peak => plan.top_energy(trials, peak))
-  tops = bench.run_all(grids_for(options, line, energies), options.time, cores.count())
+  // It's too late to refuse, so even a --grid is refined, or else the peak's row is run again.
+  top_grids = peaks.map(peak => {
+    packet = Packet { energy: plan.top_energy(trials, peak), spread: options.spread }
+    accuracy.refined(Grid.new(line, packet, options.grid)) catch _ { grids[peak.index] }
+  })
+
+  tops = bench.run_all(top_grids, options.time, cores.count())
   found = List.filled_by(peaks.size, i => Resonance.new(trials, peaks[i], tops[i]))
   Console.print(report.resonances(line, plan, options.spread, trials, found))
 
@@ -135,18 +143,23 @@ fn compare(options: Options, line: Landscape, request: Compare) {
   Console.print(report.comparison(trials, textbook.answers(line, energies, options.spread)))
 }
 
+data Refused { reason: grid.Refusal, suggestion: Quantity? }
+
 // These are all made first, so that a refusal comes before any work.
-fn grids_for(options: Options, line: Landscape, energies: [Quantity]) -> List<Grid> {
+fn grids_for(
+  options: Options,
+  line: Landscape,
+  energies: [Quantity],
+  runway: F64 = 0.0,
+) -> List<Grid> {
   claim if succeeds {
     result.size == energies.size and every i, grid in result { grid.packet.energy == energies[i] }
   }
 
   packets = energies.map(energy => Packet { energy, spread: options.spread })
-
-  // A refusal suggests a grid, which suits every packet only if it suits this one.
-  if grid.most_demanding(line, packets) is some(packet) { _ = Grid.new(line, packet, options.grid) }
-
-  packets.map(packet => Grid.new(line, packet, options.grid))
+  accuracy.grids_for(line, packets, options.grid, runway) catch reason {
+    fail Refused { reason, suggestion: accuracy.suggestion(line, packets, reason, runway) }
+  }
 }
 
 // No command advances a wave until it has had the chance to warn.
@@ -178,7 +191,7 @@ fn main() -> u8 {
     }
   } catch e {
     message = match e {
-      grid.Refusal(reason) => report.refusal(reason)
+      Refused(refused) => report.refusal(refused.reason, refused.suggestion)
       spectrum.TooLong(reason) => report.too_long(reason)
     }
 

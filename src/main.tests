@@ -109,6 +109,26 @@ test "a grid that would be far off is refused" with scenarios {
   })
 }
 
+test "a refusal names the energy that's far off, and a grid that isn't" with scenarios {
+  with_tool(() => {
+    expect refusal_of("compare -e 0.3 -e 0.1116 --grid 0.026 {sharp_line}")
+      == "tunnel: a grid of 0.026 nm would put the transmission at 0.1116 eV too far from the exact "
+        + "one. Use --grid 0.012 or less, or leave --grid out\n"
+  })
+}
+
+test "a grid that's fine enough can't have too many points" with scenarios {
+  set_time_limit(120s)
+  command = "run --spread 0.06 --energy 0.1083 --snapshots 0 --time 1e-9 {sharp_line}"
+  with_tool(() => {
+    expect refusal_of(command).contains("would have over 1,000,000 of them")
+    expect refusal_of("{command} --grid {each(0.027, 0.1)}").ends_with(
+      ". A --grid that's fine enough would have over 1,000,000 points. Try a larger --spread, or "
+        + "smaller barriers\n"
+    )
+  })
+}
+
 // The grid that `run` names in its heading.
 fn grid_of_run(line: Landscape, packet: Packet) -> Grid {
   output = output_of("run -e {packet.energy} --snapshots 0 {arguments_for(line, packet.spread)}")

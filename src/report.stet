@@ -9,7 +9,7 @@ import ./spectrum { Row, TooLong }
 import ./sweep { Peak, Plan, Resonance }
 import ./tally { Percent, Tally }
 import ./textbook { Answer }
-import ./units
+import ./units { Quantity }
 
 // Up to four significant digits.
 pub fn number(value: F64) -> Text { printf.format_double(value, 'g', 4) }
@@ -91,13 +91,22 @@ fn verdict(measured: Outcome) -> Text {
     + "A longer --time would let more of it leave."
 }
 
-pub fn refusal(reason: Refusal) -> Text {
+pub fn refusal(reason: Refusal, suggestion: Quantity?) -> Text {
+  advice = if suggestion is some(enough) {
+    "Use --grid {enough} or less, or leave --grid out"
+  } else {
+    "A --grid that's fine enough would have over {grid.max_points.with_commas()} points. Try a "
+      + "larger --spread, or smaller barriers"
+  }
+
   match reason {
     :too_coarse(spacing, wavelength) => {
-      needed = grid.min_points_per_wavelength
-      enough = grid.round_down(wavelength / needed)
       "a wavelength of {number(wavelength)} nm is too short for a grid of {spacing} nm, since it "
-        + "needs {needed} points. Use --grid {enough} or less, or leave --grid out"
+        + "needs {grid.min_points_per_wavelength} points. {advice}"
+    }
+    :far_off(spacing, energy) => {
+      "a grid of {spacing} nm would put the transmission at {number(energy)} eV too far from the "
+        + "exact one. {advice}"
     }
     :too_many_points(spacing, length) => {
       "a line of {number(length)} nm with points {spacing} nm apart would have over "

@@ -31,3 +31,14 @@ expect_text err 'too short for a grid'
 
 expect_exit 0 "$PROGRAM" --help
 expect_text out usage
+
+# A grid that's far off beside a sharp resonance is still good away from it, or for a wide spread.
+sharp='wall:4.5eV:0.25nm well:5eV:0.4nm wall:4.5eV:0.25nm'
+expect_exit 0 "$PROGRAM" run --snapshots 0 --energy 0.3 --grid 0.026 $sharp
+expect_text out 'transmitted    0.166%'
+expect_exit 0 "$PROGRAM" run --snapshots 0 --energy 0.1116 --spread 20 --grid 0.026 $sharp
+expect_text out 'transmitted   20.355%'
+
+# It's good for these three rows too, but would put 28.830% at their peak, for an exact 24.013%.
+expect_exit 0 "$PROGRAM" sweep --from 0.0778 --to 0.252 --points 3 --spread 10 --grid 0.026 $sharp
+expect_text out 'Resonance near 0.115 eV: 25.146%'
