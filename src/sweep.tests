@@ -1,3 +1,4 @@
+import ./bench { Outcome }
 import ./grid { Grid }
 import ./model
 import ./samples { landscape_of }
@@ -112,4 +113,48 @@ test "pieces that are thinner than the grid make no false resonance" {
     to: 8.0,
     count: 11,
   }).is_empty()
+}
+
+// Runs that admit more and more, which can stand for whatever a grid might measure. The first three
+// are finished, and the others have a wave that's still trapped.
+fn sample_outcomes() -> List<Outcome> {
+  packet = Packet { energy: 1.0, spread: 20.0 }
+  passing = ["0.3", "0.2", "0.1"].map(width => ("wall:2eV:{width}nm", 150.0))
+  trapping = ["0.6", "0.5", "0.4"].map(width => ("wall:2eV:{width}nm gap:0.3nm wall:2eV:1nm", 90.0))
+  (passing + trapping).map(((pieces, time)) => {
+    bench.run(samples.coarse_grid(pieces, packet), Quantity(time))
+  })
+}
+
+// The rows that a sweep would call resonances, if its runs had these outcomes.
+fn resonant_rows(line: Landscape, plan: Plan, outcomes: [Outcome]) -> List<Int> {
+  trials = List.filled_by(plan.count, i => Trial {
+    packet: Packet { energy: plan.energy_at(F64(i)), spread: 5.0 },
+    outcome: outcomes[i],
+  })
+
+  found =
+    find_peaks(trials.map(admitted)).map(peak => Resonance.new(trials, peak, trials[peak.index]))
+  found.filter(it => not it.is_doubtful(line)).map(it => Int(it.index))
+}
+
+// This has one resonance from 0.3 to 2 eV, which is at 1.02 eV.
+const double_wall = "wall:2eV:0.3nm gap:0.3nm wall:2eV:0.3nm"
+
+// Five rows are high or low in every way, with runs that are all finished or all trapped.
+test "whatever the runs measure, there are no more resonances than the range really has" {
+  set_time_limit(120s)
+  outcomes = sample_outcomes()
+  expect outcomes.map(it => it.is_finished) == [true, true, true, false, false, false]
+
+  ranges = [(0.8, 1.0, 0), (1.06, 1.2, 0), (1.1, 1.1001, 0), (0.9, 1.2, 1)]
+  for (from, to, real) in ranges {
+    plan = Plan { from: Quantity(from), to: Quantity(to), count: 5 }
+    for first in [0, 3] {
+      for shape in 0..32 {
+        measured = List.filled_by(5, row => outcomes[first + (shape >> row & 1) * (1 + row / 3)])
+        expect resonant_rows(landscape_of(double_wall), plan, measured).size <= real
+      }
+    }
+  }
 }
