@@ -39,6 +39,9 @@ None.
 - In a sweep, a resonance is a peak in what isn't reflected, so one that's still trapped counts. It
   has to rise above its surroundings by 0.002 percentage points, plus 2% of the smaller of what's
   reflected there and what isn't. Neither end of a sweep is a peak.
+- A sweep only marks and lists a resonance if the packet's exact transmission rises from its row to
+  a top within the range, past no row that admitted more. If its run isn't finished, a top in how
+  long the packet is held up will do. Of two peaks with one top, the nearer is shown.
 - A peak whose run isn't finished, on barriers longer than π times the packet's width, is called an
   "Unconfirmed peak" and not a resonance, since it could be an echo between distant walls. A wall
   that the packet passes over counts as longer, by as much as it slows the wave.

@@ -14,12 +14,35 @@ const deviations_covered = 8.0
 // No printed digit depends on a share of a packet that's this small, or on thousands of them.
 const negligible = 1e-17
 
+pub fn transmissions(line: Landscape, energies: [Quantity], spread: Spread) -> List<F64> {
+  averages(energies, spread, strip => integrate_strip(line, strip, spread))
+}
+
+// How long each packet is held up, as the angle that its wave turns by meanwhile. A resonance adds
+// as much to this however little it transmits.
+pub fn delays(line: Landscape, energies: [Quantity], spread: Spread) -> List<F64> {
+  averages(energies, spread, strip => {
+    ends = List.filled_by(9, i => {
+      transfer.sample(line, Precise(((F64(strip) + F64(i) / 8.0) * strip_width(spread)).exp()))
+    })
+
+    List.filled_by(8, i => {
+      energy = ends[i].energy.toward(ends[i + 1].energy, 0.5)
+      Lump { energy, area: ends[i].turn_to(ends[i + 1]) * energy.high }
+    })
+  })
+}
+
 // The energies are cut into strips that are half a spread wide, so packets that overlap can share
 // them. A line may have thousands of resonances, and each is then integrated only once.
-pub fn transmissions(line: Landscape, energies: [Quantity], spread: Spread) -> List<F64> {
+fn averages(
+  energies: [Quantity],
+  spread: Spread,
+  integrate: pure fn(Int) -> List<Lump>,
+) -> List<F64> {
   packets = energies.map(energy => Packet { energy, spread })
   needed = Set.of(packets.flat_map(strips_under)).keys()
-  integrated = parallel.map(needed, strip => (strip, integrate_strip(line, strip, spread)))
+  integrated = parallel.map(needed, strip => (strip, integrate(strip)))
   strips = Map.of_pairs(integrated)
   parallel.map(packets, packet => {
     strips_under(packet).sum(strip => {
@@ -49,7 +72,7 @@ fn density(packet: Packet, energy: Precise) -> F64 {
     / (tau.sqrt() * packet.spread * packet.energy * ratio)
 }
 
-// An area under the plane wave's transmission, in eV, and the energy at its center of mass.
+// An area under what's being averaged, in eV, and the energy at its center of mass.
 data Lump { energy: Precise, area: F64 }
 
 // `deviation` is a spread's worth of the strip's energy.

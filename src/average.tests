@@ -49,3 +49,11 @@ test "a peak counts for its area, even if it's narrower than a float's step" {
   expected = area / (deviation * tau.sqrt())
   expect passed(line, level, 1e-3).is_near(expected, 1e-3 * expected + 1e-16)
 }
+
+// A lifetime of 407 fs is far longer than a packet lasts, so it's the packet's shape that shows.
+test "a narrow resonance holds a packet up by half a turn, spread over the packet's energies" {
+  line = landscape_of("wall:2eV:0.6nm gap:1nm wall:2eV:{each(0.6, 30.0)}nm")
+  [top, side, far] = delays(line, [0.887, 0.887 / 1.01, 0.7], 1.0) else panic("there are three")
+  expect ((top - far) * 0.01 * tau.sqrt() / pi).is_near(1.0, 0.1)
+  expect ((side - far) / (top - far)).is_near((-0.5).exp(), 0.05)
+}

@@ -13,6 +13,7 @@ import ./report
 import ./spectrum { Spectrum }
 import ./sweep { Count, Plan, Resonance }
 import ./textbook
+import ./theory
 import ./units { Mass, Quantity }
 
 // Sends a particle's wave packet at barriers, and measures what passes, reflects or stays trapped.
@@ -104,7 +105,6 @@ fn run_sweep(options: Options, line: Landscape, request: Sweep) {
 
   trials = bench.run_all(grids, options.time, cores.count())
   peaks = sweep.find_peaks(trials.map(sweep.admitted))
-  Console.print("{report.sweep_table(plan, trials, peaks)}\n")
 
   // Each peak gets one more run, where its top is estimated to be, and the better run is reported.
   // It's too late to refuse, so even a --grid is refined, or else the peak's row is run again.
@@ -114,7 +114,9 @@ fn run_sweep(options: Options, line: Landscape, request: Sweep) {
   })
 
   tops = bench.run_all(top_grids, options.time, cores.count())
-  found = List.filled_by(peaks.size, i => Resonance.new(trials, peaks[i], tops[i]))
+  measured = List.filled_by(peaks.size, i => Resonance.new(trials, peaks[i], tops[i]))
+  found = theory.without_false_peaks(line, plan, options.spread, trials, measured)
+  Console.print("{report.sweep_table(plan, trials, found)}\n")
   Console.print(report.resonances(line, plan, options.spread, trials, found))
 
   exact = Spectrum.new(line, request.from, request.to) catch spectrum.TooLong(_) { return }

@@ -6,7 +6,7 @@ import ./grid { Grid, Refusal }
 import ./landscape { Landscape }
 import ./packet { Spread }
 import ./spectrum { Row, TooLong }
-import ./sweep { Peak, Plan, Resonance }
+import ./sweep { Plan, Resonance }
 import ./tally { Percent, Tally }
 import ./textbook { Answer }
 import ./units { Quantity }
@@ -157,7 +157,7 @@ fn discrepancy(measured: Outcome, expected: F64) -> Text {
 
 const bar_columns = 20
 
-pub fn sweep_table(plan: Plan, trials: [Trial], peaks: [Peak]) -> Text {
+pub fn sweep_table(plan: Plan, trials: [Trial], peaks: [Resonance]) -> Text {
   var rows: List<List<Text>> = [["energy", "reflected", "transmitted", "remaining"]]
   for index, trial in trials {
     rows.push(sweep_row(plan, trial, is_peak: peaks.any(peak => peak.index == index)))

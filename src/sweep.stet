@@ -168,6 +168,7 @@ fn right_valley(values: [F64], index: Size) -> F64 {
 
 // How much two runs can differ for no physical reason: each stops with up to the threshold still
 // to leave, and each has its own grid, whose error goes with the smaller of the two outcomes.
+// Beside a sharp resonance grids differ by more, so src/theory.stet has the last word.
 fn ripple(value: F64) -> F64 {
   2.0 * bench.finish_threshold + 0.02 * min(value, 1.0 - value)
 }
@@ -188,7 +189,11 @@ fn vertex(before: F64, top: F64, after: F64) -> F64 {
 fn logarithm(probability: F64) -> F64 { max(probability, tally.tolerance).ln() }
 
 // The run that's reported for one of a sweep's peaks.
-pub type Resonance { pub readonly trial: Trial, sweep: ProofOnly<List<Trial>>, index: Size }
+pub type Resonance {
+  pub readonly trial: Trial,
+  sweep: ProofOnly<List<Trial>>,
+  pub readonly index: Size,
+}
   claim is_peak(@sweep.map(admitted), @index, 0.0)
   claim 0 < @index < @sweep.size - 1 and is_beside(@sweep, @index, @trial.packet.energy)
   claim admitted(@trial) >= admitted(@sweep[@index])

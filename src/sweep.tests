@@ -2,6 +2,7 @@ import ./bench { Outcome }
 import ./grid { Grid }
 import ./model
 import ./samples { landscape_of }
+import ./theory
 import ./units { Mass }
 
 fn peak_indexes(values: [F64]) -> List<Int> { find_peaks(values).map(peak => Int(peak.index)) }
@@ -120,7 +121,8 @@ test "pieces that are thinner than the grid make no false resonance" {
 fn sample_outcomes() -> List<Outcome> {
   packet = Packet { energy: 1.0, spread: 20.0 }
   passing = ["0.3", "0.2", "0.1"].map(width => ("wall:2eV:{width}nm", 150.0))
-  trapping = ["0.6", "0.5", "0.4"].map(width => ("wall:2eV:{width}nm gap:0.3nm wall:2eV:1nm", 90.0))
+  trapping =
+    ["0.6", "0.5", "0.4"].map(width => ("wall:2eV:{width}nm gap:0.3nm wall:2eV:1nm", 100.0))
   (passing + trapping).map(((pieces, time)) => {
     bench.run(samples.coarse_grid(pieces, packet), Quantity(time))
   })
@@ -135,7 +137,8 @@ fn resonant_rows(line: Landscape, plan: Plan, outcomes: [Outcome]) -> List<Int> 
 
   found =
     find_peaks(trials.map(admitted)).map(peak => Resonance.new(trials, peak, trials[peak.index]))
-  found.filter(it => not it.is_doubtful(line)).map(it => Int(it.index))
+  shown = theory.without_false_peaks(line, plan, 5.0, trials, found)
+  shown.filter(it => not it.is_doubtful(line)).map(it => Int(it.index))
 }
 
 // This has one resonance from 0.3 to 2 eV, which is at 1.02 eV.
@@ -146,6 +149,7 @@ test "whatever the runs measure, there are no more resonances than the range rea
   set_time_limit(120s)
   outcomes = sample_outcomes()
   expect outcomes.map(it => it.is_finished) == [true, true, true, false, false, false]
+  expect not outcomes.any(it => it.is_cut_short)
 
   ranges = [(0.8, 1.0, 0), (1.06, 1.2, 0), (1.1, 1.1001, 0), (0.9, 1.2, 1)]
   for (from, to, real) in ranges {
@@ -157,4 +161,27 @@ test "whatever the runs measure, there are no more resonances than the range rea
       }
     }
   }
+}
+
+test "a real peak is kept, even if its top is between the last rows or far from any" {
+  set_time_limit(120s)
+  outcomes = sample_outcomes()
+  for (from, to) in [(0.9, 1.2), (1.01, 2.0), (0.5, 1.04), (0.3, 2.5)] {
+    plan = Plan { from: Quantity(from), to: Quantity(to), count: 3 }
+    for low in [0, 3] {
+      measured = [outcomes[low], outcomes[low + 1], outcomes[low]]
+      expect resonant_rows(landscape_of(double_wall), plan, measured) == [1]
+    }
+  }
+
+  // Of two peaks on one real top, it's the nearer that counts, though the other is higher.
+  plan = Plan { from: 0.9, to: 1.5, count: 5 }
+  expect resonant_rows(landscape_of(double_wall), plan, [0, 1, 0, 2, 0].map(i => outcomes[i]))
+    == [1]
+
+  // The resonance at 0.79 eV traps the wave, but transmits less than what passes over the wall.
+  faint = landscape_of("wall:2eV:0.5nm gap:0.3nm wall:1eV:8nm")
+  near = Plan { from: 0.7, to: 0.9, count: 3 }
+  expect resonant_rows(faint, near, [3, 4, 3].map(i => outcomes[i])) == [1]
+  expect resonant_rows(faint, near, [0, 1, 0].map(i => outcomes[i])).is_empty()
 }
