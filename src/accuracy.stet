@@ -33,6 +33,16 @@ pub fn refined(first: Grid, runway: F64 = 0.0) -> Grid {
 fn far_off(grid: Grid) -> Refusal { :far_off(spacing: grid.spacing, energy: grid.packet.energy) }
 
 // A `spacing` that's given is used or refused, and the usual one is refined.
+fn grid_for(line: Landscape, packet: Packet, spacing: Quantity?, runway: F64) -> Grid {
+  claim if succeeds { identical(result.packet, packet) and is_accurate(result) }
+  claim if succeeds and spacing is some(given) { result.spacing == given }
+
+  grid = Grid.new(line, packet, spacing, runway)
+  if spacing is none { return refined(grid, runway) }
+  if not is_accurate(grid) { fail far_off(grid) }
+  grid
+}
+
 pub fn grids_for(
   line: Landscape,
   packets: [Packet],
@@ -47,12 +57,7 @@ pub fn grids_for(
   // A refusal names the shortest wavelength of all.
   if grid.most_demanding(line, packets) is some(packet) { _ = Grid.new(line, packet, spacing) }
 
-  parallel.map(packets, packet => {
-    grid = Grid.new(line, packet, spacing, runway)
-    if spacing is none { return refined(grid, runway) }
-    if not is_accurate(grid) { fail far_off(grid) }
-    grid
-  })
+  parallel.map(packets, packet => grid_for(line, packet, spacing, runway))
 }
 
 // A spacing to use in place of one that was refused, unless that would take too many points.

@@ -92,8 +92,7 @@ fn run(options: Options, line: Landscape, request: Run) {
 
 fn run_sweep(options: Options, line: Landscape, request: Sweep) {
   count = request.points else sweep.usual_count(request.from, request.to, options.spread) else {
-    // A spread that's too narrow to count the energies for is refused here, for its packet's
-    // length.
+    // A spread that's too narrow to count the energies for is refused for its packet's length.
     _ = grids_for(options, line, [request.from, request.to])
     panic("a packet that fits on a grid has a spread that can be swept")
   }

@@ -123,8 +123,8 @@ test "a grid that's fine enough can't have too many points" with scenarios {
   with_tool(() => {
     expect refusal_of(command).contains("would have over 1,000,000 of them")
     expect refusal_of("{command} --grid {each(0.027, 0.1)}").ends_with(
-      ". A --grid that's fine enough would have over 1,000,000 points. Try a larger --spread, or "
-        + "smaller barriers\n"
+      ". A --grid that's fine enough would have over 1,000,000 points. Try a larger --spread or "
+        + "smaller barriers, or leave --grid out\n"
     )
   })
 }

@@ -96,7 +96,7 @@ pub fn refusal(reason: Refusal, suggestion: Quantity?) -> Text {
     "Use --grid {enough} or less, or leave --grid out"
   } else {
     "A --grid that's fine enough would have over {grid.max_points.with_commas()} points. Try a "
-      + "larger --spread, or smaller barriers"
+      + "larger --spread or smaller barriers, or leave --grid out"
   }
 
   match reason {
