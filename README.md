@@ -47,7 +47,7 @@ Finished after 152.9 fs, with at most 0.001% left near the barriers.
 |-|-|-|
 | `--mass M` | The particle's mass in electron masses, from 0.001 to 10000. | 1 |
 | `--spread PERCENT` | The standard deviation of a packet's energy, up to 20. A narrow packet shows sharper resonances, but half the spread takes four times as long. | 5 |
-| `--grid NM` | The distance between points. Half of it gives about a quarter of the error, and takes eight times as long. | 1/40 of the shortest wavelength |
+| `--grid NM` | The distance between points. Half of it gives about a quarter of the error, and takes eight times as long. | 1/40 of the shortest wavelength, or less beside a sharp resonance |
 | `--time FS` | When to stop a run that hasn't finished. | ten round trips of the line |
 
 On four cores with AVX-512, a run like the one above takes 0.02 s and the sweep 0.2 s. A sweep with a
@@ -55,10 +55,10 @@ spread of 1%, or with packets that stay trapped, takes about ten seconds. A wall
 packet's energy needs so fine a grid that a run takes six. `STET_CORES` sets how many cores are used,
 which never changes an answer.
 
-A command that's expected to take over a minute of processor time warns first, on standard error.
-That supposes that nothing is trapped. So if you give a `--time`, and using all of it in every run
-would take over a minute, you're warned that the wave may stay. You never get both warnings. Without
-`--time`, a trapped wave can take about ten times what was foreseen, with no warning.
+A `run`, `sweep` or `compare` that's expected to take over a minute of processor time warns first, on
+standard error. That supposes that nothing is trapped. So if you give a `--time`, and using all of it
+in every run would take over a minute, you're warned that the wave may stay. You never get both
+warnings. Without `--time`, a trapped wave can take about ten times what was foreseen, with no warning.
 
 ## Other particles
 Every command takes `--mass`, which is the same all along the line. Energies, lengths and times are
@@ -126,6 +126,15 @@ cores (src/split.stet). slow/hunt.sh has the three commands that the program was
 A grid would get each wavelength slightly wrong, which adds up across a wide well. So the potentials
 are adjusted to give the packet its true wavelength everywhere, as in Numerov's method.
 
+A grid still moves a sharp resonance a little, which matters to a packet that's on its side. So each
+grid's error is foreseen from its own transfer matrices, before any packet is sent
+(src/forecast.stet). If that's over two percentage points, the usual grid is made finer, and a
+`--grid` is refused for one that suits all of the command's energies. The forecast seldom takes a
+noticeable time, but on a line of 1,000 pieces it takes a second for each energy.
+
+The error changes from one grid to the next, which can look like a peak in a sweep. So a resonance
+is only shown where the exact answers have a top too (src/theory.stet).
+
 A run is *finished* when at most 0.001% is near the barriers. That includes the approach, back to
 behind the packet's starting place, so a packet that hasn't arrived yet isn't finished.
 
@@ -141,9 +150,17 @@ its percentages are too coarse to show it.
 - `resonances` refuses a line that's over 1,000 of the shortest wavelength that its range has there.
   A sweep of such a line doesn't point to it.
 - On the usual grid, a transmission is typically within a tenth of a percentage point of the exact
-  one. On the side of a sharp resonance, with a spread of 1% or 2%, it can be off by three points,
-  with no warning. A tiny one can be off by a tenth of itself, or by more if it's not settled. To
-  check a number, run it again with a finer `--grid` and a longer `--time`.
+  one. On any grid, a finished run's is within three points, and on the side of a sharp resonance
+  it's often off by two, with no warning. A tiny one can be off by a tenth of itself, or by more if
+  it's not settled. To check a number, run it again with a finer `--grid` and a longer `--time`.
+- A tiny reflection is never called "not settled", even if a longer `--time` would add to it.
+- A snapshot's caption lags the true wave, since a wave is a little slow on a grid. As a packet
+  passes, the shares to the left and right can be a point off, or several with a coarse `--grid`.
+- `compare` rounds its energies to four digits, so two that are close can read alike.
+- `resonances` gives no warning of a long wait. A crystal of 500 cells takes over two minutes of
+  processor time.
+- `resonances` leaves out a peak that fills its range, since the transmission doesn't fall by a
+  hundredth there. A wider range shows it.
 - The time limit alone can make a peak in a sweep. One that it could have made is still shown, as an
   "Unconfirmed peak", since it may be real.
 - A sweep judges by what isn't reflected, so it can miss a resonance whose wave has leaked back out
@@ -151,8 +168,7 @@ its percentages are too coarse to show it.
   finds one while it's still trapped, and with `--time 1500` finds none.
 
 ## What's proved, checked and tested
-No proof says how close a measurement is to the true answer. That's only tested: see Limits above,
-and REVIEWS.md for larger errors that have been seen.
+No proof says how close a measurement is to the true answer. That's only tested: see Limits above.
 
 These are proved, for any mass:
 - **The percentages.** Each set of three totals exactly 100.000, and none is negative. Rounding moves
@@ -161,7 +177,7 @@ These are proved, for any mass:
 - **The grid.** Every grid has at least twenty points to the wavelength, apart from rounding. That
   holds in free space and in each piece, for all of the packet that's within three standard
   deviations. A grid is called too coarse only for a wavelength that's on the line. That the grid
-  which is picked for you always passes is only tested.
+  which is picked for you always has its twenty points is only tested.
 - **Stability.** Every grid's time step meets the textbook's condition for a wave not to blow up.
   That this condition is enough is only tested here.
 - **The detectors.** They're far enough apart for the whole packet and all of the barriers. No
@@ -181,7 +197,8 @@ These are proved, for any mass:
 - **A sweep's peaks.** Among the energies that it tried, a sweep finds just the peaks that stand out
   by as much as NOTES.md says, give or take 1e-12. The run that's reported for a peak lies between the
   two neighboring energies, and reflects no more than the peak's own run. That it's near the true top
-  is only tested, and so is telling a resonance from a peak that the time limit made.
+  is only tested. So is which of those peaks are shown: that a grid's are left out, that the real ones
+  aren't, and that one which the time limit could have made is called unconfirmed.
 - **Exact resonances.** Among the energies that it samples, `resonances` picks each peak that falls
   by a hundredth on both sides, once, and picks nothing else. A resonance shares another's row only
   if they're within one part in 1e10. No packet is sent. That the samples show every peak is only
@@ -195,9 +212,12 @@ The proofs don't rule out a panic. They also leave out both ends of a command. I
 your pieces and options, such as `--mass` and `--time`, reach the proved code, and that its answers
 are printed in the right places.
 
-Two rules are checked as the program runs, and it stops with an error if either is broken:
+Three rules are checked as the program runs, and it stops with an error if one is broken:
 - The three probabilities are measured separately, and total one within 1e-9. That's checked
-  whenever they're printed, and every 8,192 steps on the way.
+  whenever they're printed, and every 8,192 steps on the way. That a long wait doesn't wear away the
+  total is only tested.
+- Every grid that's used is foreseen to be within two points of the exact transmission. That the
+  forecast is right, and that a suggested grid passes, are only tested.
 - In the table of `resonances`, neighboring rows' energies never read alike.
 
 All the rest is only tested, including the pictures and that the ends of the line don't echo. Runs are

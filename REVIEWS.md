@@ -1,5 +1,7 @@
 # Reviews
 
+Bugs 1 to 5 have since been fixed. Bug 6 stays, and README.md gives it under Limits.
+
 ## 2027-01-07, at 1d4c628
 
 ### What I tried
