@@ -6,6 +6,9 @@ import ./model
 import ./packet { Packet, Spread }
 import ./units { Mass, Quantity }
 
+// This has one resonance from 0.3 to 2 eV, which is at 1.02 eV.
+pub const double_wall = "wall:2eV:0.3nm gap:0.3nm wall:2eV:0.3nm"
+
 // Reads pieces as they're written on a command line.
 pub fn landscape_of(words: Str) -> Landscape {
   Landscape { pieces: words.words().map(word => Piece.read(word) else panic("not a piece")) }

@@ -1,7 +1,7 @@
 import ./bench { Outcome }
 import ./grid { Grid }
 import ./model
-import ./samples { landscape_of }
+import ./samples { double_wall, landscape_of }
 import ./theory
 import ./units { Mass }
 
@@ -88,12 +88,12 @@ fn measured_peaks(pieces: Str, plan: Plan) -> List<F64> {
 
 test "a double barrier's resonance is where transfer matrices put it" {
   set_time_limit(120s)
-  pieces = "wall:2eV:0.3nm gap:0.3nm wall:2eV:0.3nm"
   exact = List
       .filled_by(200, i => 0.9 + F64(i) / 1000.0)
-      .max_by(energy => model.packet_transmission(landscape_of(pieces), energy, 15.0))
+      .max_by(energy => model.packet_transmission(landscape_of(double_wall), energy, 15.0))
     else panic("not empty")
-  [found] = measured_peaks(pieces, Plan { from: 0.6, to: 1.8, count: 7 }) else panic("one peak")
+  [found] =
+    measured_peaks(double_wall, Plan { from: 0.6, to: 1.8, count: 7 }) else panic("one peak")
   expect (found / exact).is_near(1.0, 0.02)
 }
 
@@ -140,9 +140,6 @@ fn resonant_rows(line: Landscape, plan: Plan, outcomes: [Outcome]) -> List<Int> 
   shown = theory.without_false_peaks(line, plan, 5.0, trials, found)
   shown.filter(it => not it.is_doubtful(line)).map(it => Int(it.index))
 }
-
-// This has one resonance from 0.3 to 2 eV, which is at 1.02 eV.
-const double_wall = "wall:2eV:0.3nm gap:0.3nm wall:2eV:0.3nm"
 
 // Five rows are high or low in every way, with runs that are all finished or all trapped.
 test "whatever the runs measure, there are no more resonances than the range really has" {
