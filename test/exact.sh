@@ -1,13 +1,7 @@
 #!/bin/sh
 # The exact answers for a line, in commands that are too slow for the other tests.
 set -eu
-
-# Runs a command, which has to print just what's on standard input.
-expect_output() {
-  cat > expected
-  "$PROGRAM" "$@" > out 2>&1
-  diff expected out
-}
+. "$(dirname "$0")/helpers"
 
 expect_output compare -e 0.89 -e 1.9 -e 3 wall:2eV:0.3nm gap:1nm wall:2eV:0.3nm <<'END'
 barriers  wall:2eV:0.3nm gap:1nm wall:2eV:0.3nm

@@ -1,10 +1,10 @@
 #!/bin/sh
 # Particles other than an electron, in commands that are too slow for the other tests.
 set -eu
+. "$(dirname "$0")/helpers"
 
-"$PROGRAM" sweep --mass 0.1 --from 0.04 --to 0.1 --points 7 --spread 10 \
-  wall:0.3eV:1nm gap:5nm wall:0.3eV:1nm > out 2>&1
-diff - out <<'END'
+expect_output sweep --mass 0.1 --from 0.04 --to 0.1 --points 7 --spread 10 \
+  wall:0.3eV:1nm gap:5nm wall:0.3eV:1nm <<'END'
 barriers  wall:0.3eV:1nm gap:5nm wall:0.3eV:1nm
 mass      0.1 electron masses
 packets   one for each energy, ± 10%

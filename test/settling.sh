@@ -1,13 +1,7 @@
 #!/bin/sh
 # Whether a transmission has settled, mostly on walls that are too wide for the other tests.
 set -eu
-
-# Runs a command, which has to print just what's on standard input.
-expect_output() {
-  cat > expected
-  "$PROGRAM" "$@" > out 2>&1
-  diff expected out
-}
+. "$(dirname "$0")/helpers"
 
 # Part of this packet is still crawling over the wall when its time is up.
 expect_output run -e 1.6 --snapshots 0 wall:2eV:10nm <<'END'
