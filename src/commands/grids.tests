@@ -65,6 +65,31 @@ test "any command accepts the grid that its refusal suggests" (
   })
 }
 
+// A fortieth of the shortest wavelength would be 0.011 nm.
+test "a usual grid that would be far off is made finer" with scenarios {
+  set_time_limit(120s)
+  with_tool(() => {
+    output = output_of(
+      "run -e 0.0489 --snapshots 0 --time 1 wall:3.7eV:0.27nm well:7.3eV:0.54nm wall:3.7eV:0.27nm"
+    )
+    expect output == """
+      barriers  wall:3.7eV:0.27nm well:7.3eV:0.54nm wall:3.7eV:0.27nm
+      packet    0.0489 eV ± 5%, wavelength 5.546 nm, width 17.65 nm
+      grid      31,134 points, 0.0088 nm apart
+
+                      share  probability
+      reflected      0.000%       < 1e-9
+      transmitted    0.000%       < 1e-9
+      remaining    100.000%      1.00000
+      total        100.000%     1 ± 1e-9
+
+      Not finished after 1.001 fs. Of what remains, 0% is trapped among the barriers.
+      A longer --time would let more of it leave.
+
+      """
+  })
+}
+
 // slow/accuracy.sh sees these runs to their ends.
 test "the usual grid is within three points on the side of a sharp resonance" with scenarios {
   set_time_limit(120s)
@@ -155,5 +180,15 @@ test "a grid that's fine enough can't have too many points" with scenarios {
       ". A --grid that's fine enough would have over 1,000,000 points. Try a larger --spread or "
         + "smaller barriers, or leave --grid out\n"
     )
+  })
+}
+
+test "a refusal says why it has no grid to suggest" with scenarios {
+  set_time_limit(120s)
+  with_tool(() => {
+    expect refusal_of("run -e 0.1083 --spread 0.06 --snapshots 0 --grid 0.027 {sharp_line}")
+      == "tunnel: a grid of 0.027 nm would put the transmission at 0.1083 eV too far from the exact "
+        + "one. A --grid that's fine enough would have over 1,000,000 points. Try a larger --spread "
+        + "or smaller barriers, or leave --grid out\n"
   })
 }

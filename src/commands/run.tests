@@ -29,6 +29,29 @@ test "a run that's cut short says so" with scenarios {
   })
 }
 
+test "an unfinished run says how much of what remains is trapped" with scenarios {
+  set_time_limit(120s)
+  with_tool(() => {
+    output =
+      output_of("run -e 0.887 --snapshots 0 --time 200 wall:2eV:0.6nm gap:1nm wall:2eV:0.6nm")
+    expect output == """
+      barriers  wall:2eV:0.6nm gap:1nm wall:2eV:0.6nm
+      packet    0.887 eV ± 5%, wavelength 1.302 nm, width 4.145 nm
+      grid      2,460 points, 0.027 nm apart
+
+                      share  probability
+      reflected     95.799%      0.95798
+      transmitted    0.680%      0.00680
+      remaining      3.521%      0.03521
+      total        100.000%     1 ± 1e-9
+
+      Not finished after 200 fs. Of what remains, 89% is trapped among the barriers.
+      A longer --time would let more of it leave.
+
+      """
+  })
+}
+
 // The packet's fast edge crawls over this wall for long after the rest has been reflected.
 test "run says when more time could add to a finished run's transmission" with scenarios {
   with_tool(() => {
@@ -54,6 +77,99 @@ test "run draws the collision" with scenarios {
       ▄▂▁.▂▅███████▅▁.▃█████████▃▁▅██████████▅▄▃▂▂▂▂▂▂▂▂▂▂▂▂▂▂▂▂▂▂▂▂▁▁▁▁▁▁▁▁▁▁▁▁▁▁▁▁
       ────────────────────────────────────######────────────────────────────────────
       """)
+  })
+}
+
+test "a close look shows walls, wells and gaps, on one scale" with scenarios {
+  set_time_limit(120s)
+  with_tool(() => {
+    output = output_of(
+      "run -e 1.2 --spread 10 --zoom --snapshots 2 wall:2eV:0.2nm well:1eV:0.6nm gap:0.2nm wall:1.5eV:0.1nm"
+    )
+    expect output == """
+      barriers  wall:2eV:0.2nm well:1eV:0.6nm gap:0.2nm wall:1.5eV:0.1nm
+      packet    1.2 eV ± 10%, wavelength 1.12 nm, width 1.782 nm
+      grid      1,924 points, 0.019 nm apart
+
+      |ψ|² from -1.679 to 2.779 nm. Full height is 0.13 per nm. # is a wall, U a well.
+
+      t = 10.97 fs: 98.983% to the left, 0.834% among the barriers, 0.183% to the right
+      █▁    ▄▇▆                    ░░░░┆┆┆┆┆┆┆┆┆┆┆  ░░░
+      ██▃ ▂▇████      ▄▆▃          ░░░░┆┆┆┆┆┆┆┆┆┆┆  ░░░
+      ███████████    ▅███▄     ▁▇█▃░░░░┆┆┆┆┆┆┆┆┆┆┆  ░░░
+      ███████████▇▂▂▆█████▂    ████▂░░░┆┆┆┆┆┆┆┆┆┆┆  ░░░
+      █████████████████████▂ ▁██████▂░░┆┆┆┆┆┆┆┆┆┆┆  ░░░
+      ██████████████████████▆████████▅▂▂▂▃▃▃▂▁▁▁▂▂▃▂▂▁▁▁▁▁▁▁▁▁▁▁....................
+      ─────────────────────────────####UUUUUUUUUUU──###─────────────────────────────
+
+      t = 23.64 fs: 75.837% to the left, 0.629% among the barriers, 23.534% to the right
+                                   ░░░░┆┆┆┆┆┆┆┆┆┆┆  ░░░
+                                   ░░░░┆┆┆┆┆┆┆┆┆┆┆  ░░░
+          ▂▄▄▂                     ░░░░┆┆┆┆┆┆┆┆┆┆┆  ░░░
+      ▄▃▄▇████▅     ▂▆▇▆▁      ▂▅▄ ░░░░┆┆┆┆┆┆┆┆┆┆┆  ░░░
+      ██████████▃▁▂▆█████▃    ▅████▂░░░┆┆┆┆┆┆┆┆┆┆┆  ░░░                           ▁▁
+      ████████████████████▅▃▃▇██████▅▂..▁▂▃▃▂▁.▁▂▃▄▄▃▂▂▂▂▃▃▃▃▃▃▄▄▄▄▅▅▅▅▆▆▆▆▇▇▇██████
+      ─────────────────────────────####UUUUUUUUUUU──###─────────────────────────────
+
+                      share  probability
+      reflected     76.019%      0.76019
+      transmitted   23.980%      0.23980
+      remaining      0.001%     9.92e-06
+      total        100.000%     1 ± 1e-9
+
+      Finished after 68.97 fs, with at most 0.001% left near the barriers.
+
+      """
+  })
+}
+
+test "the snapshots follow the packet from its start until it has passed" with scenarios {
+  set_time_limit(120s)
+  with_tool(() => {
+    output = output_of("run -e 1 --snapshots 3 wall:2eV:0.03nm")
+    expect output == """
+      barriers  wall:2eV:0.03nm
+      packet    1 eV ± 5%, wavelength 1.226 nm, width 3.904 nm
+      grid      3,417 points, 0.028 nm apart
+
+      |ψ|² from -35.13 to 35.16 nm. Full height is 0.1093 per nm. # is a wall, U a well.
+
+      t = 0 fs: 100.000% to the left, 0.000% among the barriers, 0.000% to the right
+                 ▂▄▄▂                       ░░
+                ▆████▆                      ░░
+              ▂████████▂                    ░░
+             ▄██████████▄                   ░░
+           ▂▇████████████▇▂                 ░░
+      ▁▁▂▄▇████████████████▆▄▂▁▁......      ░░
+      ──────────────────────────────────────##──────────────────────────────────────
+
+      t = 39.52 fs: 52.359% to the left, 0.299% among the barriers, 47.342% to the right
+                                          ▁▁█▃
+                                          █████▄
+                                        ▄███████▇▁
+                                       ▅██████████▃
+                                     ▃█████████████▆▂
+                          ......▁▂▃▅▇████████████████▆▄▂▁▁......
+      ──────────────────────────────────────##──────────────────────────────────────
+
+      t = 79.04 fs: 2.335% to the left, 0.000% among the barriers, 97.665% to the right
+                                            ░░                        ▂▁
+                                            ░░                      ▅███▇▃
+                                            ░░                    ▃███████▆
+                                            ░░                   ▅██████████▃
+                                            ░░                 ▃█████████████▆▂
+      ........▁▁▁▁▁▁▁▁▁▁▁.........          ░░      .....▁▁▂▃▅█████████████████▇▄▃▁▁
+      ──────────────────────────────────────##──────────────────────────────────────
+
+                      share  probability
+      reflected      2.334%      0.02334
+      transmitted   97.665%      0.97665
+      remaining      0.001%     7.21e-06
+      total        100.000%     1 ± 1e-9
+
+      Finished after 145.1 fs, with at most 0.001% left near the barriers.
+
+      """
   })
 }
 

@@ -47,8 +47,24 @@ test "sweep doesn't call an echo between distant walls a resonance" with scenari
     output = output_of(
       "sweep --from 0.4 --to 1.6 --points 3 --spread 20 --grid 0.03 --time 130 wall:1eV:0.2nm gap:30nm wall:4eV:2nm"
     )
-    expect output.contains("Unconfirmed peak near") and output.contains("could be just an echo")
-    expect not output.contains("Resonance")
+    expect output == """
+      barriers  wall:1eV:0.2nm gap:30nm wall:4eV:2nm
+      packets   one for each energy, ± 20%
+
+       energy  reflected  transmitted  remaining
+      0.40 eV    44.913%       0.000%    55.087%  │ not finished
+      0.80 eV    29.436%       0.000%    70.564%  │ peak, not finished
+      1.60 eV    88.840%       0.000%    11.160%  │ not finished
+
+      In each row, the probabilities total 1 ± 1e-9.
+
+      Unconfirmed peak near 0.80 eV: 0.000% is transmitted, and 70.564% remains (not finished).
+      On barriers this long, that could be just an echo. A longer --time would tell.
+      Packets still on their way can hide a peak or make one. A longer --time would tell.
+      The packets are too far apart to overlap, so a resonance could lie between them.
+      A plane wave has more resonances here. The resonances command lists them.
+
+      """
   })
 }
 
@@ -62,6 +78,29 @@ test "sweep doesn't call a slow echo a resonance" with scenarios {
     )
     expect output.contains("Unconfirmed peak near") and output.contains("could be just an echo")
     expect not output.contains("Resonance")
+  })
+}
+
+test "a peak whose run was stopped too soon is unconfirmed" with scenarios {
+  set_time_limit(120s)
+  with_tool(() => {
+    output = output_of("sweep --from 0.6 --to 1.8 --points 4 --spread 20 --time 60 {double_wall}")
+    expect output == """
+      barriers  wall:2eV:0.3nm gap:0.3nm wall:2eV:0.3nm
+      packets   one for each energy, ± 20%
+
+       energy  reflected  transmitted  remaining
+      0.60 eV    91.616%       1.274%     7.110%  │▎ not finished
+      0.87 eV    78.297%      21.461%     0.242%  │████▎ not finished
+      1.25 eV    78.034%      21.891%     0.075%  │████▍ peak, not finished
+      1.80 eV    88.961%      11.037%     0.002%  │██▏ not finished
+
+      In each row, the probabilities total 1 ± 1e-9.
+
+      Unconfirmed peak near 1.05 eV: 29.312% is transmitted, and 0.198% remains (not finished).
+      Packets still on their way can hide a peak or make one. A longer --time would tell.
+
+      """
   })
 }
 
