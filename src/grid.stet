@@ -1,4 +1,4 @@
-// Lays out the points that a packet will be advanced on, or refuses if they can't carry its wave.
+// Lays out the points that a packet will be advanced on, or fails if they can't carry its wave.
 //
 //   | absorber | approach, where the packet starts | barriers | margin | runway | absorber |
 //              ^ left detector                     ^ origin            ^ right detector
@@ -18,10 +18,10 @@ pub const max_points = 1_000_000
 
 const absorber_wavelengths = 5.0
 
-pub type Refusal =
+// Why a packet doesn't fit on a grid. src/grid_picker.stet turns this into a command's refusal.
+pub type Misfit =
   | too_coarse(spacing: F64, wavelength: F64)
   | too_many_points(spacing: F64, length: F64)
-  | far_off(spacing: F64, energy: F64)
 
 // A Grid keeps the landscape and the packet that it was tested for, so it can't be used for others.
 pub type Grid {
@@ -104,7 +104,7 @@ pub fn Grid.new(
   chosen = spacing else Quantity(round_down(shortest_wavelength / usual_points_per_wavelength))
 
   if not (chosen * min_points_per_wavelength <= shortest_wavelength) {
-    fail Refusal.too_coarse(spacing: chosen, wavelength: shortest_wavelength)
+    fail Misfit.too_coarse(spacing: chosen, wavelength: shortest_wavelength)
   }
 
   proof {
@@ -165,7 +165,7 @@ fn lay_out(landscape: Landscape, packet: Packet, spacing: Quantity, runway: F64)
   lengths = [absorber, approach, landscape.length(), wavelength, runway, absorber]
   proof wavelength_is_long(packet, landscape.mass, spacing)
 
-  too_many = Refusal.too_many_points(spacing: spacing, length: lengths.sum())
+  too_many = Misfit.too_many_points(spacing: spacing, length: lengths.sum())
   left_detector = point_after(0, lengths[0], spacing) else fail too_many
   origin = point_after(left_detector, lengths[1], spacing) else fail too_many
   barriers_end = point_after(origin, lengths[2], spacing) else fail too_many

@@ -37,8 +37,8 @@ test "a line with too many points is refused before it's made" {
 }
 
 test "a grid that's picked for the student is never too coarse" (line: Landscape, packet: Packet) {
-  grid = Grid.new(line, packet, none) catch refusal {
-    expect refusal is :too_many_points(_, _)
+  grid = Grid.new(line, packet, none) catch misfit {
+    expect misfit is :too_many_points(_, _)
     return
   }
 

@@ -3,9 +3,9 @@ import cli
 import cores
 import io
 import system
-import ./accuracy
 import ./bench { Bench }
 import ./grid { Grid }
+import ./grid_picker { GridPicker }
 import ./landscape { Landscape, Piece }
 import ./packet { Packet, Spread }
 import ./picture { View }
@@ -77,11 +77,15 @@ Compare is cli.Cli { energies as "-e --energy EV" }
 
 fn Options.line(self, pieces: Pieces) -> Landscape { Landscape { pieces, mass: @mass } }
 
+fn Options.grid_picker(self, line: Landscape, runway: F64 = 0.0) -> GridPicker {
+  GridPicker { line, spread: @spread, spacing: @grid, runway }
+}
+
 fn run(options: Options, line: Landscape, request: Run) {
   packet = Packet { energy: request.energy, spread: options.spread }
   view = View.new(line, packet, request.zoom)
   runway = if request.snapshots > 0 { view.runway() } else { 0.0 }
-  grid = grids_for(options, line, [request.energy], runway)[0]
+  grid = options.grid_picker(line, runway).grids([request.energy])[0]
   Console.print("{report.setup(grid)}\n")
   warn_if_slow(options, [grid])
 
@@ -91,14 +95,16 @@ fn run(options: Options, line: Landscape, request: Run) {
 }
 
 fn run_sweep(options: Options, line: Landscape, request: Sweep) {
+  picker = options.grid_picker(line)
   count = request.points else sweep.usual_count(request.from, request.to, options.spread) else {
     // A spread that's too narrow to count the energies for is refused for its packet's length.
-    _ = grids_for(options, line, [request.from, request.to])
-    panic("a packet that fits on a grid has a spread that can be swept")
+    refusal = picker.refusal_of_shortest_wave([request.from, request.to])
+      else panic("a packet that fits on a grid has a spread that can be swept")
+    fail refusal
   }
 
   plan = Plan { from: request.from, to: request.to, count }
-  grids = grids_for(options, line, plan.energies())
+  grids = picker.grids(plan.energies())
   Console.print("{report.series_setup(line, options.spread)}\n")
   warn_if_slow(options, grids)
 
@@ -108,8 +114,7 @@ fn run_sweep(options: Options, line: Landscape, request: Sweep) {
   // Each peak gets one more run, where its top is estimated to be, and the better run is reported.
   // It's too late to refuse, so even a --grid is refined, or else the peak's row is run again.
   top_grids = peaks.map(peak => {
-    packet = Packet { energy: plan.top_energy(trials, peak), spread: options.spread }
-    accuracy.refined(Grid.new(line, packet, options.grid)) catch _ { grids[peak.index] }
+    picker.refined_grid(plan.top_energy(trials, peak)) else grids[peak.index]
   })
 
   tops = bench.run_all(top_grids, options.time, cores.count())
@@ -137,30 +142,11 @@ fn compare(options: Options, line: Landscape, request: Compare) {
     request.energies
   }
 
-  grids = grids_for(options, line, energies)
+  grids = options.grid_picker(line).grids(energies)
   Console.print("{report.series_setup(line, options.spread)}\n")
   warn_if_slow(options, grids)
   trials = bench.run_all(grids, options.time, cores.count())
   Console.print(report.comparison(trials, textbook.answers(line, energies, options.spread)))
-}
-
-data Refused { reason: grid.Refusal, suggestion: Quantity? }
-
-// These are all made first, so that a refusal comes before any work.
-fn grids_for(
-  options: Options,
-  line: Landscape,
-  energies: [Quantity],
-  runway: F64 = 0.0,
-) -> List<Grid> {
-  claim if succeeds {
-    result.size == energies.size and every i, grid in result { grid.packet.energy == energies[i] }
-  }
-
-  packets = energies.map(energy => Packet { energy, spread: options.spread })
-  accuracy.grids_for(line, packets, options.grid, runway) catch reason {
-    fail Refused { reason, suggestion: accuracy.suggestion(line, packets, reason, runway) }
-  }
 }
 
 // No command advances a wave until it has had the chance to warn.
@@ -192,7 +178,7 @@ fn main() -> u8 {
     }
   } catch e {
     message = match e {
-      Refused(refused) => report.refusal(refused.reason, refused.suggestion)
+      grid_picker.Refusal(reason) => report.refusal(reason)
       spectrum.TooLong(reason) => report.too_long(reason)
     }
 

@@ -2,14 +2,15 @@
 import printf
 import unicode
 import ./bench { Outcome, Trial }
-import ./grid { Grid, Refusal }
+import ./grid { Grid }
+import ./grid_picker { Advice, Refusal }
 import ./landscape { Landscape }
 import ./packet { Spread }
 import ./spectrum { Row, TooLong }
 import ./sweep { Plan, Resonance }
 import ./tally { Percent, Tally }
 import ./textbook { Answer }
-import ./units { Quantity }
+import ./units
 
 // Up to four significant digits.
 pub fn number(value: F64) -> Text { printf.format_double(value, 'g', 4) }
@@ -91,26 +92,29 @@ fn verdict(measured: Outcome) -> Text {
     + "A longer --time would let more of it leave."
 }
 
-pub fn refusal(reason: Refusal, suggestion: Quantity?) -> Text {
-  advice = if suggestion is some(enough) {
-    "Use --grid {enough} or less, or leave --grid out"
-  } else {
-    "A --grid that's fine enough would have over {grid.max_points.with_commas()} points. Try a "
-      + "larger --spread or smaller barriers, or leave --grid out"
-  }
-
+pub fn refusal(reason: Refusal) -> Text {
   match reason {
-    :too_coarse(spacing, wavelength) => {
+    :too_coarse(spacing, wavelength, advice) => {
       "a wavelength of {number(wavelength)} nm is too short for a grid of {spacing} nm, since it "
-        + "needs {grid.min_points_per_wavelength} points. {advice}"
+        + "needs {grid.min_points_per_wavelength} points. {finer_grid(advice)}"
     }
-    :far_off(spacing, energy) => {
+    :far_off(spacing, energy, advice) => {
       "a grid of {spacing} nm would put the transmission at {number(energy)} eV too far from the "
-        + "exact one. {advice}"
+        + "exact one. {finer_grid(advice)}"
     }
     :too_many_points(spacing, length) => {
       "a line of {number(length)} nm with points {spacing} nm apart would have over "
         + "{grid.max_points.with_commas()} of them. Try a larger --spread or --grid, or smaller barriers"
+    }
+  }
+}
+
+fn finer_grid(advice: Advice) -> Text {
+  match advice {
+    :at_most(spacing) => "Use --grid {spacing} or less, or leave --grid out"
+    :needs_too_many_points => {
+      "A --grid that's fine enough would have over {grid.max_points.with_commas()} points. Try a "
+        + "larger --spread or smaller barriers, or leave --grid out"
     }
   }
 }
