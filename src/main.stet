@@ -10,10 +10,10 @@ import ./landscape { Landscape, Piece }
 import ./packet { Packet, Spread }
 import ./picture { View }
 import ./report
+import ./sifting
 import ./spectrum { Spectrum }
-import ./sweep { Count, Plan, Resonance }
+import ./sweep { Count, Plan }
 import ./textbook
-import ./theory
 import ./units { Mass, Quantity }
 
 // Sends a particle's wave packet at barriers, and measures what passes, reflects or stays trapped.
@@ -96,35 +96,23 @@ fn run(options: Options, line: Landscape, request: Run) {
 
 fn run_sweep(options: Options, line: Landscape, request: Sweep) {
   picker = options.grid_picker(line)
-  count = request.points else sweep.usual_count(request.from, request.to, options.spread) else {
-    // A spread that's too narrow to count the energies for is refused for its packet's length.
-    refusal = picker.refusal_of_shortest_wave([request.from, request.to])
-      else panic("a packet that fits on a grid has a spread that can be swept")
-    fail refusal
-  }
-
-  plan = Plan { from: request.from, to: request.to, count }
+  plan = Plan.new(picker, request.from, request.to, request.points)
   grids = picker.grids(plan.energies())
   Console.print("{report.series_setup(line, options.spread)}\n")
   warn_if_slow(options, grids)
 
   trials = bench.run_all(grids, options.time, cores.count())
-  peaks = sweep.find_peaks(trials.map(sweep.admitted))
+  peaks = plan.rerun_peaks(picker, grids, trials, options.time, cores.count())
+  findings = sifting.sift(line, plan, options.spread, trials, peaks)
+  Console.print("{report.sweep_table(plan, trials, findings)}\n")
+  Console.print(report.sweep_summary(plan, options.spread, trials, findings))
+  if would_list_more(line, plan, findings.size) { Console.print(report.more_resonances) }
+}
 
-  // Each peak gets one more run, where its top is estimated to be, and the better run is reported.
-  // It's too late to refuse, so even a --grid is refined, or else the peak's row is run again.
-  top_grids = peaks.map(peak => {
-    picker.refined_grid(plan.top_energy(trials, peak)) else grids[peak.index]
-  })
-
-  tops = bench.run_all(top_grids, options.time, cores.count())
-  measured = List.filled_by(peaks.size, i => Resonance.new(trials, peaks[i], tops[i]))
-  found = theory.without_false_peaks(line, plan, options.spread, trials, measured)
-  Console.print("{report.sweep_table(plan, trials, found)}\n")
-  Console.print(report.resonances(line, plan, options.spread, trials, found))
-
-  exact = Spectrum.new(line, request.from, request.to) catch spectrum.TooLong(_) { return }
-  if exact.row_count() > found.size { Console.print(report.more_resonances) }
+// Whether the resonances command would list more rows than a sweep has `shown` peaks.
+fn would_list_more(line: Landscape, plan: Plan, shown: Size) -> Bool {
+  listed = Spectrum.new(line, plan.from, plan.to) catch spectrum.TooLong(_) { return false }
+  listed.row_count() > shown
 }
 
 fn list_resonances(options: Options, line: Landscape, range: Range) {

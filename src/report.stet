@@ -6,8 +6,9 @@ import ./grid { Grid }
 import ./grid_picker { Advice, Refusal }
 import ./landscape { Landscape }
 import ./packet { Spread }
+import ./sifting { Finding, Standing }
 import ./spectrum { Row, TooLong }
-import ./sweep { Plan, Resonance }
+import ./sweep { Plan }
 import ./tally { Percent, Tally }
 import ./textbook { Answer }
 import ./units
@@ -161,10 +162,10 @@ fn discrepancy(measured: Outcome, expected: F64) -> Text {
 
 const bar_columns = 20
 
-pub fn sweep_table(plan: Plan, trials: [Trial], peaks: [Resonance]) -> Text {
+pub fn sweep_table(plan: Plan, trials: [Trial], findings: [Finding]) -> Text {
   var rows: List<List<Text>> = [["energy", "reflected", "transmitted", "remaining"]]
   for index, trial in trials {
-    rows.push(sweep_row(plan, trial, is_peak: peaks.any(peak => peak.index == index)))
+    rows.push(sweep_row(plan, trial, is_peak: findings.any(it => it.peak.index == index)))
   }
 
   unicode.format_table(rows, [unicode.Align.right; 4])
@@ -199,20 +200,16 @@ fn bar(share: Percent) -> Text {
   "█".repeat(eighths / 8) + ["", "▏", "▎", "▍", "▌", "▋", "▊", "▉"][eighths % 8]
 }
 
-pub fn resonances(
-  line: Landscape,
-  plan: Plan,
-  spread: Spread,
-  trials: [Trial],
-  found: [Resonance],
-) -> Text {
-  var lines = found.map(it => resonance(plan, it.trial, is_doubtful: it.is_doubtful(line)))
+// What a sweep says under its table: the peaks that it found, and what it could have missed.
+pub fn sweep_summary(plan: Plan, spread: Spread, trials: [Trial], findings: [Finding]) -> Text {
+  var lines = findings.map(it => peak_line(plan, it.peak.trial, it.standing))
   if lines.is_empty() { lines.push("No resonance stands out in this range.") }
-  if found.any(it => it.could_be_an_echo(line)) {
+  if findings.any(it => it.standing is :unconfirmed(:echo)) {
     lines.push("On barriers this long, that could be just an echo. A longer --time would tell.")
   }
 
-  if trials.any(it => it.outcome.is_cut_short) or found.any(it => it.trial.outcome.is_cut_short) {
+  if trials.any(it => it.outcome.is_cut_short)
+      or findings.any(it => it.peak.trial.outcome.is_cut_short) {
     lines.push(
       "Packets still on their way can hide a peak or make one. A longer --time would tell."
     )
@@ -225,7 +222,7 @@ pub fn resonances(
   lines.join("\n")
 }
 
-fn resonance(plan: Plan, trial: Trial, is_doubtful: Bool = false) -> Text {
+fn peak_line(plan: Plan, trial: Trial, standing: Standing) -> Text {
   shares = trial.outcome.tally.percentages()
   unfinished = if trial.outcome.is_finished {
     ""
@@ -233,7 +230,11 @@ fn resonance(plan: Plan, trial: Trial, is_doubtful: Bool = false) -> Text {
     ", and {shares.remaining}% remains (not finished)"
   }
 
-  name = if is_doubtful { "Unconfirmed peak" } else { "Resonance" }
+  name = match standing {
+    :resonance => "Resonance"
+    :unconfirmed(_) => "Unconfirmed peak"
+  }
+
   "{name} near {sweep_energy(plan, trial)}: {shares.transmitted}% is transmitted{unfinished}."
 }
 

@@ -22,7 +22,7 @@ test "a resonance's printed energy is within a tenth of a step of its run's" (
   plan = Plan { from, to, count: 3 + Int(extra) }
   energy = plan.energy_at(F64(plan.count - 1) * F64(along) / 1000.0)
   outcome = bench.run(samples.coarse_grid("gap:1nm", Packet { energy: 1.0, spread: 20.0 }), 1e-9)
-  line = resonance(plan, Trial { packet: Packet { energy, spread: 5.0 }, outcome })
+  line = peak_line(plan, Trial { packet: Packet { energy, spread: 5.0 }, outcome }, :resonance)
 
   printed = line.words().filter_map(word => word.to_float()).first() else panic("it has an energy")
   step = plan.energy_at(1.0) - from

@@ -1,8 +1,10 @@
-// Chooses the energies of a sweep, and finds the resonances among its results.
-import math { pi }
+// Chooses the energies of a sweep, finds the peaks among its results and runs each of them again.
+// src/sifting.stet then decides which of those are resonances.
 import ./bench { Trial }
-import ./landscape { Landscape }
-import ./packet { Packet, Spread }
+import ./grid { Grid }
+import ./grid_picker { GridPicker }
+import ./packet { Spread }
+import ./split { Cores }
 import ./tally
 import ./units { Quantity }
 
@@ -15,8 +17,22 @@ const min_usual_count = 11
 // A packet's spread is a percentage of its energy, so the energies rise by a constant ratio.
 pub data Plan { from: Quantity, to: Quantity, count: Count } where from < to
 
+// With no `count`, this takes the usual one. That's only too large for a spread so narrow that its
+// packets are too long for any grid, and the sweep is then refused for that.
+pub fn Plan.new(picker: GridPicker, from: Quantity, to: Quantity, count: Count?) -> Plan {
+  require from < to
+
+  chosen = count else usual_count(from, to, picker.spread) else {
+    refusal = picker.refusal_of_shortest_wave([from, to])
+      else panic("a packet that fits on a grid has a spread that can be swept")
+    fail refusal
+  }
+
+  Plan { from, to, count: chosen }
+}
+
 // The number of energies that leaves no gaps.
-pub fn usual_count(from: Quantity, to: Quantity, spread: Spread) -> Count? {
+fn usual_count(from: Quantity, to: Quantity, spread: Spread) -> Count? {
   gaps = ((to / from).ln() / (usual_gap_in_spreads * spread / 100.0)).ceil()
   Count.of(max(try gaps.to_int(0, 1 << 32) + 1, min_usual_count))
 }
@@ -168,7 +184,7 @@ fn right_valley(values: [F64], index: Size) -> F64 {
 
 // How much two runs can differ for no physical reason: each stops with up to the threshold still
 // to leave, and each has its own grid, whose error goes with the smaller of the two outcomes.
-// Beside a sharp resonance grids differ by more, so src/theory.stet has the last word.
+// Beside a sharp resonance grids differ by more, so src/sifting.stet has the last word.
 fn ripple(value: F64) -> F64 {
   2.0 * bench.finish_threshold + 0.02 * min(value, 1.0 - value)
 }
@@ -188,8 +204,8 @@ fn vertex(before: F64, top: F64, after: F64) -> F64 {
 // A probability that's lost in the noise may be zero, or just below it.
 fn logarithm(probability: F64) -> F64 { max(probability, tally.tolerance).ln() }
 
-// The run that's reported for one of a sweep's peaks.
-pub type Resonance {
+// One of a sweep's peaks, which may yet prove false, and the run that would be reported for it.
+pub type Candidate {
   pub readonly trial: Trial,
   sweep: ProofOnly<List<Trial>>,
   pub readonly index: Size,
@@ -206,7 +222,7 @@ pub spec fn is_beside(trials: [Trial], index: Int, energy: F64) -> Bool {
 }
 
 // The energy at which a peak's top is estimated to be.
-pub fn Plan.top_energy(self, trials: [Trial], peak: Peak) -> Quantity {
+fn Plan.top_energy(self, trials: [Trial], peak: Peak) -> Quantity {
   require 0 < peak.index < trials.size - 1
   claim is_beside(trials, peak.index, result)
 
@@ -220,41 +236,37 @@ pub fn Plan.top_energy(self, trials: [Trial], peak: Peak) -> Quantity {
 }
 
 // `top` is one more run, at the peak's `top_energy`. The better of the two runs is kept.
-pub fn Resonance.new(trials: [Trial], peak: Peak, top: Trial) -> Resonance {
+pub fn Candidate.new(trials: [Trial], peak: Peak, top: Trial) -> Candidate {
   proved require is_peak(trials.map(admitted), peak.index, 0.0)
   proved require is_beside(trials, peak.index, top.packet.energy)
   claim admitted(result.trial) >= admitted(top)
 
   sample = trials[peak.index]
-  Resonance {
+  Candidate {
     trial: if admitted(sample) > admitted(top) { sample } else { top },
     sweep: proof_only(trials),
     index: peak.index,
   }
 }
 
-// Whether the time limit alone could have made this peak.
-pub fn Resonance.is_doubtful(self, line: Landscape) -> Bool {
-  @trial.outcome.is_cut_short or @could_be_an_echo(line)
-}
+// Each peak among the `trials`, which were run on the `grids`, gets one more run at its estimated
+// top. It's too late to refuse, so if no grid is fine enough there, the peak's row is run again.
+pub fn Plan.rerun_peaks(
+  self,
+  picker: GridPicker,
+  grids: [Grid],
+  trials: [Trial],
+  time_limit: Quantity?,
+  cores: Cores,
+) -> List<Candidate> {
+  proved require trials.size == grids.size
+  proved require every i, trial in trials { identical(trial.packet, grids[i].packet) }
 
-// A packet that's shorter than the barriers can bounce between two of them as a ball does. What's
-// still inside when the time is up then rises and falls with the energy, with no resonance.
-pub fn Resonance.could_be_an_echo(self, line: Landscape) -> Bool {
-  not @trial.outcome.is_finished and blurs_the_modes(line, @trial.packet)
-}
-
-// Beyond a length of π widths, the barriers' modes are too close for the packet to tell apart.
-// A wall that the packet passes over counts for more, by as much as it slows the wave.
-fn blurs_the_modes(line: Landscape, packet: Packet) -> Bool {
-  lowest_mode = pi / line.length()
-  length = line.pieces.sum(piece => {
-    if piece.potential() > packet.energy_at(1.0) { return F64(piece.width) }
-
-    kinetic_energy = max(packet.energy - piece.potential(), 0.0)
-    inside = max(units.wave_number(kinetic_energy, line.mass), lowest_mode)
-    piece.width * max(packet.wave_number(line.mass) / inside, 1.0)
+  peaks = find_peaks(trials.map(admitted))
+  top_grids = peaks.map(peak => {
+    picker.refined_grid(@top_energy(trials, peak)) else grids[peak.index]
   })
 
-  length > pi * packet.width(line.mass)
+  tops = bench.run_all(top_grids, time_limit, cores)
+  List.filled_by(peaks.size, i => Candidate.new(trials, peaks[i], tops[i]))
 }

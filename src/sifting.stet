@@ -1,23 +1,78 @@
-// Checks a sweep's peaks against the exact answers. Each energy has its own grid, and on a slope
-// the step from one grid's error to the next can look just like a peak.
+// Sifts a sweep's peaks into resonances, unconfirmed peaks, and false ones that aren't shown.
+//
+// A peak that the time limit could have made is unconfirmed. The others are checked against the
+// exact answers. Each energy has its own grid, and on a slope the step from one grid's error to the
+// next can look just like a peak.
+import math { pi }
 import ./average
 import ./bench { Trial }
 import ./landscape { Landscape }
-import ./packet { Spread }
-import ./sweep { Plan, Resonance }
+import ./packet { Packet, Spread }
+import ./sweep { Candidate, Plan }
+import ./units
 
 // An exact answer has to fall by this much of itself, or the fall could be rounding.
 const noise = 1e-12
 
-// Leaves one resonance for each real top. A doubtful peak stays, since it's shown as unconfirmed.
-pub fn without_false_peaks(
+// A peak that's shown to the student.
+pub data Finding { peak: Candidate, standing: Standing }
+
+pub type Standing = resonance | unconfirmed(Doubt)
+
+// How the time limit alone could have made a peak. One that's doubted on both counts is an echo.
+pub type Doubt = echo | cut_short
+
+pub fn sift(
   line: Landscape,
   plan: Plan,
   spread: Spread,
   trials: [Trial],
-  found: [Resonance],
-) -> List<Resonance> {
-  if found.all(peak => peak.is_doubtful(line)) { return copy found }
+  peaks: [Candidate],
+) -> List<Finding> {
+  undoubted = peaks.filter(peak => doubt_about(line, peak.trial) is none).map(peak => peak.index)
+  resonant = one_for_each_real_top(line, plan, spread, trials, undoubted)
+  peaks.filter_map(peak => {
+    if doubt_about(line, peak.trial) is some(doubt) {
+      Finding { peak, standing: :unconfirmed(doubt) }
+    } else if resonant.has(peak.index) {
+      Finding { peak, standing: :resonance }
+    } else {
+      none
+    }
+  })
+}
+
+// A packet that's shorter than the barriers can bounce between two of them as a ball does. What's
+// still inside when the time is up then rises and falls with the energy, with no resonance.
+fn doubt_about(line: Landscape, trial: Trial) -> Doubt? {
+  if not trial.outcome.is_finished and blurs_the_modes(line, trial.packet) { return :echo }
+  if trial.outcome.is_cut_short { :cut_short } else { none }
+}
+
+// Beyond a length of π widths, the barriers' modes are too close for the packet to tell apart.
+// A wall that the packet passes over counts for more, by as much as it slows the wave.
+fn blurs_the_modes(line: Landscape, packet: Packet) -> Bool {
+  lowest_mode = pi / line.length()
+  length = line.pieces.sum(piece => {
+    if piece.potential() > packet.energy_at(1.0) { return F64(piece.width) }
+
+    kinetic_energy = max(packet.energy - piece.potential(), 0.0)
+    inside = max(units.wave_number(kinetic_energy, line.mass), lowest_mode)
+    piece.width * max(packet.wave_number(line.mass) / inside, 1.0)
+  })
+
+  length > pi * packet.width(line.mass)
+}
+
+// Of the peaks' `rows`, keeps the nearest one to each top that the exact answers have.
+fn one_for_each_real_top(
+  line: Landscape,
+  plan: Plan,
+  spread: Spread,
+  trials: [Trial],
+  rows: [Size],
+) -> List<Size> {
+  if rows.is_empty() { return [] }  // The exact answers can take as long as a run.
 
   positions = positions_in(plan, spread)
   energies = positions.map(position => plan.energy_at(position))
@@ -25,19 +80,17 @@ pub fn without_false_peaks(
   held = Curve { positions, heights: average.delays(line, energies, spread) }
   admitted = trials.map(sweep.admitted)
 
-  climbs = found.filter(peak => not peak.is_doubtful(line)).map(peak => Climb {
-    row: peak.index,
-    is_finished: trials[peak.index].outcome.is_finished,
-    passing: passed.top_from(peak.index),
-    holding: held.top_from(peak.index),
+  climbs = rows.map(row => Climb {
+    row,
+    is_finished: trials[row].outcome.is_finished,
+    passing: passed.top_from(row),
+    holding: held.top_from(row),
   })
 
   real = climbs.filter(climb => climb.is_real(admitted))
-  rows = real.filter_map(climb => {
+  real.filter_map(climb => {
     real.filter(other => other.has_top_of(climb)).min_by(other => other.distance())?.row
   })
-
-  found.filter(peak => peak.is_doubtful(line) or rows.has(peak.index))
 }
 
 // The tops that are uphill from a peak's row: in what passes, and in how long the wave is held up.
@@ -56,6 +109,9 @@ fn Climb.reaches(self, top: F64?, admitted: [F64]) -> Bool {
   admitted[first..last + 1].all(other => other <= admitted[@row])
 }
 
+// Whether two peaks are one resonance. A finished run's peak is all in what passes, so that top
+// decides. But two resonances that still trap their waves can share a top in what passes, or have
+// none. So if either run is unfinished, the tops in how long the wave is held up have to match too.
 fn Climb.has_top_of(self, other: Climb) -> Bool {
   @passing == other.passing and (@holding == other.holding or (@is_finished and other.is_finished))
 }
