@@ -2,6 +2,7 @@
 import parallel
 import ./grid { Grid, Layout }
 import ./packet { Packet }
+import ./places { Places }
 import ./precise { Precise }
 import ./scheme
 import ./split { Cores }
@@ -25,9 +26,11 @@ const steps_per_look = 256
 // Its total is checked this often on the way, so that a run which has gone wrong stops soon.
 const steps_per_check = 32 * steps_per_look
 
+const not_conserved = "probability wasn't conserved, so this run can't be trusted"
+
 pub type Outcome {
   pub readonly tally: Tally,
-  pub readonly trapped: F64,  // the part of what remains that's among the barriers
+  pub readonly trapped: F64,  // the part of what remains that's in the barriers' cells
   pub readonly time: F64,
   pub readonly is_finished: Bool,
   pub readonly is_cut_short: Bool,  // so soon that what remains needn't ever have been trapped
@@ -59,6 +62,7 @@ pub type Bench {
 }
   claim @steps == @wave.run().steps
 
+// All that has left through the detectors so far.
 fn Bench.gone(self) -> Outflow { Outflow { left: @reflected.high, right: @transmitted.high } }
 
 pub fn Bench.new(grid: Grid, time_limit: Quantity?, cores: Cores = 1) -> Bench {
@@ -139,7 +143,7 @@ fn Bench.is_done(self) -> Bool {
   claim if @is_conserved() { result == is_measured_done }
   claim if result { @is_conserved() and is_measured_done }
 
-  least_remaining = 1.0 - @reflected.high - @transmitted.high - 2.0 * tally.tolerance
+  least_remaining = 1.0 - @gone().left - @gone().right - 2.0 * tally.tolerance
   prove if @is_conserved() { least_remaining <= @near_the_barriers() }
   if least_remaining > finish_threshold { return false }
 
@@ -148,6 +152,9 @@ fn Bench.is_done(self) -> Bool {
     and can_stop(@gone(), @measure().tally.remaining, trapped)
 }
 
+// What's in the cells that the barriers touch, with all of the last one. It decides whether a run
+// can stop and whether it's settled, and there it's safer to count too much. A caption has to be
+// right even for a wall that's far thinner than a cell, so `places` shares that cell out.
 fn Bench.trapped(self) -> F64 {
   @wave.probability(@wave.grid.layout.origin, @wave.grid.layout.barriers_end)
 }
@@ -164,17 +171,17 @@ spec fn Bench.is_plain(self, remaining: F64) -> Bool {
 }
 
 spec fn Bench.is_conserved(self) -> Bool {
-  Tally.of(@reflected.high, @transmitted.high, @near_the_barriers()) is not none
+  Tally.of(@gone().left, @gone().right, @near_the_barriers()) is not none
 }
 
 fn Bench.measure(self) -> Outcome {
   claim @is_conserved() and @is_plain(result.tally.remaining)
   claim result.tally.remaining == @near_the_barriers()
-  claim result.tally.reflected == @reflected.high and result.tally.transmitted == @transmitted.high
+  claim result.tally.reflected == @gone().left and result.tally.transmitted == @gone().right
 
   layout = @wave.grid.layout
   remaining = @wave.probability(layout.left_detector, layout.right_detector)
-  tally = conserved(@reflected.high, @transmitted.high, remaining)
+  tally = Tally.of(@gone().left, @gone().right, remaining) else panic(not_conserved)
   is_finished = tally.remaining <= finish_threshold
   Outcome {
     tally,
@@ -187,22 +194,17 @@ fn Bench.measure(self) -> Outcome {
 
 // Divides the probability at the barriers' two edges, and not at the detectors. They begin where a
 // cell does, but they can end anywhere in one, and its probability is then shared.
-pub fn Bench.places(self) -> Tally {
+pub fn Bench.places(self) -> Places {
   grid = @wave.grid
   Layout { left_detector, origin, right_detector, .. } = grid.layout
   end = grid.landscape.length()
   last = grid.index_at(end)
   overlap = (end - grid.cell_start(last)) / grid.spacing * @wave.probability(last, last + 1)
-  conserved(
-    @reflected.high + @wave.probability(left_detector, origin),
-    @transmitted.high + @wave.probability(last, right_detector) - overlap,
-    @wave.probability(origin, last) + overlap,
-  )
-}
-
-fn conserved(left: F64, right: F64, between: F64) -> Tally {
-  Tally.of(left, right, between)
-    else panic("probability wasn't conserved, so this run can't be trusted")
+  Places.of(
+    left: @gone().left + @wave.probability(left_detector, origin),
+    right: @gone().right + @wave.probability(last, right_detector) - overlap,
+    among: @wave.probability(origin, last) + overlap,
+  ) else panic(not_conserved)
 }
 
 pub fn run(grid: Grid, time_limit: Quantity?, cores: Cores = 1) -> Outcome {

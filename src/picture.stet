@@ -2,8 +2,8 @@
 import ./bench { Bench }
 import ./landscape { Landscape }
 import ./packet { Packet }
+import ./places { Places }
 import ./report
-import ./tally { Tally }
 
 const columns = 78
 const rows = 6
@@ -38,7 +38,7 @@ fn View.column_start(self, column: Int) -> F64 {
   @left + (@right - @left) * F64(column) / F64(columns)
 }
 
-pub data Snapshot { time: F64, densities: List<F64>, places: Tally }
+pub data Snapshot { time: F64, densities: List<F64>, places: Places }
 
 // Advances the bench, and takes `count` evenly spaced snapshots within its time limit.
 pub fn View.watch(self, edit bench: Bench, count: Size) -> List<Snapshot> {
@@ -85,11 +85,10 @@ pub fn View.draw(self, line: Landscape, snapshots: [Snapshot]) -> Text {
   text
 }
 
-// A Tally's three parts are here the probability to the left of, right of and among the barriers.
 fn caption(snapshot: Snapshot) -> Text {
   shares = snapshot.places.percentages()
-  "t = {report.number(snapshot.time)} fs: {shares.reflected}% to the left, "
-    + "{shares.remaining}% among the barriers, {shares.transmitted}% to the right"
+  "t = {report.number(snapshot.time)} fs: {shares.left}% to the left, "
+    + "{shares.among}% among the barriers, {shares.right}% to the right"
 }
 
 table Ground | base: Str | sky: Str {

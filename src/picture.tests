@@ -15,10 +15,10 @@ test "the pictures show the packet arrive and split, and their area is its proba
   [first, middle, last] = view.watch(edit bench, 3) else panic("there are three")
   column_width = (view.right - view.left) / F64(columns)
 
-  expect first.time == 0.0 and first.places.reflected.is_near(1.0, 1e-9)
+  expect first.time == 0.0 and first.places.left.is_near(1.0, 1e-9)
   expect (first.densities.sum() * column_width).is_near(1.0, 0.02)
-  expect middle.places.remaining > 0.05
-  expect (last.densities[columns / 2..].sum() * column_width).is_near(last.places.transmitted, 0.01)
+  expect middle.places.among > 0.05
+  expect (last.densities[columns / 2..].sum() * column_width).is_near(last.places.right, 0.01)
 }
 
 test "snapshots are in order, and keep to the time limit" {
@@ -57,7 +57,7 @@ test "the share among the barriers is what lies between their edges, on any grid
   first_width = short_packet.width(electron)
   growth = units.kinetic_scale(electron) * bench.time() / (units.hbar * first_width)
   exact = (line.length() / first_width.hypot(growth) / (2.0).sqrt()).erf() / 2.0
-  expect (bench.places().remaining / exact).is_near(1.0, 0.03)
+  expect (bench.places().among / exact).is_near(1.0, 0.03)
 }
 
 test "a barrier that's thinner than a column is still drawn" {
@@ -67,7 +67,7 @@ test "a barrier that's thinner than a column is still drawn" {
 }
 
 test "a caption's percentages total 100, where rounding each by itself wouldn't" {
-  places = Tally.of(0.599996, 0.399997, 0.000007) else panic("they total one")
+  places = Places.of(left: 0.599996, right: 0.399997, among: 0.000007) else panic("they total one")
   expect caption(Snapshot { time: 2.0, densities: [], places })
     == "t = 2 fs: 59.999% to the left, 0.001% among the barriers, 40.000% to the right"
 }

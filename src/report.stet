@@ -6,10 +6,11 @@ import ./grid { Grid }
 import ./grid_picker { Advice, Refusal }
 import ./landscape { Landscape }
 import ./packet { Spread }
+import ./percent { Percent }
 import ./sifting { Finding, Standing }
 import ./spectrum { Row, TooLong }
 import ./sweep { Plan }
-import ./tally { Percent, Tally }
+import ./tally { Tally }
 import ./textbook { Answer }
 import ./units
 
