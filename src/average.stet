@@ -1,5 +1,6 @@
 // A packet's exact transmission through any line: a plane wave's, averaged over its energies.
 // Between thick walls nearly all of that is in peaks which evenly spaced samples would miss.
+// src/exact.stet says what the other two averages are for.
 import math { tau }
 import parallel
 import ./landscape { Landscape }

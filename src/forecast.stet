@@ -2,13 +2,12 @@
 //
 // To a steady wave, a row of cells with one potential is just like a piece of the line, but for its
 // wavelength and its slope. So the grid has transfer matrices too, and the true line is a grid with
-// no spacing. Every run waits for this, so it's worked in plain floats and to a fifth of a
-// percentage point, where src/average.stet can take as long as the run.
+// no spacing. It's worked in plain floats, for speed. src/exact.stet compares the three averages.
 import math { pi, tau }
 import parallel
 import ./grid { Grid }
 import ./packet { Packet }
-import ./transfer { Wave }
+import ./transfer { SteadyWave }
 import ./units { Mass }
 import ./wave
 
@@ -55,11 +54,12 @@ fn rows_of_cells(grid: Grid) -> List<Stretch> {
 }
 
 // The part of the packet whose wave number is that many standard deviations above the mean.
-data Sample { deviations: F64, transmission: F64, phase: F64 }
+data Component { deviations: F64, transmission: F64, phase: F64 }
 
 fn Course.transmission(self) -> F64 {
   slices = 2 * deviations_covered * slices_per_deviation
-  ends = List.filled_by(slices + 1, i => @sample(F64(i - slices / 2) / F64(slices_per_deviation)))
+  ends =
+    List.filled_by(slices + 1, i => @component(F64(i - slices / 2) / F64(slices_per_deviation)))
 
   // Each resonance turns the phase by π.
   resonances = (ends[slices].phase - ends[0].phase).abs() / pi
@@ -68,11 +68,11 @@ fn Course.transmission(self) -> F64 {
 }
 
 // A geometric mean is right even on the long tail of a peak, where a plain one is far too high.
-fn Course.passed(self, from: Sample, to: Sample, negligible: F64) -> F64 {
+fn Course.passed(self, from: Component, to: Component, negligible: F64) -> F64 {
   middle = (from.deviations + to.deviations) / 2.0
   share = (to.deviations - from.deviations) * (-middle * middle / 2.0).exp() / tau.sqrt()
   if share > negligible and to.phase - from.phase > smooth_turn {
-    between = @sample(middle)
+    between = @component(middle)
     return @passed(from, between, negligible) + @passed(between, to, negligible)
   }
 
@@ -80,45 +80,46 @@ fn Course.passed(self, from: Sample, to: Sample, negligible: F64) -> F64 {
 }
 
 // Carries a plane wave from the left end. It's kept near 1, and `scale` says by what factor.
-fn Course.sample(self, deviations: F64) -> Sample {
+fn Course.component(self, deviations: F64) -> Component {
   wave_number = units.wave_number(@packet.energy_at(deviations), @mass)
   half_cell = wave_number * @spacing / 2.0
   free = wave_number * ratio(half_cell.sin(), half_cell)
   outside = free / half_cell.cos()
   per_ev = 1.0 / units.kinetic_scale(@mass)
 
-  var here = Wave { value: (1.0, 0.0), slope: (0.0, outside) }, scale = 1.0, half_turns = 0
+  var here = SteadyWave { value: (1.0, 0.0), slope: (0.0, outside) }, scale = 1.0, half_turns = 0
   for stretch in @stretches {
-    matrix = @matrix(free * free - stretch.potential * per_ev, stretch.width)
+    across = @crossing(free * free - stretch.potential * per_ev, stretch.width)
     shrink = 1.0 / (here.value.0.abs() + here.value.1.abs())
-    here = Wave {
-      value: blend(shrink * matrix.even, here.value, shrink * matrix.odd, here.slope),
-      slope: blend(shrink * matrix.even, here.slope, shrink * matrix.bend, here.value),
+    here = SteadyWave {
+      value: blend(shrink * across.even, here.value, shrink * across.odd, here.slope),
+      slope: blend(shrink * across.even, here.slope, shrink * across.bend, here.value),
     }
 
-    scale *= shrink * matrix.scale
+    scale *= shrink * across.scale
 
     // The phase only rises along the line, so the imaginary part changes sign at each half turn.
-    half_turns += matrix.half_turns
+    half_turns += across.half_turns
     if (half_turns % 2 == 1) != (here.value.1 < 0.0) { half_turns += 1 }
   }
 
-  Wave { value, slope } = here
+  SteadyWave { value, slope } = here
   forward = (value.0 + slope.1 / outside).hypot(value.1 - slope.0 / outside) / 2.0
   phase = F64(half_turns) * pi + value.1.atan2(value.0).floor_mod(pi) + here.lead(outside)
-  Sample { deviations, transmission: (scale / forward).powi(2), phase }
+  Component { deviations, transmission: (scale / forward).powi(2), phase }
 }
 
-// A transfer matrix, times `scale`. A wave takes `half_turns` on its way across, or one more.
-data Matrix { even: F64, odd: F64, bend: F64, scale: F64 = 1.0, half_turns: Int = 0 }
+// A stretch's transfer matrix, times `scale`. A wave takes `half_turns` on its way across, or one
+// more.
+data Crossing { even: F64, odd: F64, bend: F64, scale: F64 = 1.0, half_turns: Int = 0 }
 
 // A kinetic energy here is the square of a wave number.
-fn Course.matrix(self, kinetic: F64, width: F64) -> Matrix {
+fn Course.crossing(self, kinetic: F64, width: F64) -> Crossing {
   squeeze = 1.0 - kinetic * @spacing * @spacing / 4.0
 
   // Most rows are a single cell, since each edge of a piece is felt in four.
   if width == @spacing {
-    return Matrix { even: 2.0 * squeeze - 1.0, odd: width * squeeze, bend: -kinetic * width }
+    return Crossing { even: 2.0 * squeeze - 1.0, odd: width * squeeze, bend: -kinetic * width }
   }
 
   root = kinetic.abs().sqrt()
@@ -128,12 +129,17 @@ fn Course.matrix(self, kinetic: F64, width: F64) -> Matrix {
   if kinetic > 0.0 {
     half_turns = (angle / pi).floor().to_int() else panic("a grid has few enough wavelengths")
     swing = angle.sin()
-    Matrix { even: angle.cos(), odd: swing / impedance, bend: -swing * impedance, half_turns }
+    Crossing { even: angle.cos(), odd: swing / impedance, bend: -swing * impedance, half_turns }
   } else if kinetic < 0.0 {
     swing = angle.tanh()
-    Matrix { even: 1.0, odd: swing / impedance, bend: swing * impedance, scale: 1.0 / angle.cosh() }
+    Crossing {
+      even: 1.0,
+      odd: swing / impedance,
+      bend: swing * impedance,
+      scale: 1.0 / angle.cosh(),
+    }
   } else {
-    Matrix { even: 1.0, odd: width, bend: 0.0 }
+    Crossing { even: 1.0, odd: width, bend: 0.0 }
   }
 }
 

@@ -66,6 +66,13 @@ pub fn Landscape.largest_size(self) -> F64 {
   largest
 }
 
+// Energies that show tunneling, the top of the highest wall and the ripples above it. At the very
+// ends of a Quantity's range, some of them don't exist.
+pub fn Landscape.telling_energies(self) -> List<Quantity> {
+  multiples = [0.25, 0.5, 0.75, 1.0, 1.25, 1.5, 2.0, 3.0]
+  multiples.filter_map(multiple => Quantity.of(multiple * @largest_size()))
+}
+
 pub fn Landscape.description(self) -> Text { @pieces.map(piece => "{piece}").join(" ") }
 
 // The potential that a grid's point feels. Each bit of a piece is shared among the four nearest

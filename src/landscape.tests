@@ -4,6 +4,9 @@ expect Piece.read("wall:2eV:0.3nm") == Piece { shape: :wall(2.0), width: 0.3 }
 expect Piece.read("well:1e-1eV:4nm") == Piece { shape: :well(0.1), width: 4.0 }
 expect Piece.read("gap:1nm") == Piece { shape: :gap, width: 1.0 }
 
+expect landscape_of("wall:1eV:1nm gap:9nm well:4eV:1nm wall:2eV:1nm").telling_energies()
+  == [1.0, 2.0, 3.0, 4.0, 5.0, 6.0, 8.0, 12.0]
+
 test "a malformed piece is refused" {
   text = each(
     "",

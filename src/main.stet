@@ -4,6 +4,7 @@ import cores
 import io
 import system
 import ./bench { Bench }
+import ./exact
 import ./grid { Grid }
 import ./grid_picker { GridPicker }
 import ./landscape { Landscape, Piece }
@@ -13,7 +14,6 @@ import ./report
 import ./sifting
 import ./spectrum { Spectrum }
 import ./sweep { Count, Plan }
-import ./textbook
 import ./units { Mass, Quantity }
 
 // Sends a particle's wave packet at barriers, and measures what passes, reflects or stays trapped.
@@ -118,23 +118,19 @@ fn would_list_more(line: Landscape, plan: Plan, shown: Size) -> Bool {
 fn list_resonances(options: Options, line: Landscape, range: Range) {
   claim Bench.new never called
 
-  exact = Spectrum.new(line, range.from, range.to)
+  listed = Spectrum.new(line, range.from, range.to)
   Console.print("{report.series_setup(line, options.spread)}\n")
-  Console.print(report.exact_resonances(exact.rows(options.spread)))
+  Console.print(report.exact_resonances(listed.rows(options.spread)))
 }
 
 fn compare(options: Options, line: Landscape, request: Compare) {
-  energies = if request.energies.is_empty() {
-    textbook.telling_energies(line)
-  } else {
-    request.energies
-  }
+  energies = if request.energies.is_empty() { line.telling_energies() } else { request.energies }
 
   grids = options.grid_picker(line).grids(energies)
   Console.print("{report.series_setup(line, options.spread)}\n")
   warn_if_slow(options, grids)
   trials = bench.run_all(grids, options.time, cores.count())
-  Console.print(report.comparison(trials, textbook.answers(line, energies, options.spread)))
+  Console.print(report.comparison(trials, exact.answers(line, energies, options.spread)))
 }
 
 // No command advances a wave until it has had the chance to warn.

@@ -2,6 +2,7 @@
 import printf
 import unicode
 import ./bench { Outcome, Trial }
+import ./exact { Answer }
 import ./grid { Grid }
 import ./grid_picker { Advice, Refusal }
 import ./landscape { Landscape }
@@ -11,7 +12,6 @@ import ./sifting { Finding, Standing }
 import ./spectrum { Row, TooLong }
 import ./sweep { Plan }
 import ./tally { Tally }
-import ./textbook { Answer }
 import ./units
 
 // Up to four significant digits.

@@ -1,31 +1,9 @@
-// The exact transmissions that runs are compared with, and the textbook's formula for one
-// rectangular wall or well.
+// The textbook's formula for one rectangular wall or well, and its average over a packet. It shares
+// no code with the transfer matrices, so each can be tested against the other.
 import math { tau }
-import ./average
-import ./landscape { Landscape, Piece }
-import ./packet { Packet, Spread }
-import ./precise { Precise }
-import ./transfer
-import ./units { Mass, Quantity }
-
-// The transmission at one energy, and its average over a packet that's centered there.
-pub data Answer { plane_wave: F64, packet: F64 }
-
-// One piece has a formula, which is far quicker than its transfer matrix.
-pub fn answers(line: Landscape, energies: [Quantity], spread: Spread) -> List<Answer> {
-  if line.pieces is [barrier] {
-    return energies.map(energy => Answer {
-      plane_wave: transmission(barrier, line.mass, energy),
-      packet: packet_transmission(barrier, line.mass, Packet { energy, spread }),
-    })
-  }
-
-  averages = average.transmissions(line, energies, spread)
-  List.filled_by(energies.size, i => Answer {
-    plane_wave: transfer.sample(line, Precise(energies[i])).transmission(),
-    packet: averages[i],
-  })
-}
+import ./landscape { Piece }
+import ./packet { Packet }
+import ./units { Mass }
 
 // What lies beyond is far below the tolerance, even if all of it passes over the wall.
 const deviations_covered = 8
@@ -103,11 +81,4 @@ fn passed_between(
 // The formula has a ripple for every π of this, and none below the top of a wall.
 fn phase_across(barrier: Piece, mass: Mass, energy: F64) -> F64 {
   units.wave_number(max(energy - barrier.potential(), 0.0), mass) * barrier.width
-}
-
-// Energies that show tunneling, the top of the highest wall and the ripples above it. At the very
-// ends of a Quantity's range, some of them don't exist.
-pub fn telling_energies(line: Landscape) -> List<Quantity> {
-  multiples = [0.25, 0.5, 0.75, 1.0, 1.25, 1.5, 2.0, 3.0]
-  multiples.filter_map(multiple => Quantity.of(multiple * line.largest_size()))
 }

@@ -1,7 +1,7 @@
 import math
+import ./landscape { Landscape }
 import ./model
-import ./samples { landscape_of }
-import ./units { electron }
+import ./units { Quantity, electron }
 
 // At half a wall's height, T = 1 / cosh²(κa), and here κ is 5.1232 per nm.
 expect transmission(Piece { shape: :wall(2.0), width: 0.3 }, electron, 1.0).is_near(0.16897, 1e-5)
@@ -15,9 +15,6 @@ expect transmission(Piece { shape: :wall(1e9), width: 1e9 }, electron, 1.0) == 0
 // A heavy particle's phase can be past the range of the usual sine.
 expect transmission(Piece { shape: :gap, width: 746480940.0 }, 10_000.0, 1e9) == 1.0
 
-expect telling_energies(landscape_of("wall:1eV:1nm gap:9nm well:4eV:1nm wall:2eV:1nm"))
-  == [1.0, 2.0, 3.0, 4.0, 5.0, 6.0, 8.0, 12.0]
-
 test "the formula agrees with transfer matrices, below, at and above the top" {
   barrier = Piece { shape: each(:wall(1.0), :well(1.0), :gap), width: each(0.01, 0.4, 3.0) }
   line = Landscape { pieces: [barrier] }
@@ -29,15 +26,6 @@ test "the formula agrees with transfer matrices, below, at and above the top" {
 
   averaged = packet_transmission(barrier, electron, Packet { energy, spread: 5.0 })
   expect (averaged / model.packet_transmission(line, energy, 5.0)).is_near(1.0, 1e-5)
-}
-
-test "any particle's answers agree with transfer matrices, for one piece or several" (mass: Mass) {
-  pieces = each("wall:1eV:0.4nm", "well:1eV:3nm", "wall:1eV:0.2nm gap:1nm wall:2eV:0.1nm")
-  line = samples.rescaled(landscape_of(pieces), mass)
-  energy: Quantity = each(0.5, 1.7)
-  answer = answers(line, [energy], 5.0)[0]
-  expect (answer.plane_wave / model.exact_transmission(line, energy)).is_near(1.0, 1e-5)
-  expect (answer.packet / model.packet_transmission(line, energy, 5.0)).is_near(1.0, 1e-5)
 }
 
 test "the formula always gives a probability" (barrier: Piece, mass: Mass, energy: Quantity) {

@@ -154,17 +154,17 @@ fn Matrix.apply(self, start: Solution) -> Solution {
 
 // The complex solution that leaves the line's left end as a plane wave. It carries a current, so
 // it's nowhere zero, and its phase only rises along the line.
-pub data Wave { value: (F64, F64), slope: (F64, F64) }
+pub data SteadyWave { value: (F64, F64), slope: (F64, F64) }
 
-fn Solutions.wave(self, outside: F64) -> Wave {
-  Wave {
+fn Solutions.wave(self, outside: F64) -> SteadyWave {
+  SteadyWave {
     value: (@cosine.value.high, outside * @sine.value.high),
     slope: (@cosine.slope.high, outside * @sine.slope.high),
   }
 }
 
 // Counts the whole turns too. No angle here is near a jump of `atan2`, so rounding can't lose one.
-fn turn_across(before: Wave, after: Wave, kinetic: F64, width: F64) -> F64 {
+fn turn_across(before: SteadyWave, after: SteadyWave, kinetic: F64, width: F64) -> F64 {
   // Inside a wall, it's less than half a turn.
   if kinetic <= 0.0 {
     return cross(before.value, after.value).abs().atan2(dot(before.value, after.value))
@@ -175,7 +175,7 @@ fn turn_across(before: Wave, after: Wave, kinetic: F64, width: F64) -> F64 {
 }
 
 // How far the part that moves to the right is ahead of the whole wave. It's within a quarter turn.
-pub fn Wave.lead(self, wave_number: F64) -> F64 {
+pub fn SteadyWave.lead(self, wave_number: F64) -> F64 {
   (-dot(@value, @slope)).atan2(wave_number * dot(@value, @value) + cross(@value, @slope))
 }
 
