@@ -125,21 +125,13 @@ pub fn most_demanding(landscape: Landscape, packets: [Packet]) -> Packet? {
   packets.max_by(packet => largest_kinetic_energy(landscape, packet))
 }
 
-// The wave is shortest where its kinetic energy is furthest from zero: for its fast side over a
-// well, or its slow side in a wall, where it dies away too steeply for a coarse grid to follow.
+// For the part of the packet that's within three standard deviations of its middle.
 fn largest_kinetic_energy(landscape: Landscape, packet: Packet) -> F64 {
   claim 1e-9 <= result <= 3e9, is_at_most(packet, 0.0, result)
   claim every piece in landscape.pieces { is_at_most(packet, piece.potential(), result) }
   claim is_reached(landscape, packet, result)
 
-  fastest = packet.energy_at(3.0)
-  slowest = packet.energy_at(-3.0)
-  var largest = fastest
-  for piece in landscape.pieces {
-    largest = max(largest, max(fastest - piece.potential(), piece.potential() - slowest))
-  }
-
-  largest
+  landscape.largest_kinetic_energy(packet.energy_at(-3.0), packet.energy_at(3.0))
 }
 
 // Whether the packet's kinetic energy over that potential is no further than `limit` from zero.

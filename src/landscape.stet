@@ -66,6 +66,28 @@ pub fn Landscape.largest_size(self) -> F64 {
   largest
 }
 
+// Of the waves with energies from `slowest` to `fastest`, the shortest is where a kinetic energy is
+// furthest from zero. That's the fastest in free space or over a well, or the slowest in a wall,
+// where the wavelength measures how steeply it dies away.
+pub fn Landscape.largest_kinetic_energy(self, slowest: F64, fastest: F64) -> F64 {
+  proved require 0.0 <= slowest <= 2e9, 0.0 <= fastest <= 2e9
+  claim fastest <= result <= 3e9
+  claim every piece in @pieces {
+    fastest - piece.potential() <= result and piece.potential() - slowest <= result
+  }
+
+  claim result == fastest or any piece in @pieces {
+    result == fastest - piece.potential() or result == piece.potential() - slowest
+  }
+
+  var largest = fastest
+  for piece in @pieces {
+    largest = max(largest, max(fastest - piece.potential(), piece.potential() - slowest))
+  }
+
+  largest
+}
+
 // Energies that show tunneling, the top of the highest wall and the ripples above it. At the very
 // ends of a Quantity's range, some of them don't exist.
 pub fn Landscape.telling_energies(self) -> List<Quantity> {

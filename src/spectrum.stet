@@ -34,15 +34,8 @@ pub const max_wavelengths = 1000
 
 pub data TooLong { length: F64, wavelength: F64 }
 
-// The wave is shortest where its kinetic energy is furthest from zero: at the top of the range
-// in a well or in free space, or at the bottom of it in a wall.
 fn shortest_wavelength(line: Landscape, from: Quantity, to: Quantity) -> F64 {
-  var largest = F64(to)
-  for piece in line.pieces {
-    largest = max(largest, max(to - piece.potential(), piece.potential() - from))
-  }
-
-  units.wavelength(largest, line.mass)
+  units.wavelength(line.largest_kinetic_energy(from, to), line.mass)
 }
 
 pub fn Spectrum.new(line: Landscape, from: Quantity, to: Quantity) -> Spectrum {
