@@ -1,7 +1,7 @@
 import math { pi }
 import ./landscape { Piece }
 import ./model
-import ./samples { Drawn, landscape_of }
+import ./samples { StudentLine, landscape_of }
 import ./textbook
 import ./units { electron }
 
@@ -24,7 +24,7 @@ test "all of any packet passes an empty line" (energy: Quantity, spread: Spread)
 type Tenths = Int where 5 <= it <= 60
 
 // The model's even steps can only follow peaks that are wide beside them.
-test "a narrow packet's average over any line is the model's" (drawn: Drawn, at: Tenths) {
+test "a narrow packet's average over any line is the model's" (drawn: StudentLine, at: Tenths) {
   energy = Quantity(F64(at) / 10.0)
   expected = model.packet_transmission(drawn.line(), energy, 0.1)
   expect passed(drawn.line(), energy, 0.1).is_near(expected, 1e-3 * expected + 1e-14)

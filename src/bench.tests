@@ -3,7 +3,7 @@ import tasks
 import ./model
 import ./packet { Packet }
 import ./plain
-import ./samples { coarse_grid, landscape_of }
+import ./samples { DrawnLine, Largest, coarse_grid, landscape_of }
 import ./units { Mass }
 
 const short_packet = Packet { energy: 1.0, spread: 20.0 }
@@ -51,14 +51,11 @@ test "a wave that's trapped between two walls leaves the run unfinished, until i
 }
 
 type Hundredths = Int where 1 <= it <= 200
-type FewPieces = List<(Bool, Hundredths, Hundredths)> where it.size <= 3
+type FewPieces = DrawnLine<0, 3, 200>
 
 fn random_grid(pieces: FewPieces) -> Grid {
-  words = pieces.map(((is_wall, size, width)) => {
-    "{if is_wall { "wall" } else { "well" }}:{F64(size) / 100.0}eV:{F64(width) / 200.0}nm"
-  })
-
-  coarse_grid(words.join(" "), short_packet)
+  line = pieces.up_to(Largest { size: 2.0, wall_width: 1.0, other_width: 1.0 })
+  coarse_grid(line.description(), short_packet)
 }
 
 // The coarsest grid is the closest to being unstable. A run panics if it loses probability.

@@ -1,7 +1,7 @@
 import ./average
 import ./bench
 import ./plain
-import ./samples { Drawn, Sharp, landscape_of }
+import ./samples { Sharp, StudentLine, landscape_of }
 import ./packet { Spread }
 import ./units { Quantity }
 
@@ -59,7 +59,7 @@ fn expect_exact(grid: Grid) {
 }
 
 test "with no spacing, any line transmits what its exact average says" (
-  drawn: Drawn,
+  drawn: StudentLine,
   energy: Tenths,
   spread: Percent,
 ) {

@@ -28,21 +28,46 @@ pub fn coarse_grid(pieces: Str, packet: Packet) -> Grid {
   Grid.new(line, packet, spacing)
 }
 
-type Tenths = Int where 1 <= it <= 40
-type Sketch = wall(Tenths, Tenths) | well(Tenths, Tenths) | gap(Tenths)
+// One of that many even steps, up to the largest that a test allows.
+type Step<steps> { number: Int } where 1 <= number <= steps
 
-// A short line of the kind that students lay out, for a test to draw.
-pub type Drawn { sketches: List<Sketch> } where 1 <= sketches.size <= 6
+fn Step.up_to(self, largest: F64) -> Quantity { Quantity(largest * F64(@number) / F64(steps)) }
 
-// Its walls are thin, so that plain floats can follow its resonances.
-pub fn Drawn.line(self) -> Landscape {
-  words = @sketches.map(sketch => match sketch {
-    :wall(height, width) => "wall:{F64(height) / 10.0}eV:{F64(width) / 100.0}nm"
-    :well(depth, width) => "well:{F64(depth) / 10.0}eV:{F64(width) / 20.0}nm"
-    :gap(width) => "gap:{F64(width) / 20.0}nm"
+type DrawnPiece<steps> =
+  | wall(height: Step<steps>, width: Step<steps>)
+  | well(depth: Step<steps>, width: Step<steps>)
+  | gap(width: Step<steps>)
+
+// A line for a test to draw, with from `fewest` to `most` pieces.
+pub type DrawnLine<fewest, most, steps> { pieces: List<DrawnPiece<steps>> }
+  where fewest <= pieces.size <= most
+
+// The largest height or depth in eV, and the widths in nm of the widest wall and well or gap.
+pub data Largest { size: F64, wall_width: F64, other_width: F64 }
+
+pub fn DrawnLine.up_to(self, largest: Largest) -> Landscape {
+  Largest { size, wall_width, other_width } = largest
+  pieces = @pieces.map(piece => match piece {
+    :wall(height, width) => Piece {
+      shape: :wall(height.up_to(size)),
+      width: width.up_to(wall_width),
+    }
+    :well(depth, width) => Piece {
+      shape: :well(depth.up_to(size)),
+      width: width.up_to(other_width),
+    }
+    :gap(width) => Piece { shape: :gap, width: width.up_to(other_width) }
   })
 
-  landscape_of(words.join(" "))
+  Landscape { pieces }
+}
+
+// A short line of the kind that students lay out.
+pub type StudentLine { drawn: DrawnLine<1, 6, 40> }
+
+// Its walls are thin, so that plain floats can follow its resonances.
+pub fn StudentLine.line(self) -> Landscape {
+  @drawn.up_to(Largest { size: 4.0, wall_width: 0.4, other_width: 2.0 })
 }
 
 type Digit = Int where 0 <= it <= 9

@@ -1,7 +1,7 @@
 import math { pi }
 import ./landscape { Piece }
 import ./model
-import ./samples { Drawn, landscape_of }
+import ./samples { StudentLine, landscape_of }
 import ./units { Mass, electron }
 
 fn energies_of(pieces: Str, from: Quantity, to: Quantity) -> List<F64> {
@@ -100,7 +100,7 @@ expect are_near(
 
 type Tenths = Int where 1 <= it <= 60
 
-test "any line's resonances are those of a plain scan" (drawn: Drawn, start: Tenths) {
+test "any line's resonances are those of a plain scan" (drawn: StudentLine, start: Tenths) {
   (from, to) = (F64(start) / 10.0, F64(start) / 10.0 + 1.0)
   spectrum = Spectrum(drawn.line(), Quantity(from), Quantity(to))
   found = spectrum.tops.map(top => top.energy.high)
@@ -149,7 +149,7 @@ test "a narrow peak is measured, however faint, until its width is 1e-10 of its 
   }
 }
 
-test "any line's widths are those of a plain scan" (drawn: Drawn, start: Tenths) {
+test "any line's widths are those of a plain scan" (drawn: StudentLine, start: Tenths) {
   (from, to) = (F64(start) / 10.0, F64(start) / 10.0 + 1.0)
   rows = Spectrum(drawn.line(), Quantity(from), Quantity(to)).rows(1e-3)
   for i, row in rows {
@@ -165,7 +165,7 @@ test "any line's widths are those of a plain scan" (drawn: Drawn, start: Tenths)
 }
 
 test "any particle has an electron's resonances, on a line of as many wavelengths" (
-  drawn: Drawn,
+  drawn: StudentLine,
   mass: Mass,
 ) {
   found = Spectrum(samples.rescaled(drawn.line(), mass), 0.1, 1.0).tops
@@ -178,7 +178,7 @@ type Scale = Int where -7 <= it <= 7
 // No plain scan can follow these. But a line passes as much from either side, and only the product
 // of a width and a wave number matters.
 test "a line with thick walls has the resonances of its mirror image, at any scale" (
-  drawn: Drawn,
+  drawn: StudentLine,
   scale: Scale,
 ) {
   factor = (10.0).powi(scale)

@@ -1,13 +1,16 @@
 import math { pi }
 import ./landscape { Piece }
 import ./model
-import ./samples { Drawn, landscape_of }
+import ./samples { StudentLine, landscape_of }
 import ./textbook
 import ./units { Mass, Quantity, electron }
 
 type Hundredths = Int where 1 <= it <= 600
 
-test "any line's transmission is what plain transfer matrices give" (drawn: Drawn, at: Hundredths) {
+test "any line's transmission is what plain transfer matrices give" (
+  drawn: StudentLine,
+  at: Hundredths,
+) {
   energy = F64(at) / 100.0
   exact = sample(drawn.line(), Precise(energy))
   expect (exact.transmission() / model.exact_transmission(drawn.line(), energy)).is_near(1.0, 1e-3)
@@ -15,7 +18,7 @@ test "any line's transmission is what plain transfer matrices give" (drawn: Draw
 }
 
 test "any particle's transmission is what plain transfer matrices give" (
-  drawn: Drawn,
+  drawn: StudentLine,
   mass: Mass,
   at: Hundredths,
 ) {
@@ -57,7 +60,7 @@ test "the phase turns by π at a resonance, however narrow it is" {
 }
 
 test "the phase never turns back, and it limits the height between two samples" (
-  drawn: Drawn,
+  drawn: StudentLine,
   start: Hundredths,
 ) {
   line = drawn.line()

@@ -1,7 +1,7 @@
 import ./model
 import ./packet { Packet }
 import ./plain
-import ./samples { coarse_grid }
+import ./samples { DrawnLine, Largest, coarse_grid }
 import ./units { Mass, electron }
 
 fn Wave.between_detectors(self) -> F64 {
@@ -73,23 +73,15 @@ test "the ends absorb what reaches them, and nothing echoes back" {
 }
 
 type Tenths = Int where 1 <= it <= 100
-type Drawn = wall(Tenths, Tenths) | well(Tenths, Tenths) | gap(Tenths)
-type Course = List<Drawn> where it.size <= 4
 
-// Pieces are up to 10 eV. Walls are up to 1 nm wide, and wells and gaps up to 10, or as many
-// wavelengths for another particle.
+// For another particle, the pieces are as many wavelengths wide.
 test "on the usual grid, any barriers transmit within half a point of transfer matrices" (
-  course: Course,
+  drawn: DrawnLine<0, 4, 100>,
   energy: Tenths,
   other_mass: Mass,
 ) {
-  words = course.map(piece => match piece {
-    :wall(height, width) => "wall:{F64(height) / 10.0}eV:{F64(width) / 100.0}nm"
-    :well(depth, width) => "well:{F64(depth) / 10.0}eV:{F64(width) / 10.0}nm"
-    :gap(width) => "gap:{F64(width) / 10.0}nm"
-  })
-
-  line = samples.rescaled(samples.landscape_of(words.join(" ")), each(electron, other_mass))
+  largest = Largest { size: 10.0, wall_width: 1.0, other_width: 10.0 }
+  line = samples.rescaled(drawn.up_to(largest), each(electron, other_mass))
   packet = Packet { energy: 0.25 + F64(energy) / 20.0, spread: 5.0 }
   exact = model.packet_transmission(line, packet.energy, packet.spread)
   grid = Grid.new(line, packet, none)
