@@ -1,7 +1,7 @@
 import math { pi }
 import ./landscape { Piece }
 import ./model
-import ./samples { StudentLine, landscape_of }
+import ./samples { EnergyInTenths, StudentLine, landscape_of }
 import ./textbook
 import ./units { electron }
 
@@ -21,10 +21,13 @@ test "all of any packet passes an empty line" (energy: Quantity, spread: Spread)
   expect passed(landscape_of("gap:1e-9nm"), energy, spread).is_near(1.0, 1e-9)
 }
 
-type Tenths = Int where 5 <= it <= 60
+type FastEnergyInTenths = EnergyInTenths where it >= 5
 
 // The model's even steps can only follow peaks that are wide beside them.
-test "a narrow packet's average over any line is the model's" (drawn: StudentLine, at: Tenths) {
+test "a narrow packet's average over any line is the model's" (
+  drawn: StudentLine,
+  at: FastEnergyInTenths,
+) {
   energy = Quantity(F64(at) / 10.0)
   expected = model.packet_transmission(drawn.line(), energy, 0.1)
   expect passed(drawn.line(), energy, 0.1).is_near(expected, 1e-3 * expected + 1e-14)

@@ -3,10 +3,8 @@ import tasks
 import ./model
 import ./packet { Packet }
 import ./plain
-import ./samples { DrawnLine, Largest, coarse_grid, landscape_of }
+import ./samples { DrawnLine, Largest, coarse_grid, landscape_of, short_packet }
 import ./units { Mass }
-
-const short_packet = Packet { energy: 1.0, spread: 20.0 }
 
 test "the measured transmission is within 1.5% of what quantum mechanics predicts" {
   line = landscape_of(
@@ -50,7 +48,7 @@ test "a wave that's trapped between two walls leaves the run unfinished, until i
   expect (leaked / early.trapped).is_near(0.5, 0.1)
 }
 
-type Hundredths = Int where 1 <= it <= 200
+type TimeInTicks = Int where 1 <= it <= 200  // Each test says how long a tick is.
 type FewPieces = DrawnLine<0, 3, 200>
 
 fn random_grid(pieces: FewPieces) -> Grid {
@@ -59,7 +57,7 @@ fn random_grid(pieces: FewPieces) -> Grid {
 }
 
 // The coarsest grid is the closest to being unstable. A run panics if it loses probability.
-test "any barriers conserve probability" (pieces: FewPieces, time: Hundredths) {
+test "any barriers conserve probability" (pieces: FewPieces, time: TimeInTicks) {
   outcome = run(random_grid(pieces), Quantity(F64(time) / 4.0))
   expect outcome.tally.total().is_near(1.0, 1e-12)
   expect outcome.trapped <= outcome.tally.remaining + 1e-12
@@ -78,7 +76,7 @@ test "any barriers transmit what transfer matrices say" (pieces: FewPieces) {
 test "any particle runs as an electron does, on a line and a grid of as many wavelengths" (
   pieces: FewPieces,
   mass: Mass,
-  time: Hundredths,
+  time: TimeInTicks,
 ) {
   set_time_limit(120s)
   usual = random_grid(pieces)
@@ -153,7 +151,7 @@ test "a run that's split among cores gives the same bits as the plain one" {
 
 test "a run gives the same bits as the plain one, on any barriers" (
   pieces: FewPieces,
-  time: Hundredths,
+  time: TimeInTicks,
 ) {
   expect_plain_answer(random_grid(pieces), Quantity(F64(time) / 16.0))
 }
@@ -209,10 +207,12 @@ test "waiting for a long-lived resonance doesn't wear away the total" {
   expect drift_while_waiting(grid, 40_000) <= 1e-15
 }
 
+type ExtraThickness = Int where 1 <= it <= 200
+
 // Thick walls let in little, and let it out slowly.
 test "on any barriers, waiting moves the total by no more than its own rounding" (
   pieces: FewPieces,
-  thickness: Hundredths,
+  thickness: ExtraThickness,
 ) {
   set_time_limit(120s)
   wall = "wall:2eV:{1.0 + F64(thickness) / 200.0}nm"

@@ -1,7 +1,7 @@
 import ./average
 import ./bench
 import ./plain
-import ./samples { Sharp, StudentLine, landscape_of }
+import ./samples { EnergyInTenths, Sharp, StudentLine, landscape_of }
 import ./packet { Spread }
 import ./units { Quantity }
 
@@ -49,8 +49,7 @@ test "beside any sharp resonance, the error is that of a plain steady wave" (
   expect error(grid).is_near(plain.steady_error(grid), 0.003)
 }
 
-type Tenths = Int where 1 <= it <= 40
-type Percent = Int where 1 <= it <= 20
+type SpreadInPercent = Int where 1 <= it <= 20
 
 fn expect_exact(grid: Grid) {
   Packet { energy, spread } = grid.packet
@@ -60,8 +59,8 @@ fn expect_exact(grid: Grid) {
 
 test "with no spacing, any line transmits what its exact average says" (
   drawn: StudentLine,
-  energy: Tenths,
-  spread: Percent,
+  energy: EnergyInTenths,
+  spread: SpreadInPercent,
 ) {
   packet = Packet { energy: Quantity(F64(energy) / 10.0), spread: Spread(F64(spread)) }
   expect_exact(Grid.new(drawn.line(), packet, none))

@@ -1,8 +1,7 @@
 import ./grid { Grid }
-import ./samples { landscape_of }
+import ./samples { landscape_of, short_packet }
 import ./units { Quantity, electron }
 
-const short_packet = Packet { energy: 1.0, spread: 20.0 }
 const thin_wall = "wall:2eV:0.3nm"
 
 fn bench_for(view: View, time_limit: Quantity?) -> Bench {

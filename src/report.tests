@@ -1,5 +1,5 @@
 import ./packet { Packet }
-import ./samples
+import ./samples { EnergyInTenths }
 import ./units { Quantity }
 
 expect told_apart([0.25, 3.0, 123456.0, 1234567.0])
@@ -30,13 +30,13 @@ test "a resonance's printed energy is within a tenth of a step of its run's" (
 }
 
 type WallWidth = Int where 1 <= it <= 6
-type EnergyTenths = Int where 8 <= it <= 12
+type EnergyBelowTheTop = EnergyInTenths where 8 <= it <= 12
 type TimeLimit = Int where 55 <= it <= 100
 
 // Nearly all that passes these walls is the packet's fast edge, and it takes its time.
 test "more time adds little to a transmission that's shown as final" (
   width: WallWidth,
-  energy: EnergyTenths,
+  energy: EnergyBelowTheTop,
   time: TimeLimit,
 ) {
   set_time_limit(120s)

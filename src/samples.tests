@@ -9,6 +9,9 @@ import ./units { Mass, Quantity }
 // This has one resonance from 0.3 to 2 eV, which is at 1.02 eV.
 pub const double_wall = "wall:2eV:0.3nm gap:0.3nm wall:2eV:0.3nm"
 
+// The widest spread makes the shortest packet, which keeps the tests quick.
+pub const short_packet = Packet { energy: 1.0, spread: 20.0 }
+
 // Reads pieces as they're written on a command line.
 pub fn landscape_of(words: Str) -> Landscape {
   Landscape { pieces: words.words().map(word => Piece.read(word) else panic("not a piece")) }
@@ -27,6 +30,10 @@ pub fn coarse_grid(pieces: Str, packet: Packet) -> Grid {
   spacing = Quantity(Grid.new(line, packet, none).shortest_wavelength / 20.001)
   Grid.new(line, packet, spacing)
 }
+
+// An energy from 0.1 to 6 eV, in tenths of an eV. A test that needs a narrower range adds a
+// `where`.
+pub type EnergyInTenths = Int where 1 <= it <= 60
 
 // One of that many even steps, up to the largest that a test allows.
 type Step<steps> { number: Int } where 1 <= number <= steps

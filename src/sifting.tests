@@ -2,12 +2,13 @@ import ./bench { Outcome }
 import ./samples { double_wall, landscape_of }
 import ./units { Mass, Quantity }
 
-type Hundredths = Int where 1 <= it <= 2000
+type FloorInHundredths = Int where 1 <= it <= 2000
+type WidthInHundredths = Int where 1 <= it <= 2000
 
 // The nth level of a box that's L nm wide is 0.376 n² / L² eV above its floor.
 test "a packet can't tell apart a box's levels, if they're within 1.5 spreads of each other" (
-  floor: Hundredths,
-  width: Hundredths,
+  floor: FloorInHundredths,
+  width: WidthInHundredths,
   level: u8,
   spread: Spread,
 ) {

@@ -1,7 +1,7 @@
 import math { pi }
 import ./landscape { Piece }
 import ./model
-import ./samples { StudentLine, landscape_of }
+import ./samples { EnergyInTenths, StudentLine, landscape_of }
 import ./units { Mass, electron }
 
 fn energies_of(pieces: Str, from: Quantity, to: Quantity) -> List<F64> {
@@ -98,9 +98,7 @@ expect are_near(
   1e-4,
 )
 
-type Tenths = Int where 1 <= it <= 60
-
-test "any line's resonances are those of a plain scan" (drawn: StudentLine, start: Tenths) {
+test "any line's resonances are those of a plain scan" (drawn: StudentLine, start: EnergyInTenths) {
   (from, to) = (F64(start) / 10.0, F64(start) / 10.0 + 1.0)
   spectrum = Spectrum(drawn.line(), Quantity(from), Quantity(to))
   found = spectrum.tops.map(top => top.energy.high)
@@ -149,7 +147,7 @@ test "a narrow peak is measured, however faint, until its width is 1e-10 of its 
   }
 }
 
-test "any line's widths are those of a plain scan" (drawn: StudentLine, start: Tenths) {
+test "any line's widths are those of a plain scan" (drawn: StudentLine, start: EnergyInTenths) {
   (from, to) = (F64(start) / 10.0, F64(start) / 10.0 + 1.0)
   rows = Spectrum(drawn.line(), Quantity(from), Quantity(to)).rows(1e-3)
   for i, row in rows {

@@ -1,6 +1,7 @@
 import math
 import ./landscape { Landscape }
 import ./model
+import ./samples { EnergyInTenths }
 import ./units { Quantity, electron }
 
 // At half a wall's height, T = 1 / cosh²(κa), and here κ is 5.1232 per nm.
@@ -66,13 +67,13 @@ test "the average over a wide wall isn't fooled by samples that agree" {
 }
 
 type Wide = Int where 50 <= it <= 500
-type Tenths = Int where 8 <= it <= 20
+type EnergyNearTheTop = EnergyInTenths where 8 <= it <= 20
 
 // A packet covers many of a wide wall's ripples. They average to 2kq / (k² + q²), where k and q are
 // the wave numbers outside and inside, and that's smooth enough to sum in even steps of q.
 test "a wide wall's average is that of its ripples, whatever its width" (
   width: Wide,
-  energy: Tenths,
+  energy: EnergyNearTheTop,
 ) {
   packet = Packet { energy: F64(energy) / 10.0, spread: each(5.0, 20.0) }
   middle = F64(packet.energy).sqrt()  // These wave numbers are in units of the wall's own.

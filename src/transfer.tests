@@ -5,11 +5,11 @@ import ./samples { StudentLine, landscape_of }
 import ./textbook
 import ./units { Mass, Quantity, electron }
 
-type Hundredths = Int where 1 <= it <= 600
+type EnergyInHundredths = Int where 1 <= it <= 600
 
 test "any line's transmission is what plain transfer matrices give" (
   drawn: StudentLine,
-  at: Hundredths,
+  at: EnergyInHundredths,
 ) {
   energy = F64(at) / 100.0
   exact = sample(drawn.line(), Precise(energy))
@@ -20,7 +20,7 @@ test "any line's transmission is what plain transfer matrices give" (
 test "any particle's transmission is what plain transfer matrices give" (
   drawn: StudentLine,
   mass: Mass,
-  at: Hundredths,
+  at: EnergyInHundredths,
 ) {
   (line, energy) = (samples.rescaled(drawn.line(), mass), F64(at) / 100.0)
   exact = sample(line, Precise(energy)).transmission()
@@ -61,7 +61,7 @@ test "the phase turns by π at a resonance, however narrow it is" {
 
 test "the phase never turns back, and it limits the height between two samples" (
   drawn: StudentLine,
-  start: Hundredths,
+  start: EnergyInHundredths,
 ) {
   line = drawn.line()
   lowest = F64(start) / each(100.0, 1e6)

@@ -72,17 +72,17 @@ test "the ends absorb what reaches them, and nothing echoes back" {
   for at in 0..wave.grid.layout.size { expect wave.split.value(at).real.abs() < 1e-3 }
 }
 
-type Tenths = Int where 1 <= it <= 100
+type EnergyInTwentieths = Int where 6 <= it <= 105
 
 // For another particle, the pieces are as many wavelengths wide.
 test "on the usual grid, any barriers transmit within half a point of transfer matrices" (
   drawn: DrawnLine<0, 4, 100>,
-  energy: Tenths,
+  energy: EnergyInTwentieths,
   other_mass: Mass,
 ) {
   largest = Largest { size: 10.0, wall_width: 1.0, other_width: 10.0 }
   line = samples.rescaled(drawn.up_to(largest), each(electron, other_mass))
-  packet = Packet { energy: 0.25 + F64(energy) / 20.0, spread: 5.0 }
+  packet = Packet { energy: F64(energy) / 20.0, spread: 5.0 }
   exact = model.packet_transmission(line, packet.energy, packet.spread)
   grid = Grid.new(line, packet, none)
   expect plain.steady_transmission(grid, at => medium(grid, at).weight).is_near(exact, 0.005)
