@@ -29,6 +29,8 @@ pub fn round_together(first: F64, second: F64, third: F64) -> (Percent, Percent,
   proof {
     whole = parts.0 + parts.1 + parts.2
     whole_is_about_one(first, second, third, parts)
+
+    // The same reason holds for each of the three.
     fair_is_close(shares.0, parts.0, whole, first)
     fair_is_close(shares.1, parts.1, whole, second)
     fair_is_close(shares.2, parts.2, whole, third)

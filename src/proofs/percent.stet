@@ -5,8 +5,6 @@ proof fn whole_is_about_one(first: F64, second: F64, third: F64, parts: (Size, S
   require total_one(first, second, third)
   require is_rounded(parts.0, first), is_rounded(parts.1, second), is_rounded(parts.2, third)
   claim -5000 <= parts.0 + parts.1 + parts.2 - 1_000_000_000_000 <= 5000
-
-  prove first <= 1.1, second <= 1.1, third <= 1.1
 }
 
 proof fn fair_is_close(share: Percent, part: Size, whole: Int, probability: F64) {
