@@ -7,7 +7,7 @@
 // - src/textbook.stet takes only one piece, and is far quicker for that. `compare` uses it when it
 //   can, and the tests check src/average.stet against it.
 // - src/forecast.stet takes a grid as well as the true line, to say how far off the grid would be.
-//   Every run waits for it, so it's only right to a fifth of a percentage point, and isn't printed.
+//   Every run waits for it, so it can be a few tenths of a percentage point off. It isn't printed.
 import ./average
 import ./landscape { Landscape }
 import ./packet { Packet, Spread }

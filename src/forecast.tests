@@ -49,6 +49,13 @@ test "beside any sharp resonance, the error is that of a plain steady wave" (
   expect error(grid).is_near(plain.steady_error(grid), 0.003)
 }
 
+// A long search of the test above finds this, just outside its tolerance.
+test "the worst forecast that's known is within the point that the grid picker leaves for it" {
+  sharp = samples.hard_to_foresee
+  grid = grid_with(20, Grid.new(sharp.line(units.electron), sharp.packet(), none))
+  expect error(grid).is_near(plain.steady_error(grid), 0.01)
+}
+
 type SpreadInPercent = Int where 1 <= it <= 20
 
 fn expect_exact(grid: Grid) {

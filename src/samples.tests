@@ -83,6 +83,9 @@ type Digit = Int where 0 <= it <= 9
 // there, since it moves the resonance by a share of the well's depth.
 pub type Sharp { height: Digit, depth: Digit, thickness: Digit, spread: Digit, side: Digit }
 
+// The forecast is 0.32 points off here on the coarsest grid, since its slices are so wide.
+pub const hard_to_foresee = Sharp { height: 1, depth: 4, thickness: 7, spread: 1, side: 3 }
+
 pub fn Sharp.line(self, mass: Mass) -> Landscape {
   (height, depth) = (3.0 + F64(@height) / 3.0, 2.0 + F64(@depth) / 2.0)
   decay = units.wave_number(height - 0.1, units.electron)
